@@ -1,0 +1,110 @@
+// A factory's floor plan: where its loops run, where the exits are, and what each loop carries
+// before the first move.
+import ./parts { Body, Engine }
+
+// A square of the floor. x grows to the east and y to the south.
+pub data Cell { x: Int, y: Int }
+
+pub type Deck = overhead | floor
+
+// A loop of conveyor, with its stops in the order that it visits them. It has as many carriers as
+// stops, and carrier n starts at stop n.
+pub data Line { deck: Deck, stops: List<Cell> } where stops.size >= 4
+
+// Where a part rides. That never changes, since it's the whole loop that moves.
+pub data Seat { line: Size, carrier: Size }
+
+pub data SeatedBody { kind: Body, seat: Seat }
+pub data SeatedEngine { kind: Engine, seat: Seat }
+
+pub data Plan {
+  lines: List<Line>,
+  exits: List<Cell>,
+  bodies: List<SeatedBody>,
+  engines: List<SeatedEngine>,
+}
+  where bodies.all(body => is_seat(lines, body.seat, :overhead))
+    and engines.all(engine => is_seat(lines, engine.seat, :floor))
+
+fn is_seat(lines: [Line], seat: Seat, deck: Deck) -> Bool {
+  seat.line < lines.size
+    and lines[seat.line].deck == deck
+    and seat.carrier < lines[seat.line].stops.size
+}
+
+// The number of the stop that's `steps` further round the loop.
+pub fn Line.stop_after(self, stop: Size, steps: Size) -> Size {
+  require stop < @stops.size and steps < @stops.size
+  claim result < @stops.size
+  claim result == (stop + steps) % @stops.size
+
+  if steps < @stops.size - stop { stop + steps } else { steps - (@stops.size - stop) }
+}
+
+// One loop as a level's author writes it. `route` has a compass letter for each step from `start`,
+// and `cargo` has a part's letter or a dot for each stop.
+pub data Sketch { deck: Deck, start: Cell, route: Text, cargo: Text }
+
+pub fn overhead(x: Int, y: Int, route: Str, cargo: Str) -> Sketch {
+  Sketch { deck: :overhead, start: Cell { x, y }, route, cargo }
+}
+
+pub fn floor(x: Int, y: Int, route: Str, cargo: Str) -> Sketch {
+  Sketch { deck: :floor, start: Cell { x, y }, route, cargo }
+}
+
+// Sketches are written in the source, so a mistake in one is a panic.
+pub fn Plan.new(sketches: [Sketch], exits: [(Int, Int)]) -> Plan {
+  var bodies = List<SeatedBody>(), engines = List<SeatedEngine>()
+  for line, sketch in sketches {
+    if sketch.cargo.size != sketch.route.size { panic("each stop needs a letter or a dot") }
+    for carrier, letter in sketch.cargo.bytes {
+      if letter == '.' { continue }
+      seat = Seat { line, carrier }
+      match sketch.deck {
+        :overhead => bodies.push(SeatedBody { kind: body_for(Char(letter)), seat })
+        :floor => engines.push(SeatedEngine { kind: engine_for(Char(letter)), seat })
+      }
+    }
+  }
+
+  Plan {
+    lines: sketches.map(trace_route),
+    exits: exits.map(((x, y)) => Cell { x, y }),
+    bodies,
+    engines,
+  }
+}
+
+fn body_for(letter: Char) -> Body {
+  Body.all.first_where(body => body.letter == letter) else panic("no body has that letter")
+}
+
+fn engine_for(letter: Char) -> Engine {
+  Engine.all.first_where(engine => engine.letter == letter) else panic("no engine has that letter")
+}
+
+fn trace_route(sketch: Sketch) -> Line {
+  var stops = List<Cell>(), cell = sketch.start
+  for heading in sketch.route.chars {
+    stops.push(cell)
+    match heading {
+      'N' => cell.y -= 1
+      'E' => cell.x += 1
+      'S' => cell.y += 1
+      'W' => cell.x -= 1
+      else => panic("a route is made of N, E, S and W")
+    }
+  }
+
+  if cell != sketch.start { panic("a route has to end where it began") }
+  Line { deck: sketch.deck, stops }
+}
+
+test "a sketch gives a loop's stops and seats its parts" {
+  plan = Plan([overhead(1, 0, "ESWN", ".L.."), floor(2, 0, "SENW", "..T.")], [(2, 1)])
+  expect plan.lines[0].stops.map(cell => (cell.x, cell.y)) == [(1, 0), (2, 0), (2, 1), (1, 1)]
+  expect plan.bodies == [SeatedBody { kind: :limousine, seat: Seat { line: 0, carrier: 1 } }]
+  expect plan.engines == [SeatedEngine { kind: :diesel, seat: Seat { line: 1, carrier: 2 } }]
+  expect plan.exits == [Cell { x: 2, y: 1 }]
+}
