@@ -1,10 +1,5 @@
+import ./helpers { side_by_side }
 import ./plan { floor, overhead }
-
-// Two square loops that run south together down column 2, to an exit at its foot. The shared
-// stretch is stops 2 to 4 of the rail, and stops 0 to 2 of the belt.
-fn side_by_side(bodies: Str, engines: Str, exits: [(Int, Int)] = [(2, 2)]) -> Factory {
-  Factory(Plan([overhead(0, 0, "EESSWWNN", bodies), floor(2, 0, "SSEENNWW", engines)], exits))
-}
 
 // A belt between two rails, with a stretch shared with each, and a spare belt that meets nothing.
 // There's already a car at the head of both stretches.

@@ -1,0 +1,77 @@
+// What the customers have ordered, and how far the factory has got with it.
+import ./factory { Car, Factory }
+import ./parts { Body, Engine, Model, usual_model }
+
+// Every body in the factory is on order. It's wanted with its usual engine, unless its kind has a
+// special order.
+pub data Orders { specials: List<Model> = [] }
+
+pub type Stage = waiting | on_the_line | delivered | spoiled(Engine)
+
+// Why the orders can no longer all be filled.
+pub type Mishap = misfit(Car) | stranded(Car)
+
+pub fn Orders.model_for(self, body: Body) -> Model {
+  claim result.body == body
+
+  @specials.first_where(model => model.body == body) else usual_model(body)
+}
+
+pub fn Orders.want(self, model: Model) -> Bool { @model_for(model.body) == model }
+
+// How the order for one of the plan's bodies stands.
+pub fn Orders.stage(self, factory: Factory, body: Size) -> Stage {
+  claim (result == :waiting) == not factory.cars.any(car => car.body == body)
+  claim (result == :delivered) == any car in factory.cars {
+    car.body == body and car.has_left and @want(factory.model_of(car))
+  }
+
+  car = factory.cars.first_where(car => car.body == body) else return :waiting
+  model = factory.model_of(car)
+  if not @want(model) { return :spoiled(model.engine) }
+  if car.has_left { :delivered } else { :on_the_line }
+}
+
+pub fn Orders.are_filled(self, factory: Factory) -> Bool {
+  claim result == every body in 0..factory.plan.bodies.size {
+    any car in factory.cars {
+      car.body == body and car.has_left and @want(factory.model_of(car))
+    }
+  }
+
+  // Nobody wins with a car that wasn't ordered, or with one that's still in the factory.
+  claim if result {
+    every car in factory.cars { car.has_left and @want(factory.model_of(car)) }
+  }
+
+  for body in 0..factory.plan.bodies.size {
+    if @stage(factory, body) != :delivered { return false }
+  }
+
+  true
+}
+
+// The oldest car that was a mistake.
+pub fn Orders.mishap(self, factory: Factory) -> Mishap? {
+  for car in factory.cars {
+    if not @want(factory.model_of(car)) { return :misfit(car) }
+    if is_stranded(factory, car) { return :stranded(car) }
+  }
+
+  none
+}
+
+// Whether a car's loops part before they bring it to an exit. Loops only go forward, so such a car
+// can never leave.
+pub fn is_stranded(factory: Factory, car: Car) -> Bool {
+  if car.has_left { return false }
+  (body, engine) = (factory.plan.bodies[car.body].seat, factory.plan.engines[car.engine].seat)
+  (rail, belt) = (factory.plan.lines[body.line], factory.plan.lines[engine.line])
+  for steps in 1..min(rail.stops.size, belt.stops.size) {
+    cell = rail.stops[rail.stop_after(factory.stop_of(body), steps)]
+    if cell != belt.stops[belt.stop_after(factory.stop_of(engine), steps)] { return true }
+    if factory.plan.exits.has(cell) { return false }
+  }
+
+  true
+}

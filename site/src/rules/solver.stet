@@ -1,0 +1,52 @@
+// Finds the fewest moves that fill the orders, for hints and for par.
+import ./factory { Factory }
+import ./orders { Orders }
+
+// A position that the search has reached, by advancing `line` from the one at `parent`.
+type Visit { factory: Factory, parent: Size, line: Size }
+
+// The loops to advance, in order, or none if the orders can't be filled from here. The search is
+// breadth first, so the first answer that it finds is a shortest one.
+pub fn solve(start: Factory, orders: Orders) -> List<Size>? {
+  if orders.mishap(start) is not none { return none }
+  var visits: List<Visit> = [Visit { factory: start, parent: 0, line: 0 }]
+  var seen = Set.of([fingerprint(start)]), current = 0
+  while current < visits.size {
+    if orders.are_filled(visits[current].factory) { return path_to(visits, current) }
+    for line in 0..start.plan.lines.size {
+      var factory = copy visits[current].factory
+      if not factory.advance(line) or not seen.add(fingerprint(factory)) { continue }
+      if orders.mishap(factory) is none { visits.push(Visit { factory, parent: current, line }) }
+    }
+
+    current += 1
+  }
+
+  none
+}
+
+// Two positions have the same future if their loops have turned as far and the same parts are
+// loose, joined and gone. The order in which the cars were built makes no difference.
+fn fingerprint(factory: Factory) -> Int {
+  plan = factory.plan
+  var turns = 0, bodies = 0, engines = 0, gone = 0
+  for line, turn in factory.turns { turns = turns * plan.lines[line].stops.size + turn }
+  for car in factory.cars {
+    bodies |= 1 << car.body
+    engines |= 1 << car.engine
+    if car.has_left { gone |= 1 << car.body }
+  }
+
+  (body_sets, engine_sets) = (1 << plan.bodies.size, 1 << plan.engines.size)
+  ((turns * body_sets + bodies) * body_sets + gone) * engine_sets + engines
+}
+
+fn path_to(visits: [Visit], last: Size) -> List<Size> {
+  var path = List<Size>(), index = last
+  while index > 0 {
+    path.push(visits[index].line)
+    index = visits[index].parent
+  }
+
+  path.reversed()
+}
