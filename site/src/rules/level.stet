@@ -1,0 +1,20 @@
+// One puzzle, and how a finished one is scored.
+import ./orders { Orders }
+import ./plan { Plan }
+
+// `par` is the fewest moves that fill the orders.
+pub data Level { key name: Text, note: Text, par: Size, plan: Plan, orders: Orders = Orders {} }
+
+pub type Stars = Int where 1 <= it <= 3
+
+// Two stars allow half as many moves again as par, rounded up.
+pub fn Level.two_star_limit(self) -> Int { @par + (@par + 1) / 2 }
+
+pub fn Level.stars_for(self, moves: Size) -> Stars {
+  if moves <= @par { 3 } else if moves <= @two_star_limit() { 2 } else { 1 }
+}
+
+test "par earns three stars, and half as much again earns two" {
+  level = Level { name: "", note: "", par: 5, plan: Plan([], []) }
+  expect [5, 6, 8, 9, 99].map(moves => Int(level.stars_for(moves))) == [3, 2, 2, 1, 1]
+}
