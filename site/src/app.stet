@@ -1,19 +1,10 @@
-import ./rules/parts { Body, Engine, Model }
-import ./views/figures { CarPortrait }
+import ./rules/campaign { levels }
+import ./rules/factory { Factory }
+import ./views/board { Board }
 
 view Page() {
-  <main>
+  <main class="dark">
     <h1>"Body Meets Engine"</h1>
-    for body in Body.all {
-      <div class="row">
-        for i, engine in Engine.all key i {
-          model = Model { body, engine }
-          <figure style.width="200px">
-            <CarPortrait model={model} heading={F64(i) * 1.5708}/>
-            <figcaption>{model.name()}</figcaption>
-          </figure>
-        }
-      </div>
-    }
+    <Board factory={Factory(levels[0].plan)}/>
   </main>
 }

@@ -6,8 +6,8 @@ pub data Point { x: F64, y: F64, z: F64 = 0.0 }
 
 pub data Pixel { x: F64, y: F64 }
 
-const yaw = 20.0.to_radians()
-const pitch = 47.0.to_radians()
+const yaw = 31.0.to_radians()
+const pitch = 46.0.to_radians()
 
 pub const toward_camera = Point {
   x: yaw.sin() * pitch.cos(),

@@ -66,12 +66,5 @@ pub fn Orders.mishap(self, factory: Factory) -> Mishap? {
 pub fn is_stranded(factory: Factory, car: Car) -> Bool {
   if car.has_left { return false }
   (body, engine) = (factory.plan.bodies[car.body].seat, factory.plan.engines[car.engine].seat)
-  (rail, belt) = (factory.plan.lines[body.line], factory.plan.lines[engine.line])
-  for steps in 1..min(rail.stops.size, belt.stops.size) {
-    cell = rail.stops[rail.stop_after(factory.stop_of(body), steps)]
-    if cell != belt.stops[belt.stop_after(factory.stop_of(engine), steps)] { return true }
-    if factory.plan.exits.has(cell) { return false }
-  }
-
-  true
+  not factory.plan.leads_to_exit(body.line, engine.line, factory.cell_of(body))
 }

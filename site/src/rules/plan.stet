@@ -41,6 +41,53 @@ pub fn Line.stop_after(self, stop: Size, steps: Size) -> Size {
   if steps < @stops.size - stop { stop + steps } else { steps - (@stops.size - stop) }
 }
 
+// The square that a loop goes to from one of its own.
+pub fn Line.cell_after(self, cell: Cell) -> Cell {
+  stop = @stops.find(cell) else panic("the loop doesn't stop there")
+  @stops[@stop_after(stop, 1)]
+}
+
+// Loops are known to the player as A, B, C and so on.
+pub fn line_name(line: Size) -> Text { "{Char(u8('A' + line))}" }
+
+// Whether two loops stay together from a square that they share until they come to an exit.
+pub fn Plan.leads_to_exit(self, rail: Size, belt: Size, from: Cell) -> Bool {
+  var cell = from
+  for _ in @lines[rail].stops {
+    if @exits.has(cell) { return true }
+    ahead = @lines[rail].cell_after(cell)
+    if ahead != @lines[belt].cell_after(cell) { return false }
+    cell = ahead
+  }
+
+  false
+}
+
+// What becomes of a car that's bolted on a square where a rail runs over a belt.
+pub type Zone = stretch | exit | trap
+
+pub fn Plan.zones(self) -> List<(Cell, Zone)> {
+  var zones = List<(Cell, Zone)>()
+  for rail, line in @lines {
+    if line.deck != :overhead { continue }
+    for cell in line.stops {
+      belt =
+        @lines.find_where(other => other.deck == :floor and other.stops.has(cell)) else continue
+      zone: Zone = if @exits.has(cell) {
+        :exit
+      } else if @leads_to_exit(rail, belt, cell) {
+        :stretch
+      } else {
+        :trap
+      }
+
+      zones.push((cell, zone))
+    }
+  }
+
+  zones
+}
+
 // One loop as a level's author writes it. `route` has a compass letter for each step from `start`,
 // and `cargo` has a part's letter or a dot for each stop.
 pub data Sketch { deck: Deck, start: Cell, route: Text, cargo: Text }
@@ -107,4 +154,13 @@ test "a sketch gives a loop's stops and seats its parts" {
   expect plan.bodies == [SeatedBody { kind: :limousine, seat: Seat { line: 0, carrier: 1 } }]
   expect plan.engines == [SeatedEngine { kind: :diesel, seat: Seat { line: 1, carrier: 2 } }]
   expect plan.exits == [Cell { x: 2, y: 1 }]
+}
+
+test "a crossing is a trap, and so is the rest of a stretch after its exit" {
+  sketches = [
+    overhead(0, 1, "SSEEENNWWW", ".........."),
+    floor(1, 0, "SSSEEENNNWWW", "............"),
+  ]
+  zones = Plan(sketches, [(2, 3)]).zones().map(((cell, zone)) => "{cell.x},{cell.y} {zone.name}")
+  expect zones == ["1,3 stretch", "2,3 exit", "3,3 trap", "1,1 trap"]
 }
