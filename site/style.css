@@ -6,12 +6,11 @@
   color-scheme: dark;
   --radius: 10px;
   --ink: #1a2130;
+  --faint: #b1bcd1;
   --caution: #ffd23f;
   --alarm: #ff5247;
   --go: #35d68a;
 }
-
-body { background: radial-gradient(ellipse at 40% 40%, #26324a, #121826 75%) fixed; }
 
 /* Each loop has a color, on the floor and wherever else it's named. */
 .line-0 { --line: #ff9a3d; --line-shade: #a8540f; }

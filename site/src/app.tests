@@ -1,8 +1,46 @@
 import test_tabs { css, open_tab }
+import ./helpers { play, text_of }
 
-test "the first factory has a rail, a belt, two parts and an exit" with test_tabs {
+with test_tabs
+
+test "the first factory has a rail, a belt, two parts and an exit" {
   tab = open_tab("/")
   expect tab.count(css(".rail")) == 1 and tab.count(css(".belt")) == 1
   expect tab.count(css(".part")) == 2
   expect tab.count(css(".zone.stretch")) == 2 and tab.count(css(".zone.exit")) == 1
+}
+
+test "a car is bolted, couples its loops and is delivered" {
+  tab = open_tab("/")
+  expect text_of(tab, ".order strong") == "V12 limousine" and text_of(tab, ".par") == "5"
+  play(tab, "AA")
+  expect text_of(tab, ".order small") == "Waiting" and text_of(tab, ".lever small") == "Rail | Belt"
+  play(tab, "B")
+  expect text_of(tab, ".order small") == "On the line" and text_of(tab, ".lever small") == "B | A"
+  expect text_of(tab, ".remark") == "The V12 limousine couples A and B until it leaves."
+  play(tab, "BA")
+  expect text_of(tab, ".order small") == "Delivered" and text_of(tab, ".moves") == "5"
+  expect text_of(tab, ".remark") == "Every order is filled."
+}
+
+test "undo unbolts a car, redo bolts it again, and a new move forgets the redo" {
+  tab = open_tab("/")
+  expect tab.is_disabled("Undo") and tab.is_disabled("Redo") and tab.is_disabled("Restart")
+  play(tab, "AAB")
+  tab.click("Undo")
+  expect text_of(tab, ".order small") == "Waiting" and text_of(tab, ".moves") == "2"
+  tab.click("Redo")
+  expect text_of(tab, ".order small") == "On the line" and text_of(tab, ".moves") == "3"
+  tab.click("Undo")
+  play(tab, "A")
+  expect tab.is_disabled("Redo")
+}
+
+test "a restart by mistake can be undone" {
+  tab = open_tab("/")
+  play(tab, "AAB")
+  tab.click("Restart")
+  expect text_of(tab, ".moves") == "0" and text_of(tab, ".order small") == "Waiting"
+  tab.click("Undo")
+  expect text_of(tab, ".moves") == "3" and text_of(tab, ".order small") == "On the line"
 }

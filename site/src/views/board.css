@@ -1,5 +1,5 @@
 .board {
-  display: block;
+  position: absolute;
   width: 100%;
   height: 100%;
   overflow: visible;

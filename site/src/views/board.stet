@@ -2,14 +2,14 @@
 import ../art/camera { Point, standing_at }
 import ../art/layout { belt_height, rail_height, sign_place, view_box }
 import ../art/scene { Sprite, sprites }
-import ../rules/factory { Factory }
+import ../shift
 import ./conveyors { Belt, Rail, RailShadow, Sign }
 import ./figures { BodyFigure, EngineFigure, MountedEngine, Shadow }
 import ./ground { Slab, Zones }
 
-pub view Board(factory: Factory) {
-  live plan = factory.plan
-  live shown = sprites(factory)
+pub view Board() {
+  live plan = shift.level.plan
+  live shown = sprites(shift.play.factory)
 
   <svg class="board" viewBox={view_box(@plan)} role="img" aria-label="The factory floor">
     <Slab plan={@plan}/>

@@ -1,0 +1,58 @@
+// The sentence under the factory, which says what matters most just now.
+import ./rules/factory { Car, Factory, lines_of }
+import ./rules/level { Level }
+import ./rules/plan { line_name }
+
+pub type Tone = calm | good | bad
+
+pub data Remark { tone: Tone, text: Text }
+
+// `torn` has the cars that stopped the last move.
+pub fn remark(level: Level, factory: Factory, torn: [Car]) -> Remark {
+  if torn.first() is some(car) {
+    name = factory.model_of(car).name()
+    return Remark { tone: :bad, text: "Nothing moved: that would pull the {name} apart." }
+  }
+
+  match level.orders.mishap(factory) {
+    some(:misfit(car)) => Remark {
+      tone: :bad,
+      text: "Nobody ordered {with_article(factory.model_of(car).name())}!",
+    }
+    some(:stranded(car)) => {
+      name = factory.model_of(car).name()
+      Remark { tone: :bad, text: "The {name} is stuck: its loops part before an exit." }
+    }
+    none if level.orders.are_filled(factory) => Remark {
+      tone: :good,
+      text: "Every order is filled.",
+    }
+    none => progress_remark(factory)
+  }
+}
+
+fn progress_remark(factory: Factory) -> Remark {
+  on_the_line = factory.cars.filter(car => not car.has_left)
+  match on_the_line[..] {
+    [] => Remark { tone: :calm, text: "Advance a loop to move everything on it by one stop." }
+    [car] => {
+      (rail, belt) = lines_of(factory.plan, car)
+      pair = "{line_name(min(rail, belt))} and {line_name(max(rail, belt))}"
+      Remark {
+        tone: :good,
+        text: "The {factory.model_of(car).name()} couples {pair} until it leaves.",
+      }
+    }
+    else => Remark {
+      tone: :good,
+      text: "{on_the_line.size} cars couple their loops until they leave.",
+    }
+  }
+}
+
+fn with_article(name: Str) -> Text {
+  if name.starts_with("e") { "an {name}" } else { "a {name}" }
+}
+
+expect with_article("electric racer") == "an electric racer"
+expect with_article("V12 racer") == "a V12 racer"

@@ -1,0 +1,52 @@
+// The control desk: a button for each loop, and the ways to take a move back.
+import icons { Icon }
+import ../commentary { remark }
+import ../rules/plan { Deck, line_name }
+import ../shift
+
+pub view Desk() {
+  live status = remark(shift.level, shift.play.factory, shift.torn)
+
+  <section class="desk" aria-label="Controls">
+    <p class="remark {@status.tone.name}" role="status">{@status.text}</p>
+    <div class="levers">
+      for i, line in shift.level.plan.lines key i { <Lever line={i} deck={line.deck}/> }
+    </div>
+    <div class="tools">
+      <button
+        class.primary={@status.tone == :bad}
+        disabled={not shift.can_undo}
+        on.click={shift.step_back()}
+      >
+        <Icon name={icons.undo_2}/>"Undo"
+      </button>
+      <button disabled={not shift.can_redo} on.click={shift.step_forward()}>
+        <Icon name={icons.redo_2}/>"Redo"
+      </button>
+      <button disabled={shift.play.moves.is_empty()} on.click={shift.start_over()}>
+        <Icon name={icons.rotate_ccw}/>"Restart"
+      </button>
+    </div>
+  </section>
+}
+
+view Lever(line: Size, deck: Deck) {
+  live partners = shift.play.factory.driven_by(line)[1..].sorted()
+
+  <button
+    class="plain lever line-{line}"
+    aria-label="Advance {line_name(line)}"
+    disabled={shift.is_won}
+    on.click={shift.advance(line)}
+  >
+    <b>{line_name(line)}</b>
+    <small>
+      if @partners.is_empty() {
+        if deck == :overhead { "Rail" } else { "Belt" }
+      } else {
+        <Icon name={icons.link}/>
+        {@partners.map(line_name).join(" ")}
+      }
+    </small>
+  </button>
+}

@@ -1,0 +1,48 @@
+// The clipboard beside the factory, with the orders and the count of moves.
+import icons { Icon }
+import ../rules/orders { Stage }
+import ../rules/parts { Model, usual_model }
+import ../shift
+import ./figures { CarPortrait }
+
+pub view OrderSheet() {
+  <aside class="sheet" aria-label="Order sheet">
+    <dl>
+      <div><dt>"Moves"</dt><dd class="moves">{shift.play.moves.size}</dd></div>
+      <div><dt>"Par"</dt><dd class="par">{shift.level.par}</dd></div>
+    </dl>
+    <ul aria-label="Orders">
+      for i, body in shift.level.plan.bodies key i {
+        <Order
+          model={shift.level.orders.model_for(body.kind)}
+          stage={shift.level.orders.stage(shift.play.factory, i)}
+        />
+      }
+    </ul>
+  </aside>
+}
+
+view Order(model: Model, stage: Stage) {
+  <li
+    class="order"
+    class.special={model != usual_model(model.body)}
+    class.on-the-line={stage == :on_the_line}
+    class.delivered={stage == :delivered}
+    class.spoiled={stage is :spoiled(_)}
+  >
+    <CarPortrait model={model}/>
+    <div class="words">
+      <strong>{model.name()}</strong>
+      <small>
+        match stage {
+          :waiting => if model == usual_model(model.body) { "Waiting" } else { "Special order" }
+          :on_the_line => "On the line"
+          :delivered => "Delivered"
+          :spoiled(engine) => "Got the {engine.label}"
+        }
+      </small>
+    </div>
+    if stage == :delivered { <span class="stamp"><Icon name={icons.check}/></span> }
+    if stage is :spoiled(_) { <span class="stamp"><Icon name={icons.x}/></span> }
+  </li>
+}
