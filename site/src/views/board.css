@@ -5,5 +5,3 @@
   overflow: visible;
   user-select: none;
 }
-
-.hanger { stroke: var(--ink); stroke-width: 4; stroke-linecap: round; }

@@ -3,13 +3,13 @@ import ../art/camera { Point, lying_at, standing_at }
 import ../art/layout { belt_height, pose_on, rail_height, track }
 import ../rules/plan { Line, line_name }
 
-pub view Belt(line: Line) {
+pub view Belt(line: Line, travel: F64) {
   <path class="belt-side" transform={lying_at(0.0)} d={track(line)}/>
   <g transform={lying_at(belt_height)}>
     <path class="belt-edge" d={track(line)}/>
     <path class="belt" d={track(line)}/>
     for stop in 0..line.stops.size {
-      <circle class="pallet" r="21" transform={pose_on(line, stop, 0.0).flat()}/>
+      <circle class="pallet" r="21" transform={pose_on(line, stop, travel).flat()}/>
       <path class="chevron" d="M-5 -10L5 0L-5 10" transform={pose_on(line, stop, 0.5).flat()}/>
     }
   </g>
@@ -25,13 +25,13 @@ pub view RailShadow(line: Line) {
   </g>
 }
 
-pub view Rail(line: Line) {
+pub view Rail(line: Line, travel: F64) {
   <path class="rail-side" transform={lying_at(rail_height - 4.0)} d={track(line)}/>
   <g transform={lying_at(rail_height)}>
     <path class="rail" d={track(line)}/>
     for stop in 0..line.stops.size {
       <path class="pointer" d="M-6 -9L9 0L-6 9Z" transform={pose_on(line, stop, 0.5).flat()}/>
-      <circle class="trolley" r="6" transform={pose_on(line, stop, 0.0).flat()}/>
+      <circle class="trolley" r="6" transform={pose_on(line, stop, travel).flat()}/>
     }
   </g>
 }

@@ -1,6 +1,7 @@
 .sheet {
   grid-area: sheet;
-  align-self: center;
+  align-self: start;
+  margin-top: 1rem;
   position: relative;
   display: flex;
   flex-direction: column;
@@ -66,7 +67,7 @@ small { color: var(--state); font-weight: 600; }
 
 /* On a phone the orders are a strip of pictures, and their words are left to screen readers. */
 @media (width < 800px) {
-  .sheet { flex-direction: row; align-items: center; gap: 0.5rem; max-height: none; padding: 0.3rem 0.6rem; box-shadow: none; }
+  .sheet { flex-direction: row; align-items: center; gap: 0.5rem; max-height: none; margin: 0; padding: 0.3rem 0.6rem; box-shadow: none; }
   .sheet::before { display: none; }
   dl { grid-template-columns: 1fr; margin: 0; }
   dl div { display: flex; align-items: baseline; justify-content: space-between; gap: 0.4rem; }
