@@ -7,6 +7,7 @@
   --radius: 10px;
   --ink: #1a2130;
   --faint: #b1bcd1;
+  --raised: #232d44;
   --caution: #ffd23f;
   --alarm: #ff5247;
   --go: #35d68a;

@@ -18,6 +18,7 @@
 }
 
 h1 { margin: 0; font-size: 1.3rem; font-style: italic; font-weight: 900; text-transform: uppercase; white-space: nowrap; }
+nav { display: flex; gap: 0.2rem; }
 h1 span { color: var(--caution); }
 
 main {

@@ -1,5 +1,6 @@
-import test_tabs { css, open_tab }
+import test_tabs { css, open_tab, wait }
 import ./helpers { play, text_of }
+import ./rules/helpers as rule_helpers
 
 with test_tabs
 
@@ -43,4 +44,19 @@ test "a restart by mistake can be undone" {
   expect text_of(tab, ".moves") == "0" and text_of(tab, ".order small") == "Waiting"
   tab.click("Undo")
   expect text_of(tab, ".moves") == "3" and text_of(tab, ".order small") == "On the line"
+}
+
+test "the whole campaign can be played through at par" {
+  set_time_limit(120s)
+  tab = open_tab("/")
+  tab.set_frame_rate(4)
+  for i, solution in rule_helpers.solutions {
+    if i > 0 { tab.click("Next level") }
+    play(tab, solution)
+    wait(2s)
+    expect text_of(tab, ".result h2") == "Flawless shift!" and tab.is_disabled("Advance A")
+  }
+
+  tab.click("Choose a level")
+  expect text_of(tab, ".detail") == "54 of 54 stars"
 }

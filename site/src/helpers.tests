@@ -1,4 +1,4 @@
-import test_tabs { BrowserTab, css }
+import test_tabs { BrowserTab, css, open_tab, role }
 import ./art/camera { Point, standing_at }
 
 // Presses the desk's buttons, one for each letter.
@@ -17,4 +17,11 @@ pub fn is_drawn_at(tab: BrowserTab, name: Str, x: Int, y: Int) -> Bool {
   }
 
   tab.attribute(css(".part[data-name='{name}']"), "transform") == standing_at(place)
+}
+
+pub fn open_level(name: Str) -> BrowserTab {
+  tab = open_tab("/")
+  tab.click("Levels")
+  tab.click(role(:button, name))
+  tab
 }

@@ -4,6 +4,7 @@ import ./motion
 import ./rules/campaign { levels }
 import ./rules/factory { Car, Factory }
 import ./rules/level { Level }
+import ./saved { Bookmark }
 
 // The moves so far, and where they've led.
 pub data Play { factory: Factory, moves: List<Size> = [] }
@@ -19,39 +20,70 @@ pub live is_won = @level.orders.are_filled(@play.factory)
 pub live can_undo = @history.can_undo()
 pub live can_redo = @history.can_redo()
 
+// Goes back to where the last visit left off, by making its moves again.
+task resume {
+  bookmark = copy saved.bookmark
+  load(levels.first_where(level => level.name == bookmark.level) else return)
+  for line in bookmark.moves {
+    if line >= @level.plan.lines.size or not try_move(line) { break }
+  }
+}
+
+pub fn begin(next: Level) {
+  load(next)
+  save()
+}
+
 pub fn advance(line: Size) {
   if @is_won { return }
   before = copy @play
-  if not @play.factory.advance(line) {
-    @torn = before.factory.torn_by(line)
-    return
-  }
-
-  @play.moves.push(line)
-  show_change(before)
-  @history.record(before)
+  if try_move(line) { settle(before) } else { @torn = @play.factory.torn_by(line) }
 }
 
 pub fn step_back() {
   before = copy @play
-  if @history.undo(edit @play) { show_change(before) }
+  if @history.undo(edit @play) { settle(before) }
 }
 
 pub fn step_forward() {
   before = copy @play
-  if @history.redo(edit @play) { show_change(before) }
+  if @history.redo(edit @play) { settle(before) }
 }
 
 // This is a step like any other, so that it can be undone.
 pub fn start_over() {
   if @play.moves.is_empty() { return }
   before = replace(edit @play, Play { factory: Factory(@level.plan) })
-  show_change(before)
+  settle(before)
   @history.record(before)
 }
 
-fn show_change(before: Play) {
+fn load(next: Level) {
+  @level = next
+  @play = Play { factory: Factory(next.plan) }
+  @history.clear()
   @torn = []
+  motion.stop()
+}
+
+// Returns false if the factory refuses the move.
+fn try_move(line: Size) -> Bool {
+  before = copy @play
+  if not @play.factory.advance(line) { return false }
+  @play.moves.push(line)
+  @history.record(before)
+  true
+}
+
+fn save() {
+  saved.set_bookmark(Bookmark { level: @level.name, moves: @play.moves })
+  if @is_won { saved.record_score(@level.name, @play.moves.size) }
+}
+
+// Saves and shows a change to the play.
+fn settle(before: Play) {
+  @torn = []
+  save()
   if @play.follows(before) {
     motion.show_move(before.factory, @play.factory)
   } else if before.follows(@play) {

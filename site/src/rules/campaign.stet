@@ -256,3 +256,8 @@ const foreman: List<Level> = [
     ),
   },
 ]
+
+// It's none for the last level, and for one that isn't in the campaign.
+pub fn level_after(level: Level) -> Level? {
+  levels.get((try levels.find_where(other => other.name == level.name)) + 1)
+}

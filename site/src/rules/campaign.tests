@@ -1,29 +1,7 @@
 import ./factory { Factory }
-import ./helpers { after }
+import ./helpers { after, solutions }
 import ./plan { Cell, Deck }
 import ./solver { solve }
-
-// A shortest way through each level, found by a separate program when the levels were designed.
-const solutions: List<Text> = [
-  "AABAA",
-  "BBBBAAA",
-  "BBBBAAAAAA",
-  "ABABAAAAABAAAA",
-  "BABABABBBAAAAAAAAA",
-  "ABABABABBAABBBBABAA",
-  "BACCCCCBBBAA",
-  "BCBBACCCCBCBACCACAB",
-  "BCBCBCBACBCBCACCABCAA",
-  "BACBCBACCCBCBCBBABC",
-  "ABCBCBABAABCBABCCBABA",
-  "BACBCBACCCBAAAAAABAABABBBAA",
-  "ABBBBBBBBBABBAAA",
-  "AAAABBABBBAACAB",
-  "BBABABABABABAACABCBBA",
-  "DDDDCDBDCCBCCCDADABAB",
-  "ABBBADCDCDCBDCDCCCACCADACCDC",
-  "ABCCBCBAAABBBBBBBBBCBBCBBB",
-]
 
 test "every level can be finished at par, and in no fewer moves" {
   set_time_limit(120s)

@@ -15,3 +15,25 @@ pub fn after(take factory: Factory, moves: Str) -> Factory {
 
   factory
 }
+
+// A shortest way through each level, found by a separate program when the levels were designed.
+pub const solutions: List<Text> = [
+  "AABAA",
+  "BBBBAAA",
+  "BBBBAAAAAA",
+  "ABABAAAAABAAAA",
+  "BABABABBBAAAAAAAAA",
+  "ABABABABBAABBBBABAA",
+  "BACCCCCBBBAA",
+  "BCBBACCCCBCBACCACAB",
+  "BCBCBCBACBCBCACCABCAA",
+  "BACBCBACCCBCBCBBABC",
+  "ABCBCBABAABCBABCCBABA",
+  "BACBCBACCCBAAAAAABAABABBBAA",
+  "ABBBBBBBBBABBAAA",
+  "AAAABBABBBAACAB",
+  "BBABABABABABAACABCBBA",
+  "DDDDCDBDCCBCCCDADABAB",
+  "ABBBADCDCDCBDCDCCCACCADACCDC",
+  "ABCCBCBAAABBBBBBBBBCBBCBBB",
+]

@@ -1,0 +1,18 @@
+// What the browser remembers between visits.
+import json { Json }
+import storage
+import ./rules/scores { Scores }
+
+// The level that was open, and the moves that had been made in it.
+pub data Bookmark { level: Text = "", moves: List<Size> = [] }
+Bookmark is Json
+
+live scores_slot = storage.slot("body-meets-engine.scores", Scores {})
+live bookmark_slot = storage.slot("body-meets-engine.bookmark", Bookmark {})
+
+pub live scores = @scores_slot.value
+pub live bookmark = @bookmark_slot.value
+
+pub fn record_score(level: Str, moves: Size) { @scores_slot.change(it => it.record(level, moves)) }
+
+pub fn set_bookmark(place: Bookmark) { @bookmark_slot.set(place) }

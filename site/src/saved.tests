@@ -1,0 +1,76 @@
+import test_tabs { css, open_blank_tab, open_tab, role, wait }
+import ./helpers { open_level, play, text_of }
+
+with test_tabs
+
+test "a slow win earns fewer stars, a better one replaces it, and a worse one doesn't" {
+  tab = open_tab("/")
+  for (moves, verdict, stars, best) in [
+    ("AAAAAAAAAABAA", "13 moves. Two stars take 8, and three take 5.", 1, "Best 13, par 5"),
+    ("AABAA", "5 moves. It can't be done in fewer.", 3, "Best 5, par 5"),
+    ("AAAAAAAAAABAA", "13 moves. Two stars take 8, and three take 5.", 1, "Best 5, par 5"),
+  ] {
+    play(tab, moves)
+    wait(1s)
+    expect text_of(tab, ".result p") == verdict and tab.count(css(".result .earned")) == stars
+    tab.click("Play again")
+    tab.click("Levels")
+    expect text_of(tab, ".tile[aria-current] small") == best
+    tab.click("Close")
+  }
+
+  tab.reload()
+  tab.click("Levels")
+  expect text_of(tab, ".detail") == "3 of 54 stars"
+}
+
+test "a little over par earns two stars" {
+  tab = open_level("Mind the Tractor")
+  play(tab, "BBBBBAAA")
+  wait(1s)
+  expect text_of(tab, ".result p") == "8 moves. Three stars take 7."
+}
+
+test "a reload comes back to the same move, which can still be undone" {
+  tab = open_level("Convoy")
+  play(tab, "BBBBA")
+  tab.click("Undo")
+  tab.reload()
+  expect text_of(tab, ".briefing h2") == "Convoy" and text_of(tab, ".moves") == "4"
+  tab.click("Undo")
+  expect text_of(tab, ".moves") == "3"
+}
+
+test "choosing the open level keeps its moves, and choosing another starts afresh" {
+  tab = open_tab("/")
+  play(tab, "AA")
+  tab.click("Levels")
+  tab.click(role(:button, "First Date"))
+  expect text_of(tab, ".moves") == "2"
+  tab.click("Levels")
+  tab.click(role(:button, "Grand Opening"))
+  expect text_of(tab, ".moves") == "0" and tab.is_disabled("Undo") and tab.count(css(".part")) == 13
+}
+
+test "a damaged bookmark is followed only as far as it makes sense" {
+  (stored, level, moves) = each(
+    (`{"level":"Convoy","moves":[1,7,1]}`, "Convoy", "1"),
+    (`{"level":"Gone","moves":[1]}`, "First Date", "0"),
+    (`{"level":`, "First Date", "0"),
+  )
+  tab = open_blank_tab()
+  tab.store(:local, "body-meets-engine.bookmark", stored)
+  tab.visit("/")
+  expect text_of(tab, ".briefing h2") == level and text_of(tab, ".moves") == moves
+}
+
+test "two tabs play their own levels, and keep each other's scores" {
+  (first, second) = (open_tab("/"), open_level("Mind the Tractor"))
+  play(first, "AABA")
+  play(second, "BBBBAA")
+  play(first, "A")
+  play(second, "A")
+  first.click("Levels")
+  expect text_of(first, ".detail") == "6 of 54 stars"
+    and text_of(first, ".briefing h2") == "First Date"
+}

@@ -1,0 +1,47 @@
+// The card that comes up when the last car has left.
+import icons { Icon }
+import ../rules/campaign { level_after }
+import ../shift
+import ./figures { CarPortrait }
+import ./stars { Stars }
+
+table headline(stars: Int) -> Str {
+  3    => "Flawless shift!"
+  2    => "Good work!"
+  else => "Orders filled"
+}
+
+pub view Result(on.browse) {
+  live moves = shift.play.moves.size
+  live stars = shift.level.stars_for(@moves)
+
+  <section class="result" aria-label="Result">
+    <div class="parade">
+      for i, body in shift.level.plan.bodies key i {
+        <span style.animation-delay="{i * 90}ms">
+          <CarPortrait model={shift.level.orders.model_for(body.kind)}/>
+        </span>
+      }
+    </div>
+    <h2>{headline(@stars)}</h2>
+    <div class="score"><Stars count={@stars}/></div>
+    <p>
+      "{@moves} moves. "
+      match @stars {
+        3 => "It can't be done in fewer."
+        2 => "Three stars take {shift.level.par}."
+        else => "Two stars take {shift.level.two_star_limit()}, and three take {shift.level.par}."
+      }
+    </p>
+    <div class="choices">
+      <button on.click={shift.start_over()}>"Play again"</button>
+      if level_after(shift.level) is some(next) {
+        <button class="primary" autofocus on.click={shift.begin(next)}>
+          "Next level"<Icon name={icons.arrow_right}/>
+        </button>
+      } else {
+        <button class="primary" autofocus on.click={on.browse()}>"Choose a level"</button>
+      }
+    </div>
+  </section>
+}
