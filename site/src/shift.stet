@@ -16,6 +16,10 @@ var history = undo.History<Play>.new()
 // The cars that stopped the last move, if it was refused.
 pub var torn: List<Car> = []
 
+// The loop that the pointer or the focus is on.
+pub var pointed_at: Size? = none
+
+pub live would_move = @pointed_at.map(line => @play.factory.driven_by(line)) else []
 pub live is_won = @level.orders.are_filled(@play.factory)
 pub live can_undo = @history.can_undo()
 pub live can_redo = @history.can_redo()
@@ -33,6 +37,8 @@ pub fn begin(next: Level) {
   load(next)
   save()
 }
+
+pub fn point_at(line: Size?) { @pointed_at = line }
 
 pub fn advance(line: Size) {
   if @is_won { return }
@@ -62,6 +68,7 @@ fn load(next: Level) {
   @level = next
   @play = Play { factory: Factory(next.plan) }
   @history.clear()
+  @pointed_at = none
   @torn = []
   motion.stop()
 }

@@ -5,3 +5,5 @@
   overflow: visible;
   user-select: none;
 }
+
+.handle { cursor: pointer; touch-action: manipulation; -webkit-tap-highlight-color: transparent; }

@@ -16,3 +16,12 @@ path { fill: none; stroke-linejoin: round; stroke-linecap: round; }
 
 .sign circle { fill: var(--line); stroke: var(--ink); stroke-width: 3; }
 .sign text { fill: var(--ink); font-size: 20px; font-weight: 900; text-anchor: middle; }
+
+/* A rail is thin, so it has a wider band that takes clicks. */
+.grip { stroke: transparent; stroke-width: 30; }
+
+.lit .belt { stroke: #465064; }
+.lit .pallet { fill: #667189; }
+.lit .chevron { stroke: #fff; }
+.lit .pointer { fill: #fff; }
+.lit .grip { stroke: var(--line); stroke-opacity: 0.22; }

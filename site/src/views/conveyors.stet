@@ -3,9 +3,9 @@ import ../art/camera { Point, lying_at, standing_at }
 import ../art/layout { belt_height, pose_on, rail_height, track }
 import ../rules/plan { Line, line_name }
 
-pub view Belt(line: Line, travel: F64) {
+pub view Belt(line: Line, travel: F64, is_lit: Bool) {
   <path class="belt-side" transform={lying_at(0.0)} d={track(line)}/>
-  <g transform={lying_at(belt_height)}>
+  <g class.lit={is_lit} transform={lying_at(belt_height)}>
     <path class="belt-edge" d={track(line)}/>
     <path class="belt" d={track(line)}/>
     for stop in 0..line.stops.size {
@@ -25,9 +25,10 @@ pub view RailShadow(line: Line) {
   </g>
 }
 
-pub view Rail(line: Line, travel: F64) {
+pub view Rail(line: Line, travel: F64, is_lit: Bool) {
   <path class="rail-side" transform={lying_at(rail_height - 4.0)} d={track(line)}/>
-  <g transform={lying_at(rail_height)}>
+  <g class.lit={is_lit} transform={lying_at(rail_height)}>
+    <path class="grip" d={track(line)}/>
     <path class="rail" d={track(line)}/>
     for stop in 0..line.stops.size {
       <path class="pointer" d="M-6 -9L9 0L-6 9Z" transform={pose_on(line, stop, 0.5).flat()}/>

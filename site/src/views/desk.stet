@@ -38,6 +38,10 @@ view Lever(line: Size, deck: Deck) {
     aria-label="Advance {line_name(line)}"
     disabled={shift.is_won}
     on.click={shift.advance(line)}
+    on.pointerenter={shift.point_at(line)}
+    on.pointerleave={shift.point_at(none)}
+    on.focus={shift.point_at(line)}
+    on.blur={shift.point_at(none)}
   >
     <b>{line_name(line)}</b>
     <small>

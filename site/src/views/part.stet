@@ -9,13 +9,14 @@ const roof_height = 26.0
 const departure_lift = 130.0
 const spark_count = 10
 
-pub view Part(sprite: Sprite) {
+pub view Part(sprite: Sprite, is_torn: Bool) {
   // A finished car is lifted out, with a twirl.
   live heading = sprite.pose.heading + sprite.departure * tau / 2.0
   place = sprite.pose.place.at_height(sprite.pose.place.z + sprite.departure * departure_lift)
 
   <g
-    class="part line-{sprite.seat.line}"
+    class="part"
+    class.torn={is_torn}
     data-name={name_of(sprite.load)}
     transform={standing_at(place)}
     opacity={1.0 - sprite.departure.powi(3)}
