@@ -18,3 +18,8 @@
 .line-1 { --line: #35c9bd; --line-shade: #14756f; }
 .line-2 { --line: #93a7ff; --line-shade: #46539f; }
 .line-3 { --line: #c3de52; --line-shade: #687c17; }
+
+/* The three kinds of square where a rail runs over a belt. */
+.stretch { --plate: #ffe07a; --mark: #d6a419; }
+.trap { --plate: #ffb4aa; --mark: #d8392e; }
+.exit { --plate: #12824c; --mark: var(--go); }

@@ -1,24 +1,29 @@
 import icons { Icon }
+import ./commands
 import ./motion
 import ./shift
 import ./views/board { Board }
 import ./views/desk { Desk }
+import ./views/help { Help }
 import ./views/level_picker { LevelPicker }
 import ./views/order_sheet { OrderSheet }
 import ./views/result { Result }
 
-type Overlay = levels
+type Overlay = levels | help
 
 var overlay: Overlay? = none
 
 view Page() {
-  <div class="app dark">
+  <div class="app dark" on.keydown={commands.press(event)}>
     <header class="masthead">
       <h1>"Body " <span>"Meets"</span> " Engine"</h1>
       <nav>
-        <button class="ghost" aria-label="Levels" on.click={@overlay = :levels}>
-          <Icon name={icons.layout_grid}/><span class="wide-only">"Levels"</span>
-        </button>
+        <NavButton label="Levels" icon={icons.layout_grid} on.press={@overlay = :levels}/>
+        <NavButton
+          label="How to play"
+          icon={icons.circle_question_mark}
+          on.press={@overlay = :help}
+        />
       </nav>
     </header>
     <main>
@@ -35,7 +40,15 @@ view Page() {
     </main>
     match @overlay {
       some(:levels) => <LevelPicker on.close={@overlay = none}/>
+      some(:help) => <Help on.close={@overlay = none}/>
       none => {}
     }
   </div>
+}
+
+view NavButton(label: Str, icon: icons.Drawing, on.press) {
+  <button class="ghost" aria-label={label} on.click={on.press()}>
+    <Icon name={icon}/>
+    <span class="wide-only">{label}</span>
+  </button>
 }

@@ -1,9 +1,10 @@
 // The sentence under the factory, which says what matters most just now.
+import ./rules/advice { Advice }
 import ./rules/factory { Car, Factory, lines_of }
 import ./rules/level { Level }
 import ./rules/plan { line_name }
 
-pub type Tone = calm | good | bad
+pub type Tone = calm | helpful | good | bad
 
 pub data Remark { tone: Tone, text: Text }
 
@@ -28,6 +29,19 @@ pub fn remark(level: Level, factory: Factory, torn: [Car]) -> Remark {
       text: "Every order is filled.",
     }
     none => progress_remark(factory)
+  }
+}
+
+pub fn hint_remark(advice: Advice, moves_made: Size) -> Remark {
+  match advice {
+    :advance(line, moves_left) => Remark {
+      tone: :helpful,
+      text: "Advance {line_name(line)}. The best finish from here is {moves_made + moves_left} moves in all.",
+    }
+    :back_up(moves) => Remark {
+      tone: :bad,
+      text: "The orders can't be filled from here. Undo {moves.with_noun("move", "moves")}.",
+    }
   }
 }
 

@@ -1,6 +1,7 @@
 // The level that's being played, and what the player can do in it.
 import extra/undo
 import ./motion
+import ./rules/advice { Advice, advise }
 import ./rules/campaign { levels }
 import ./rules/factory { Car, Factory }
 import ./rules/level { Level }
@@ -15,6 +16,8 @@ var history = undo.History<Play>.new()
 
 // The cars that stopped the last move, if it was refused.
 pub var torn: List<Car> = []
+
+pub var hint: Advice? = none
 
 // The loop that the pointer or the focus is on.
 pub var pointed_at: Size? = none
@@ -42,6 +45,7 @@ pub fn point_at(line: Size?) { @pointed_at = line }
 
 pub fn advance(line: Size) {
   if @is_won { return }
+  @hint = none
   before = copy @play
   if try_move(line) { settle(before) } else { @torn = @play.factory.torn_by(line) }
 }
@@ -64,12 +68,15 @@ pub fn start_over() {
   @history.record(before)
 }
 
+pub fn ask_for_hint() { @hint = advise(@level, @play.moves) }
+
 fn load(next: Level) {
   @level = next
   @play = Play { factory: Factory(next.plan) }
   @history.clear()
   @pointed_at = none
   @torn = []
+  @hint = none
   motion.stop()
 }
 
@@ -90,6 +97,7 @@ fn save() {
 // Saves and shows a change to the play.
 fn settle(before: Play) {
   @torn = []
+  @hint = none
   save()
   if @play.follows(before) {
     motion.show_move(before.factory, @play.factory)

@@ -31,7 +31,11 @@ pub view Rail(line: Line, travel: F64, is_lit: Bool) {
     <path class="grip" d={track(line)}/>
     <path class="rail" d={track(line)}/>
     for stop in 0..line.stops.size {
-      <path class="pointer" d="M-6 -9L9 0L-6 9Z" transform={pose_on(line, stop, 0.5).flat()}/>
+      <path
+        class="pointer"
+        d="M-11 -10L13 0L-11 10L-4 0Z"
+        transform={pose_on(line, stop, 0.5).flat()}
+      />
       <circle class="trolley" r="6" transform={pose_on(line, stop, travel).flat()}/>
     }
   </g>

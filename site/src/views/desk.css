@@ -18,6 +18,7 @@
   color: var(--faint);
 }
 
+.remark.helpful { color: var(--caution); }
 .remark.good { color: var(--go); }
 .remark.bad { color: #ff8d85; font-weight: 700; }
 
@@ -42,6 +43,7 @@
 
 .lever:hover { filter: brightness(1.1); }
 .lever:active { translate: 0 5px; box-shadow: 0 1px 0 var(--line-shade); }
+.lever.advised { outline: 3px solid #fff; outline-offset: 3px; }
 .lever:disabled { opacity: 0.4; }
 .lever b { font-size: 1.7rem; font-weight: 900; line-height: 1; }
 

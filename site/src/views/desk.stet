@@ -1,11 +1,14 @@
 // The control desk: a button for each loop, and the ways to take a move back.
 import icons { Icon }
-import ../commentary { remark }
+import ../commentary { hint_remark, remark }
 import ../rules/plan { Deck, line_name }
 import ../shift
 
 pub view Desk() {
-  live status = remark(shift.level, shift.play.factory, shift.torn)
+  live status = match shift.hint {
+    some(advice) => hint_remark(advice, shift.play.moves.size)
+    none => remark(shift.level, shift.play.factory, shift.torn)
+  }
 
   <section class="desk" aria-label="Controls">
     <p class="remark {@status.tone.name}" role="status">{@status.text}</p>
@@ -26,6 +29,9 @@ pub view Desk() {
       <button disabled={shift.play.moves.is_empty()} on.click={shift.start_over()}>
         <Icon name={icons.rotate_ccw}/>"Restart"
       </button>
+      <button disabled={shift.is_won} on.click={shift.ask_for_hint()}>
+        <Icon name={icons.lightbulb}/>"Hint"
+      </button>
     </div>
   </section>
 }
@@ -35,6 +41,7 @@ view Lever(line: Size, deck: Deck) {
 
   <button
     class="plain lever line-{line}"
+    class.advised={shift.hint is some(:advance(advised, _)) and advised == line}
     aria-label="Advance {line_name(line)}"
     disabled={shift.is_won}
     on.click={shift.advance(line)}

@@ -7,7 +7,3 @@
 .zone rect { fill: var(--plate); stroke: var(--mark); stroke-width: 3; }
 .zone path { fill: none; stroke: var(--mark); stroke-width: 5; stroke-linecap: round; stroke-linejoin: round; }
 .zone text { fill: #fff; font-size: 26px; font-weight: 900; text-anchor: middle; }
-
-.stretch { --plate: #ffe07a; --mark: #d6a419; }
-.trap { --plate: #ffb4aa; --mark: #d8392e; }
-.exit { --plate: #12824c; --mark: var(--go); }
