@@ -23,3 +23,8 @@
 .stretch { --plate: #ffe07a; --mark: #d6a419; }
 .trap { --plate: #ffb4aa; --mark: #d8392e; }
 .exit { --plate: #12824c; --mark: var(--go); }
+
+/* On a narrow screen the desk is along the bottom, and a toast mustn't cover it. */
+@media (width < 1150px) {
+  .toasts { --toasts-inset: 3.6rem 0.5rem auto auto; }
+}

@@ -1,4 +1,5 @@
 import icons { Icon }
+import widgets/toasts
 import ./commands
 import ./motion
 import ./shift
@@ -8,8 +9,9 @@ import ./views/help { Help }
 import ./views/level_picker { LevelPicker }
 import ./views/order_sheet { OrderSheet }
 import ./views/result { Result }
+import ./views/showroom { Showroom }
 
-type Overlay = levels | help
+type Overlay = levels | showroom | help
 
 var overlay: Overlay? = none
 
@@ -19,6 +21,7 @@ view Page() {
       <h1>"Body " <span>"Meets"</span> " Engine"</h1>
       <nav>
         <NavButton label="Levels" icon={icons.layout_grid} on.press={@overlay = :levels}/>
+        <NavButton label="Showroom" icon={icons.car_front} on.press={@overlay = :showroom}/>
         <NavButton
           label="How to play"
           icon={icons.circle_question_mark}
@@ -40,9 +43,11 @@ view Page() {
     </main>
     match @overlay {
       some(:levels) => <LevelPicker on.close={@overlay = none}/>
+      some(:showroom) => <Showroom on.close={@overlay = none}/>
       some(:help) => <Help on.close={@overlay = none}/>
       none => {}
     }
+    <toasts.ToastList/>
   </div>
 }
 

@@ -1,6 +1,8 @@
 // What the browser remembers between visits.
 import json { Json }
 import storage
+import ./rules/collection { Collection }
+import ./rules/parts { Model }
 import ./rules/scores { Scores }
 
 // The level that was open, and the moves that had been made in it.
@@ -9,10 +11,14 @@ Bookmark is Json
 
 live scores_slot = storage.slot("body-meets-engine.scores", Scores {})
 live bookmark_slot = storage.slot("body-meets-engine.bookmark", Bookmark {})
+live collection_slot = storage.slot("body-meets-engine.showroom", Collection {})
 
+pub live collection = @collection_slot.value
 pub live scores = @scores_slot.value
 pub live bookmark = @bookmark_slot.value
 
 pub fn record_score(level: Str, moves: Size) { @scores_slot.change(it => it.record(level, moves)) }
+
+pub fn collect(model: Model) { @collection_slot.change(it => it.add(model)) }
 
 pub fn set_bookmark(place: Bookmark) { @bookmark_slot.set(place) }

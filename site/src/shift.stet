@@ -1,5 +1,6 @@
 // The level that's being played, and what the player can do in it.
 import extra/undo
+import widgets/toasts
 import ./motion
 import ./rules/advice { Advice, advise }
 import ./rules/campaign { levels }
@@ -92,6 +93,10 @@ fn try_move(line: Size) -> Bool {
 fn save() {
   saved.set_bookmark(Bookmark { level: @level.name, moves: @play.moves })
   if @is_won { saved.record_score(@level.name, @play.moves.size) }
+  for model in saved.collection.missing_from(@play.factory) {
+    saved.collect(model)
+    toasts.show("New in the showroom: {model.name()}", duration: 3s)
+  }
 }
 
 // Saves and shows a change to the play.
