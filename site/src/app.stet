@@ -21,6 +21,7 @@ view Page() {
       <h1>"Body " <span>"Meets"</span> " Engine"</h1>
       <nav>
         <NavButton label="Levels" icon={icons.layout_grid} on.press={@overlay = :levels}/>
+        <NavButton label="Daily" icon={icons.calendar_days} on.press={shift.begin_daily()}/>
         <NavButton label="Showroom" icon={icons.car_front} on.press={@overlay = :showroom}/>
         <NavButton
           label="How to play"

@@ -20,6 +20,7 @@ test "a slow win earns fewer stars, a better one replaces it, and a worse one do
   }
 
   tab.reload()
+  expect text_of(tab, ".best") == "5"
   tab.click("Levels")
   expect text_of(tab, ".detail") == "3 of 54 stars"
 }
@@ -73,4 +74,19 @@ test "two tabs play their own levels, and keep each other's scores" {
   first.click("Levels")
   expect text_of(first, ".detail") == "6 of 54 stars"
     and text_of(first, ".briefing h2") == "First Date"
+}
+
+test "today's level survives a reload and a second press, and tomorrow's is another" {
+  set_time_limit(120s)
+  tab = open_tab("/")
+  tab.click("Daily")
+  today = text_of(tab, ".briefing h2")
+  expect today.starts_with("Rush Order ")
+  play(tab, "A")
+  tab.reload()
+  tab.click("Daily")
+  expect text_of(tab, ".briefing h2") == today and text_of(tab, ".moves") == "1"
+  wait(24h)
+  tab.click("Daily")
+  expect text_of(tab, ".briefing h2") != today and text_of(tab, ".moves") == "0"
 }

@@ -1,9 +1,11 @@
 // The level that's being played, and what the player can do in it.
+import time
 import extra/undo
 import widgets/toasts
 import ./motion
 import ./rules/advice { Advice, advise }
 import ./rules/campaign { levels }
+import ./rules/daily { daily_level, level_named }
 import ./rules/factory { Car, Factory }
 import ./rules/level { Level }
 import ./saved { Bookmark }
@@ -31,15 +33,22 @@ pub live can_redo = @history.can_redo()
 // Goes back to where the last visit left off, by making its moves again.
 task resume {
   bookmark = copy saved.bookmark
-  load(levels.first_where(level => level.name == bookmark.level) else return)
+  load(level_named(bookmark.level) else return)
   for line in bookmark.moves {
     if line >= @level.plan.lines.size or not try_move(line) { break }
   }
 }
 
+// Choosing the level that's already under way leaves its moves alone.
 pub fn begin(next: Level) {
+  if next.name == @level.name and not @is_won { return }
   load(next)
   save()
+}
+
+pub fn begin_daily() {
+  local_time = Clock.now() + 1m * Window.utc_offset_minutes()
+  begin(daily_level(time.date(local_time)))
 }
 
 pub fn point_at(line: Size?) { @pointed_at = line }

@@ -77,7 +77,7 @@ const apprentice: List<Level> = [
   },
 ]
 
-const mechanic: List<Level> = [
+pub const mechanic: List<Level> = [
   Level {
     name: "The Middleman",
     note: "One belt serves two rails. With a car on each side, a single move drives all three loops.",

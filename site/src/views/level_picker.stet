@@ -12,7 +12,7 @@ pub view LevelPicker(on.close) {
   live earned = levels.sum(level => saved.scores.stars(level))
 
   fn choose(level: Level) {
-    if level.name != shift.level.name or shift.is_won { shift.begin(level) }
+    shift.begin(level)
     on.close()
   }
 

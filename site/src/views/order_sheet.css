@@ -24,11 +24,11 @@
   box-shadow: 0 2px 3px #0006;
 }
 
-dl { display: grid; grid-template-columns: 1fr 1fr; gap: 0; margin: 0 0 0.5rem; }
+dl { display: grid; grid-template-columns: none; grid-auto-flow: column; grid-auto-columns: 1fr; gap: 0; margin: 0 0 0.5rem; }
 dl div { display: block; text-align: center; }
 dt { color: #655f50; font-size: 0.75rem; font-weight: 700; letter-spacing: 0.1em; text-transform: uppercase; }
 dd { margin: 0; font-size: 2.1rem; font-weight: 900; line-height: 1.1; font-variant-numeric: tabular-nums; }
-.par { color: #7d7663; }
+.par, .best { color: #7d7663; }
 
 ul { margin: 0; padding: 0; list-style: none; overflow-y: auto; }
 
@@ -69,7 +69,7 @@ small { color: var(--state); font-weight: 600; }
 @media (width < 800px) {
   .sheet { flex-direction: row; align-items: center; gap: 0.5rem; max-height: none; margin: 0; padding: 0.3rem 0.6rem; box-shadow: none; }
   .sheet::before { display: none; }
-  dl { grid-template-columns: 1fr; margin: 0; }
+  dl { grid-auto-flow: row; margin: 0; }
   dl div { display: flex; align-items: baseline; justify-content: space-between; gap: 0.4rem; }
   dt { font-size: 0.65rem; letter-spacing: 0; }
   dd { min-width: 2ch; font-size: 1.2rem; }

@@ -2,6 +2,7 @@
 import icons { Icon }
 import ../rules/orders { Stage }
 import ../rules/parts { Model, usual_model }
+import ../saved
 import ../shift
 import ./figures { CarPortrait }
 
@@ -10,6 +11,9 @@ pub view OrderSheet() {
     <dl>
       <div><dt>"Moves"</dt><dd class="moves">{shift.play.moves.size}</dd></div>
       <div><dt>"Par"</dt><dd class="par">{shift.level.par}</dd></div>
+      if saved.scores.best.get(shift.level.name) is some(best) {
+        <div><dt>"Best"</dt><dd class="best">{best}</dd></div>
+      }
     </dl>
     <ul aria-label="Orders">
       for i, body in shift.level.plan.bodies key i {

@@ -1,0 +1,59 @@
+// A new level for each date, which is the same for everyone.
+import random { Rng }
+import time { Date }
+import ./campaign { levels, mechanic }
+import ./factory { Factory }
+import ./level { Level }
+import ./parts { Body, usual_engine }
+import ./plan { Plan }
+import ./solver { solve }
+
+const name_prefix = "Rush Order "
+const note = "A new puzzle every day, and the same one for everyone."
+const least_par = 14
+const most_deals = 40
+
+// It borrows the floor of a three-loop level, and deals the parts afresh until the solver finds a
+// deal that can be finished, but not too quickly. Failing that, the parts stay as they were.
+pub fn daily_level(date: Date) -> Level {
+  var rng = random.new(date.day_number())
+  base = mechanic[date.day_number().floor_mod(mechanic.size)]
+  name = "{name_prefix}{date}"
+  for _ in 0..most_deals {
+    plan = deal(base.plan, edit rng)
+    start = Factory(plan)
+    if not start.cars.is_empty() { continue }
+    moves = solve(start, base.orders) else continue
+    if moves.size >= least_par { return Level { name, note, par: moves.size, plan } }
+  }
+
+  Level { ..base, name, note }
+}
+
+// A level of the campaign, or the daily level of any date.
+pub fn level_named(name: Str) -> Level? {
+  if name.strip_prefix(name_prefix) is some(date) { return daily_level(try Date.parse(date)) }
+  levels.first_where(level => level.name == name)
+}
+
+// Moves each part to another carrier of its own loop, and swaps the kinds of car around. So every
+// body can still meet an engine that suits it.
+fn deal(plan: Plan, edit rng: Rng) -> Plan {
+  var kinds: List<Body> = copy Body.all
+  rng.shuffle(edit kinds)
+  var carriers = plan.lines.map(line => List<Size>.filled_by(line.stops.size, i => i))
+  for edit order in carriers { rng.shuffle(edit order) }
+
+  var bodies = copy plan.bodies, engines = copy plan.engines
+  for edit body in bodies {
+    body.kind = kinds[Int(body.kind)]
+    body.seat.carrier = carriers[body.seat.line][body.seat.carrier]
+  }
+
+  for edit engine in engines {
+    engine.kind = usual_engine(kinds[Int(engine.kind)])
+    engine.seat.carrier = carriers[engine.seat.line][engine.seat.carrier]
+  }
+
+  Plan { ..plan, bodies, engines }
+}
