@@ -47,7 +47,9 @@ main {
 @media (width < 800px) {
   .app { height: auto; min-height: 100dvh; }
   .masthead { padding-inline: 0.75rem; }
-  h1 { font-size: 1rem; }
+  h1 { font-size: 0.95rem; white-space: normal; line-height: 1; }
+  nav { gap: 0; }
+  nav button { padding-inline: 0.55rem; }
   main { grid-template: "briefing" auto "sheet" auto "stage" minmax(17rem, 1fr) "desk" auto / minmax(0, 1fr); gap: 0.5rem; padding: 0.75rem; }
   .briefing h2 { font-size: 1.25rem; }
   .stage { margin-inline: -0.7rem; }

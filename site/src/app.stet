@@ -3,6 +3,7 @@ import widgets/toasts
 import ./commands
 import ./motion
 import ./shift
+import ./sound
 import ./views/board { Board }
 import ./views/desk { Desk }
 import ./views/help { Help }
@@ -28,6 +29,14 @@ view Page() {
           icon={icons.circle_question_mark}
           on.press={@overlay = :help}
         />
+        <button
+          class="ghost icon"
+          aria-label="Sound"
+          aria-pressed={sound.is_on}
+          on.click={sound.toggle()}
+        >
+          <Icon name={if sound.is_on { icons.volume_2 } else { icons.volume_x }}/>
+        </button>
       </nav>
     </header>
     <main>

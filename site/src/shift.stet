@@ -2,6 +2,7 @@
 import time
 import extra/undo
 import widgets/toasts
+import ./art/tunes { cues_for }
 import ./motion
 import ./rules/advice { Advice, advise }
 import ./rules/campaign { levels }
@@ -9,6 +10,7 @@ import ./rules/daily { daily_level, level_named }
 import ./rules/factory { Car, Factory }
 import ./rules/level { Level }
 import ./saved { Bookmark }
+import ./sound
 
 // The moves so far, and where they've led.
 pub data Play { factory: Factory, moves: List<Size> = [] }
@@ -57,7 +59,12 @@ pub fn advance(line: Size) {
   if @is_won { return }
   @hint = none
   before = copy @play
-  if try_move(line) { settle(before) } else { @torn = @play.factory.torn_by(line) }
+  if try_move(line) {
+    settle(before)
+  } else {
+    @torn = @play.factory.torn_by(line)
+    sound.play(:jam)
+  }
 }
 
 pub fn step_back() {
@@ -115,6 +122,7 @@ fn settle(before: Play) {
   save()
   if @play.follows(before) {
     motion.show_move(before.factory, @play.factory)
+    for cue in cues_for(before.factory, @play.factory, @level.orders) { sound.play(cue) }
   } else if before.follows(@play) {
     motion.show_undo(@play.factory, before.factory)
   } else {
