@@ -62,6 +62,7 @@ pub view Board() {
 view Handle(line: Size, children: view()) {
   <g
     class="handle line-{line}"
+    role="presentation"
     on.click={shift.advance(line)}
     on.pointerenter={shift.point_at(line)}
     on.pointerleave={shift.point_at(none)}
