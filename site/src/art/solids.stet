@@ -14,6 +14,9 @@ pub type Solid { faces: List<Face>, center: Point, base: F64, paint: Paint }
 const toward_light = Point { x: -0.3, y: 0.42, z: 0.86 }
 const sides_of_a_circle = 10
 
+// A solid that's centered further out than this is stuck on a model's side.
+const middle_half_width = 10.0
+
 // A side view of forward and upward coordinates, given a width.
 pub fn slab(paint: Paint, profile: [(F64, F64)], width: F64, y: F64 = 0.0) -> Solid {
   left = profile.map(((x, z)) => Point { x, y: y - width / 2.0, z })
@@ -82,13 +85,11 @@ fn face(corners: [Point], center: Point) -> Face {
 pub fn facets(solids: [Solid], heading: F64) -> List<Facet> {
   (eye, light) = (toward_camera.turned(-heading), toward_light.turned(-heading))
   var order = List.filled_by(solids.size, i => i)
-  order.sort_by(
-    i => (
-      whole(solids[i].center.y * eye.y.sign()),
-      whole(solids[i].base),
-      whole(solids[i].center.x * eye.x.sign()),
-    )
-  )
+  order.sort_by(i => {
+    (forward, sideways) = (solids[i].center.x * eye.x.sign(), solids[i].center.y * eye.y.sign())
+    flank = if sideways.abs() > middle_half_width { sideways } else { 0.0 }
+    (whole(flank), whole(solids[i].base), whole(forward), whole(sideways))
+  })
 
   var seen = List<Facet>()
   for i in order {
@@ -119,4 +120,11 @@ test "the nearer of two blocks is painted last, whichever way they point" {
   pair = [block(red, (0.0, 5.0), (0.0, 5.0), 8.0), block(gray, (-5.0, 0.0), (0.0, 5.0), 8.0)]
   expect facets(pair, tau / 4.0).last()?.paint.saturation == 90.0
   expect facets(pair, -tau / 4.0).last()?.paint.saturation == 0.0
+}
+
+test "something that stands on a block is painted over it, even toward its far side" {
+  red = Paint { ..gray, saturation: 90.0 }
+  pipe = drum(red, 0.0, (5.0, 9.0), (2.0, 2.0), y: each(-7.0, 7.0))
+  seen = facets([pipe, block(gray, (-9.0, 9.0), (0.0, 5.0), 28.0)], each(0.0, 1.0, 2.0, 4.0))
+  expect seen.last()?.paint.saturation == 90.0
 }
