@@ -6,7 +6,7 @@ import ./parts { Body, Engine, Model, usual_model }
 // special order.
 pub data Orders { specials: List<Model> = [] }
 
-pub type Stage = waiting | on_the_line | delivered | spoiled(Engine)
+pub type Stage = waiting | on_the_line | stuck | delivered | spoiled(Engine)
 
 // Why the orders can no longer all be filled.
 pub type Mishap = misfit(Car) | stranded(Car)
@@ -29,7 +29,7 @@ pub fn Orders.stage(self, factory: Factory, body: Size) -> Stage {
   car = factory.cars.first_where(car => car.body == body) else return :waiting
   model = factory.model_of(car)
   if not @want(model) { return :spoiled(model.engine) }
-  if car.has_left { :delivered } else { :on_the_line }
+  if car.has_left { :delivered } else if is_stranded(factory, car) { :stuck } else { :on_the_line }
 }
 
 pub fn Orders.are_filled(self, factory: Factory) -> Bool {

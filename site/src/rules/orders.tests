@@ -28,5 +28,5 @@ test "a car is stranded if its loops part before an exit" {
   early = after(side_by_side(".L......", "L.......", exits: [(2, 1)]), "A")
   late = after(side_by_side("...L....", "..L.....", exits: [(2, 1)]), "A")
   expect usual.mishap(early) is none
-  expect usual.mishap(late) is some(:stranded(_))
+  expect usual.mishap(late) is some(:stranded(_)) and usual.stage(late, 0) == :stuck
 }

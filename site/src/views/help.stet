@@ -45,7 +45,7 @@ pub view Help(on.close) {
         </li>
         <li>
           <span class="trap"></span>
-          "The loops part with no exit. Moving a car from here would pull it apart, so nothing moves."
+          "A dead end, where the loops part before an exit. If a move would pull a car apart, nothing moves."
         </li>
       </ul>
       <shortcuts.Sheet class="keys wide-only" commands={commands.commands}/>

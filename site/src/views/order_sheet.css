@@ -47,7 +47,7 @@ ul { margin: 0; padding: 0; list-style: none; overflow-y: auto; }
 .special { --state: #8a3fc7; }
 .on-the-line { --state: #946200; }
 .delivered { --state: #12824c; }
-.spoiled { --state: #c92d23; }
+.lost { --state: #c92d23; }
 
 strong { display: block; line-height: 1.2; }
 strong::first-letter { text-transform: uppercase; }

@@ -27,12 +27,14 @@ pub view OrderSheet() {
 }
 
 view Order(model: Model, stage: Stage) {
+  is_lost = stage is :stuck | :spoiled(_)
+
   <li
     class="order"
     class.special={model != usual_model(model.body)}
     class.on-the-line={stage == :on_the_line}
     class.delivered={stage == :delivered}
-    class.spoiled={stage is :spoiled(_)}
+    class.lost={is_lost}
   >
     <CarPortrait model={model}/>
     <div class="words">
@@ -41,12 +43,13 @@ view Order(model: Model, stage: Stage) {
         match stage {
           :waiting => if model == usual_model(model.body) { "Waiting" } else { "Special order" }
           :on_the_line => "On the line"
+          :stuck => "Stuck"
           :delivered => "Delivered"
           :spoiled(engine) => "Got the {engine.label}"
         }
       </small>
     </div>
     if stage == :delivered { <span class="stamp"><Icon name={icons.check}/></span> }
-    if stage is :spoiled(_) { <span class="stamp"><Icon name={icons.x}/></span> }
+    if is_lost { <span class="stamp"><Icon name={icons.x}/></span> }
   </li>
 }
