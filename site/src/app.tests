@@ -1,5 +1,5 @@
 import test_tabs { css, open_tab, wait }
-import ./helpers { play, text_of }
+import ./helpers { open_level, play, text_of }
 import ./rules/helpers as rule_helpers
 
 with test_tabs
@@ -59,4 +59,24 @@ test "the whole campaign can be played through at par" {
 
   tab.click("Choose a level")
   expect text_of(tab, ".detail") == "54 of 54 stars"
+}
+
+test "the busiest level and every dialog fit a small phone, with the desk in reach" {
+  set_time_limit(120s)
+  tab = open_level("Grand Opening")
+  tab.resize(360, 700)
+  expect not tab.overflows_horizontally(css("html"))
+  hint = tab.bounding_box("Hint")
+  expect hint.y + hint.height <= 700.0
+  for dialog in ["Levels", "Showroom", "How to play"] {
+    tab.click(dialog)
+    expect not tab.overflows_horizontally(css("dialog"))
+    tab.click("Close")
+  }
+}
+
+test "no run of clicks and keys breaks the page" {
+  set_time_limit(180s)
+  tab = open_level("The Middleman")
+  tab.run_random_steps(60)
 }

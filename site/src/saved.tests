@@ -90,3 +90,13 @@ test "today's level survives a reload and a second press, and tomorrow's is anot
   tab.click("Daily")
   expect text_of(tab, ".briefing h2") != today and text_of(tab, ".moves") == "0"
 }
+
+test "the game can still be won when the browser has no room to save it" {
+  tab = open_tab("/")
+  tab.set_storage_full(true)
+  play(tab, "AABAA")
+  wait(1s)
+  expect text_of(tab, ".result h2") == "Flawless shift!"
+  tab.click("Next level")
+  expect text_of(tab, ".briefing h2") == "Mind the Tractor"
+}
