@@ -46,3 +46,9 @@ test "a hint says how far to undo when there's no way on" {
   tab.click("Hint")
   expect text_of(tab, ".remark") == "The orders can't be filled from here. Undo 2 moves."
 }
+
+test "a hint goes with an undo" {
+  tab = open_tab("/")
+  for key in ["a", "h", "z"] { tab.press(key) }
+  expect tab.count(css(".advised")) == 0
+}

@@ -100,3 +100,33 @@ test "the game can still be won when the browser has no room to save it" {
   tab.click("Next level")
   expect text_of(tab, ".briefing h2") == "Mind the Tractor"
 }
+
+test "a jam and a hint are left behind with their level, and a reload stays on the new one" {
+  tab = open_level("Level Crossing")
+  play(tab, "AAAA")
+  tab.click("Hint")
+  tab.click("Levels")
+  tab.click(role(:button, "Convoy"))
+  expect text_of(tab, ".remark") == "Advance a loop to move everything on it by one stop."
+  expect tab.count(css(".torn")) == 0
+  tab.reload()
+  expect text_of(tab, ".briefing h2") == "Convoy"
+}
+
+test "choosing the level that has just been won begins it again" {
+  tab = open_tab("/")
+  play(tab, "AABAA")
+  tab.click("Levels")
+  tab.click(role(:button, "First Date"))
+  expect text_of(tab, ".moves") == "0" and text_of(tab, ".best") == "5"
+}
+
+test "the daily level goes by the player's own date" {
+  // The page's clock starts at 09:00 UTC on March 1.
+  (zone, date) = each(("Pacific/Honolulu", "2027-02-28"), ("Asia/Tokyo", "2027-03-01"))
+  tab = open_blank_tab()
+  tab.set_time_zone(zone)
+  tab.visit("/")
+  tab.click("Daily")
+  expect text_of(tab, ".briefing h2") == "Rush Order {date}"
+}

@@ -1,7 +1,30 @@
 import test_tabs { css, open_tab, wait }
+import ../art/camera { Point, standing_at }
 import ../helpers { is_drawn_at, open_level, play, text_of }
 
 with test_tabs
+
+test "the tracks, their arrows and the plates are drawn where the plan has them" {
+  tab = open_level("Level Crossing")
+  expect tab.attribute(css(".rail"), "d")
+    == "M0 100L0 200L0 300L100 300L200 300L300 300L300 200L300 100L200 100L100 100Z"
+  expect tab.attribute(css(".belt"), "d")
+    == "M100 0L100 100L100 200L100 300L200 300L300 300L400 300L400 200L400 100L400 0L300 0L200 0Z"
+  for (mark, transform) in [
+    (".pointer", "translate(0.0 250.0) rotate(90)"),
+    (".pointer", "translate(250.0 100.0) rotate(180)"),
+    (".chevron", "translate(350.0 300.0) rotate(0)"),
+    (".chevron", "translate(400.0 50.0) rotate(-90)"),
+    (".zone.trap", "translate(100 100)"),
+    (".zone.stretch", "translate(100 300)"),
+    (".zone.stretch", "translate(200 300)"),
+    (".zone.exit", "translate(300 300)"),
+  ] {
+    expect tab.count(css("{mark}[transform='{transform}']")) == 1
+  }
+
+  expect tab.count(css(".zone")) == 4
+}
 
 test "clicking a loop's sign or one of its parts advances it" {
   tab = open_tab("/")
@@ -56,6 +79,8 @@ test "a move that would pull a car apart moves nothing, costs nothing, and highl
   expect is_drawn_at(tab, "rocket-powered racer", 1, 1)
     and is_drawn_at(tab, "electric ice-cream van", 2, 3)
   expect tab.attribute(css(".part.torn"), "data-name") == "rocket-powered racer"
+  expect tab.attribute(css(".pin.torn"), "transform")
+    == standing_at(Point { x: 100.0, y: 100.0, z: 135.0 })
 
   tab.click("Undo")
   expect tab.count(css(".torn")) == 0 and text_of(tab, ".moves") == "2"

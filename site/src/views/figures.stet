@@ -31,7 +31,7 @@ pub view MountedEngine(model: Model, heading: F64, fit: F64 = 1.0) {
 }
 
 pub view CarPortrait(model: Model, heading: F64 = brochure_heading) {
-  <svg class="portrait" viewBox="-52 -58 104 82" aria-hidden="true">
+  <svg class="portrait" data-name={model.name()} viewBox="-52 -58 104 82" aria-hidden="true">
     <Shadow heading={heading}/>
     <BodyFigure body={model.body} heading={heading}/>
     <MountedEngine model={model} heading={heading}/>
