@@ -21,8 +21,31 @@ pub type Factory {
   }
   // A loose body is never left above a loose engine.
   claim every body in 0..@plan.bodies.size { is_settled(@plan, @turns, @cars, body) }
+  // Bolts are for good, and a car that has left doesn't come back.
+  claim every method {
+    @cars.size >= old @cars.size and every i, car in old @cars {
+      @cars[i].body == car.body
+        and @cars[i].engine == car.engine
+        and (@cars[i].has_left or not car.has_left)
+    }
+  }
+  // Parts are only bolted where they meet, and a car only leaves from an exit, in one piece.
+  claim every method {
+    every i, car in @cars {
+      if i >= old @cars.size or not (old @cars)[i].has_left {
+        is_whole(@plan, @turns, car) and car.has_left == is_at_exit(@plan, @turns, car)
+      }
+    }
+  }
 
 pub fn Factory.new(take plan: Plan) -> Factory {
+  claim identical(result.plan, Frozen.of(plan)) and result.turns.all(turn => turn == 0)
+
+  // Before the first move too, parts are only bolted where they meet, and only leave from an exit.
+  claim every car in result.cars {
+    is_whole(plan, result.turns, car) and car.has_left == is_at_exit(plan, result.turns, car)
+  }
+
   turns = List<Size>.filled(plan.lines.size, 0)
   var cars = List<Car>()
   bolt_parts(plan, turns, edit cars)
@@ -45,21 +68,6 @@ pub fn Factory.advance(edit self, line: Size) -> Bool {
   claim if result {
     every i, turn in old @turns {
       @turns[i] == if driven.has(i) { @plan.lines[i].stop_after(turn, 1) } else { turn }
-    }
-  }
-
-  // Bolts are for good, and a car that has left doesn't come back.
-  claim @cars.size >= old @cars.size
-  claim every i, car in old @cars {
-    @cars[i].body == car.body
-      and @cars[i].engine == car.engine
-      and (@cars[i].has_left or not car.has_left)
-  }
-
-  // Parts are only bolted where they meet, and a car only leaves from an exit, in one piece.
-  claim every i, car in @cars {
-    if i >= old @cars.size or not (old @cars)[i].has_left {
-      is_whole(@plan, @turns, car) and car.has_left == is_at_exit(@plan, @turns, car)
     }
   }
 
@@ -132,6 +140,9 @@ pub fn Factory.stop_of(self, seat: Seat) -> Size { stop_at(@plan, @turns, seat) 
 pub fn Factory.cell_of(self, seat: Seat) -> Cell { cell_at(@plan, @turns, seat) }
 
 pub fn Factory.model_of(self, car: Car) -> Model {
+  claim result.body == @plan.bodies[car.body].kind
+  claim result.engine == @plan.engines[car.engine].kind
+
   Model { body: @plan.bodies[car.body].kind, engine: @plan.engines[car.engine].kind }
 }
 
@@ -176,16 +187,29 @@ fn stop_at(plan: Plan, turns: [Size], seat: Seat) -> Size {
   plan.lines[seat.line].stop_after(seat.carrier, turns[seat.line])
 }
 
+// The claims above share the next three functions with the code, so each is checked against this.
+spec fn square_under(plan: Plan, turns: [Size], seat: Seat) -> Cell {
+  stops = plan.lines[seat.line].stops
+  stops[(seat.carrier + turns[seat.line]) % stops.size]
+}
+
 fn cell_at(plan: Plan, turns: [Size], seat: Seat) -> Cell {
+  claim result == square_under(plan, turns, seat)
+
   plan.lines[seat.line].stops[stop_at(plan, turns, seat)]
 }
 
 fn is_whole(plan: Plan, turns: [Size], car: Car) -> Bool {
+  spec above = square_under(plan, turns, plan.bodies[car.body].seat)
+  claim result == (above == square_under(plan, turns, plan.engines[car.engine].seat))
+
   cell_at(plan, turns, plan.bodies[car.body].seat)
     == cell_at(plan, turns, plan.engines[car.engine].seat)
 }
 
 fn is_at_exit(plan: Plan, turns: [Size], car: Car) -> Bool {
+  claim result == plan.exits.has(square_under(plan, turns, plan.bodies[car.body].seat))
+
   plan.exits.has(cell_at(plan, turns, plan.bodies[car.body].seat))
 }
 

@@ -46,6 +46,12 @@ test "parts that meet on an exit leave at once" {
   expect factory.advance(0) and factory.cars == [Car { body: 0, engine: 0, has_left: true }]
 }
 
+test "parts that start on one square are bolted, and have only left if it's an exit" {
+  factory = side_by_side("LLL.T...", "L.T.....")
+  expect factory.turns == [0, 0]
+  expect factory.cars == [Car { body: 2, engine: 0 }, Car { body: 3, engine: 1, has_left: true }]
+}
+
 test "a part that has left can't be bolted again" {
   var factory = side_by_side("T..L....", "..L.....")
   for _ in 0..8 { expect factory.advance(0) }

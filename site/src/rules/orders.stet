@@ -14,10 +14,24 @@ pub type Mishap = misfit(Car) | stranded(Car)
 pub fn Orders.model_for(self, body: Body) -> Model {
   claim result.body == body
 
+  // A special order always wins over the usual engine, and nothing else does.
+  claim if @specials.any(model => model.body == body) {
+    @specials.has(result)
+  } else {
+    result.engine.letter == body.letter
+  }
+
   @specials.first_where(model => model.body == body) else usual_model(body)
 }
 
-pub fn Orders.want(self, model: Model) -> Bool { @model_for(model.body) == model }
+pub fn Orders.want(self, model: Model) -> Bool {
+  claim result == (model.engine == @model_for(model.body).engine)
+
+  // Nobody wants a tractor-engined limousine, unless they've asked for one.
+  claim if result and model == Model { body: :limousine, engine: :diesel } { @specials.has(model) }
+
+  @model_for(model.body) == model
+}
 
 // How the order for one of the plan's bodies stands.
 pub fn Orders.stage(self, factory: Factory, body: Size) -> Stage {
