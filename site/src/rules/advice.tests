@@ -1,4 +1,7 @@
+import random
 import ./campaign { levels }
+import ./helpers { solutions }
+import ./plain { opening }
 
 test "following the advice finishes a level at par" {
   level = levels[each(0..7)]
@@ -30,4 +33,39 @@ test "it goes back just as far as it has to" (choices: List<Bool>) {
   kept = moves.size - count
   expect advise(level, moves[..kept]) is some(:advance(_, _))
   expect advise(level, moves[..kept + 1]) == some(:back_up(1))
+}
+
+// How many more moves the plain version of the game needs, after these.
+fn moves_needed(level: Level, moves: [Size]) -> Int? {
+  var floor = opening(level)
+  for line in moves {
+    floor = floor.moved(level, line) else panic("a move was refused")
+  }
+
+  floor.fewest_moves(level)
+}
+
+test "a hint partway through any level agrees with the plain version of the game" (seed: u32) {
+  set_time_limit(120s)
+  var rng = random.new(seed)
+  index = rng.below(levels.size)
+  level = levels[index]
+  solution = solutions[index].bytes.map(letter => Int(letter - 'A'))
+  slips = List.filled_by(rng.below(6), _ => rng.below(level.plan.lines.size))
+  var factory = Factory(level.plan), moves = List<Size>()
+  for line in solution[..rng.below(solution.size + 1)] + slips {
+    if factory.advance(line) { moves.push(line) }
+  }
+
+  match advise(level, moves) {
+    none => expect moves_needed(level, moves) == 0
+    some(:advance(line, moves_left)) => {
+      expect moves_needed(level, moves) == moves_left
+      expect moves_needed(level, moves + [line]) == moves_left - 1
+    }
+    some(:back_up(count)) => {
+      expect moves_needed(level, moves[..moves.size - count]) is not none
+      expect moves_needed(level, moves[..moves.size - count + 1]) is none
+    }
+  }
 }

@@ -1,5 +1,6 @@
 import ./factory { Factory }
 import ./helpers { after, solutions }
+import ./plain { opening }
 import ./plan { Cell, Deck }
 import ./solver { solve }
 
@@ -10,6 +11,7 @@ test "every level can be finished at par, and in no fewer moves" {
   expect solutions[index].size == level.par
   expect level.orders.are_filled(after(Factory(level.plan), solutions[index]))
   expect solve(Factory(level.plan), level.orders)?.size == level.par
+  expect opening(level).fewest_moves(level) == level.par
 }
 
 test "no level starts with a car, or has two loops that collide" {

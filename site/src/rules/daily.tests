@@ -1,3 +1,5 @@
+import ./plain { opening }
+
 fn date_of(text: Str) -> Date { Date.parse(text) else panic("not a date") }
 
 fn check_level(date: Date) {
@@ -12,6 +14,7 @@ fn check_level(date: Date) {
   moves = solve(factory, level.orders) else panic("it can't be finished")
   for line in moves { expect factory.advance(line) }
   expect moves.size == level.par and level.orders.are_filled(factory)
+  expect opening(level).fewest_moves(level) == level.par
 }
 
 test "each day of two months has a fresh level that can be finished at its par" {

@@ -1,0 +1,160 @@
+// A slow, plain version of the game, written from the brief. It shares no code with the factory,
+// the orders or the solver. Parts really go round their loops here, and there's no list of cars: a
+// car is a body and an engine on one square. So it needs a plan whose loops don't collide.
+import random
+import ./campaign { levels }
+import ./factory { Factory }
+import ./helpers { solutions }
+import ./level { Level }
+import ./parts { Body, Engine, Model }
+import ./plan { Cell }
+
+pub type Part = body(Body) | engine(Engine)
+
+// What's at each stop of each loop, and whether a car that nobody ordered has been built.
+pub data Floor { stops: List<List<Part?>>, is_spoiled: Bool = false }
+
+// A car, and where its two parts are, as a loop and a stop.
+pub data Pair { model: Model, cell: Cell, body: (Size, Size), engine: (Size, Size) }
+
+pub fn opening(level: Level) -> Floor {
+  var stops = level.plan.lines.map(line => List<Part?>.filled(line.stops.size, none))
+  for it in level.plan.bodies { stops[it.seat.line][it.seat.carrier] = :body(it.kind) }
+  for it in level.plan.engines { stops[it.seat.line][it.seat.carrier] = :engine(it.kind) }
+  Floor { stops }.cleared(level)
+}
+
+pub fn Floor.pairs(self, level: Level) -> List<Pair> {
+  var found = List<Pair>()
+  for rail, hanging in @stops {
+    for i, above in hanging {
+      some(:body(body)) = above else continue
+      cell = level.plan.lines[rail].stops[i]
+      for belt, riding in @stops {
+        j = level.plan.lines[belt].stops.find(cell) else continue
+        some(:engine(engine)) = riding[j] else continue
+        found.push(Pair { model: Model { body, engine }, cell, body: (rail, i), engine: (belt, j) })
+      }
+    }
+  }
+
+  found
+}
+
+// Which loops go when `line` does.
+fn Floor.moving(self, pairs: [Pair], line: Size) -> List<Bool> {
+  var moving = List.filled_by(@stops.size, other => other == line)
+  for _ in pairs {
+    for pair in pairs {
+      if not moving[pair.body.0] and not moving[pair.engine.0] { continue }
+      moving[pair.body.0] = true
+      moving[pair.engine.0] = true
+    }
+  }
+
+  moving
+}
+
+// The cars that advancing `line` would pull apart.
+pub fn Floor.torn(self, level: Level, line: Size) -> List<Pair> {
+  pairs = @pairs(level)
+  moving = @moving(pairs, line)
+  pairs.filter(it => moving[it.body.0] and ahead(level, it.body) != ahead(level, it.engine))
+}
+
+fn ahead(level: Level, place: (Size, Size)) -> Cell {
+  cells = level.plan.lines[place.0].stops
+  cells[(place.1 + 1) % cells.size]
+}
+
+// It's none if the move is refused.
+pub fn Floor.moved(self, level: Level, line: Size) -> Floor? {
+  if not @torn(level, line).is_empty() { return none }
+  var next = copy self
+  for i, is_moving in @moving(@pairs(level), line) {
+    if not is_moving { continue }
+    last = next.stops[i].remove(next.stops[i].size - 1)
+    next.stops[i].insert(0, last)
+  }
+
+  next.cleared(level)
+}
+
+// Notes any misfit, and takes away the cars that are on exits.
+fn Floor.cleared(take self, level: Level) -> Floor {
+  for pair in @pairs(level) {
+    is_ordered = match level.orders.specials.first_where(it => it.body == pair.model.body) {
+      some(special) => special == pair.model
+      none => pair.model.body.letter == pair.model.engine.letter
+    }
+
+    if not is_ordered { @is_spoiled = true }
+    if level.plan.exits.has(pair.cell) {
+      for (line, stop) in [pair.body, pair.engine] { @stops[line][stop] = none }
+    }
+  }
+
+  self
+}
+
+pub fn Floor.is_won(self) -> Bool {
+  not @is_spoiled and @stops.all(parts => parts.all(part => part is not some(:body(_))))
+}
+
+// Tries every move from every position that has no misfit, a depth at a time.
+pub fn Floor.fewest_moves(self, level: Level) -> Int? {
+  var seen = Set<Floor>(), frontier: List<Floor> = [self], depth = 0
+  while not frontier.is_empty() {
+    if frontier.any(floor => floor.is_won()) { return depth }
+    var further = List<Floor>()
+    for floor in frontier {
+      for line in 0..@stops.size {
+        next = floor.moved(level, line) else continue
+        if not next.is_spoiled and seen.add(next) { further.push(next) }
+      }
+    }
+
+    frontier = further
+    depth += 1
+  }
+
+  none
+}
+
+// The same picture, taken of the real factory.
+fn picture_of(factory: Factory) -> List<List<Part?>> {
+  var stops = factory.plan.lines.map(line => List<Part?>.filled(line.stops.size, none))
+  for i, it in factory.plan.bodies {
+    if factory.cars.any(car => car.has_left and car.body == i) { continue }
+    stops[it.seat.line][factory.stop_of(it.seat)] = :body(it.kind)
+  }
+
+  for i, it in factory.plan.engines {
+    if factory.cars.any(car => car.has_left and car.engine == i) { continue }
+    stops[it.seat.line][factory.stop_of(it.seat)] = :engine(it.kind)
+  }
+
+  stops
+}
+
+// Each run follows a level's solution for a while, so that some get as far as a win.
+test "every level plays as the plain version does" (seed: u32) {
+  set_time_limit(120s)
+  var rng = random.new(seed)
+  for index, level in levels {
+    solution = solutions[index].bytes.map(letter => Int(letter - 'A'))
+    wandering = List.filled_by(30, _ => rng.below(level.plan.lines.size))
+    var factory = Factory(level.plan), floor = opening(level)
+    for line in solution[..rng.below(solution.size + 1)] + wandering {
+      blamed = factory.torn_by(line).map(car => factory.model_of(car))
+      expect blamed == floor.torn(level, line).map(pair => pair.model)
+
+      next = floor.moved(level, line)
+      expect factory.advance(line) == (next is not none)
+      floor = next else continue
+      expect picture_of(factory) == floor.stops
+      expect level.orders.are_filled(factory) == floor.is_won()
+      if floor.is_spoiled { expect level.orders.mishap(factory) is not none }
+    }
+  }
+}
