@@ -91,6 +91,18 @@ test "today's level survives a reload and a second press, and tomorrow's is anot
   expect text_of(tab, ".briefing h2") != today and text_of(tab, ".moves") == "0"
 }
 
+test "the page deals a date the same puzzle as ever, and takes up its saved moves and score" {
+  tab = open_blank_tab()
+  tab.store(:local, "body-meets-engine.scores", `{"best":{"Rush Order 2027-02-12":27}}`)
+  place =
+    `{"level":"Rush Order 2027-02-12","moves":[1,1,0,2,1,0,0,1,2,2,2,1,0,1,1,1,0,0,1,0,0,0,1,1]}`
+  tab.store(:local, "body-meets-engine.bookmark", place)
+  tab.visit("/")
+  expect text_of(tab, ".moves, .par, .best") == "24 | 25 | 27"
+  play(tab, "B")
+  expect text_of(tab, ".remark") == "Every order is filled." and text_of(tab, ".best") == "25"
+}
+
 test "the game can still be won when the browser has no room to save it" {
   tab = open_tab("/")
   tab.set_storage_full(true)

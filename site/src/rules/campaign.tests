@@ -1,5 +1,5 @@
 import ./factory { Factory }
-import ./helpers { after, solutions }
+import ./helpers { after, digest_of, solutions }
 import ./plain { opening }
 import ./plan { Cell, Deck }
 import ./solver { solve }
@@ -29,6 +29,10 @@ test "no level starts with a car, or has two loops that collide" {
 test "names differ, since scores are saved by name" {
   expect Set.of(levels.map(level => level.name)).size == levels.size
 }
+
+// If this fails, players' saved moves and best scores have lost their level, or belong to another
+// puzzle. A changed puzzle needs a new name.
+test "each name keeps its puzzle" { expect digest_of(levels) == "8535ec0fb63c" }
 
 test "nobody orders a tractor-engined limousine" {
   expect levels.all(level => not level.orders.want(Model { body: :limousine, engine: :diesel }))

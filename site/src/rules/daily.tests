@@ -1,3 +1,4 @@
+import ./helpers { cargo_of, digest_of }
 import ./plain { opening }
 
 fn date_of(text: Str) -> Date { Date.parse(text) else panic("not a date") }
@@ -24,6 +25,32 @@ test "each day of two months has a fresh level that can be finished at its par" 
 
 test "so does a day on a clock that's far out" {
   check_level(date_of(each("1969-12-31", "2028-02-29", "9999-12-31")))
+}
+
+// Saved moves and best scores name only the date. So if one of the next two tests fails, players'
+// results now belong to another puzzle: keep the old deal for the dates that have been played.
+test "a date always has the same puzzle, on each of the six floors" {
+  (date, cargo, par) = each(
+    ("2027-01-09", ".B........ TRB..V.... ....TR.V", 20),
+    ("2027-01-10", "......VR.. ...TBRV... ...TB...", 23),
+    ("2027-01-11", "..V...B. B.L.V.R....T .....R.TL.", 20),
+    ("2027-01-12", "..L..VR. RBV.LT....R. .R.....B", 40),
+    ("2027-01-13", "..L...BLR. L..R..BVL..T T.....V...", 21),
+    ("2027-01-14", "....R... .B...V.R .B....V.", 15),
+    ("2027-02-12", ".TV..RV... R...V...LTVB .....B..L.", 25),
+    ("1969-12-31", ".....TBLT. B.RT.L...T.V V..R......", 18),
+    ("2040-02-29", "......T. ...TR..V V......R", 16),
+  )
+  level = daily_level(date_of(date))
+  expect cargo_of(level.plan) == cargo and level.par == par
+}
+
+test "every day of a year keeps its puzzle and its par" {
+  set_time_limit(120s)
+  var year = List<Level>()
+  for date in date_of("2027-01-01").through(date_of("2027-12-31")) { year.push(daily_level(date)) }
+  expect digest_of(year) == "53e3252f26e3"
+  expect year.sum(level => level.par) == 8734
 }
 
 test "a daily level is found again by its name" {

@@ -1,4 +1,7 @@
+import codec
+import sha256
 import ./factory { Factory }
+import ./level { Level }
 import ./plan { Plan, floor, overhead }
 
 // Two square loops that run south together down column 2, to an exit at its foot. The shared
@@ -14,6 +17,31 @@ pub fn after(take factory: Factory, moves: Str) -> Factory {
   }
 
   factory
+}
+
+// What each loop carries before the first move, as a level's author would write it.
+pub fn cargo_of(plan: Plan) -> Text {
+  var loops = plan.lines.map(line => List<Text>.filled(line.stops.size, "."))
+  for it in plan.bodies { loops[it.seat.line][it.seat.carrier] = "{it.kind.letter}" }
+  for it in plan.engines { loops[it.seat.line][it.seat.carrier] = "{it.kind.letter}" }
+  loops.map(letters => letters.join("")).join(" ")
+}
+
+// A short digest of all that saved moves and best scores depend on: the levels' names, floors,
+// parts and orders.
+pub fn digest_of(levels: [Level]) -> Text {
+  var words = List<Text>()
+  for level in levels {
+    words.append([level.name, cargo_of(level.plan)])
+    for line in level.plan.lines {
+      words.append([line.deck.name] + line.stops.map(cell => "{cell.x},{cell.y}"))
+    }
+
+    words.append(level.plan.exits.map(cell => "exit {cell.x},{cell.y}"))
+    words.append(level.plan.bodies.map(it => "{level.orders.model_for(it.kind).engine.letter}"))
+  }
+
+  codec.hex(sha256.sha256(words.join(" "))[..6])
 }
 
 // A shortest way through each level, found by a separate program when the levels were designed.
