@@ -46,7 +46,9 @@ view Page() {
       </hgroup>
       <div class="stage">
         <Board key={shift.level.name}/>
-        if shift.is_won and motion.frame is none { <Result on.browse={@overlay = :levels}/> }
+        if shift.win is some(win) and motion.frame is none {
+          <Result win={win} on.browse={@overlay = :levels}/>
+        }
       </div>
       <OrderSheet/>
       <Desk/>

@@ -25,6 +25,35 @@ test "a slow win earns fewer stars, a better one replaces it, and a worse one do
   expect text_of(tab, ".detail") == "3 of 54 stars"
 }
 
+test "driving out misfits wins nothing and saves no score, even after a reload" {
+  tab = open_level("Mind the Tractor")
+  play(tab, "ABBAAAAAAA")
+  for _ in 0..2 {
+    wait(2s)
+    expect tab.count(css(".part")) == 0 and text_of(tab, ".moves") == "10"
+    expect text_of(tab, ".order small") == "Got the V12 | Got the tractor engine"
+    expect tab.count(css(".result")) == 0 and tab.count(css(".best")) == 0
+    expect not tab.is_disabled("Advance A") and not tab.is_disabled("Hint")
+    expect tab.stored(:local, "body-meets-engine.scores") is none
+    tab.reload()
+  }
+}
+
+test "a score is saved only once the last car has left, and counts just the moves that stand" {
+  tab = open_level("Level Crossing")
+
+  // The fourth move is refused, and two more are undone.
+  play(tab, "AAAA")
+  for step in ["Undo", "Hint", "Undo"] { tab.click(step) }
+  play(tab, "BABAAAAABAAA")
+  wait(2s)
+  expect tab.count(css(".result")) == 0 and tab.stored(:local, "body-meets-engine.scores") is none
+  play(tab, "A")
+  wait(2s)
+  expect text_of(tab, ".result p") == "14 moves. It can't be done in fewer."
+  expect tab.stored(:local, "body-meets-engine.scores") == `{"best":{"Level Crossing":14}}`
+}
+
 test "a little over par earns two stars" {
   tab = open_level("Mind the Tractor")
   play(tab, "BBBBBAAA")

@@ -7,16 +7,13 @@ import ./motion
 import ./rules/advice { Advice, advise }
 import ./rules/campaign { levels }
 import ./rules/daily { daily_level, level_named }
-import ./rules/factory { Car, Factory }
+import ./rules/factory { Car }
 import ./rules/level { Level }
+import ./rules/play { Play }
 import ./saved { Bookmark }
 import ./sound
 
-// The moves so far, and where they've led.
-pub data Play { factory: Factory, moves: List<Size> = [] }
-
-pub var level: Level = levels[0]
-pub var play = Play { factory: Factory(levels[0].plan) }
+pub var play = Play(levels[0])
 var history = undo.History<Play>.new()
 
 // The cars that stopped the last move, if it was refused.
@@ -27,8 +24,10 @@ pub var hint: Advice? = none
 // The loop that the pointer or the focus is on.
 pub var pointed_at: Size? = none
 
+pub live level = @play.level.value
 pub live would_move = @pointed_at.map(line => @play.factory.driven_by(line)) else []
-pub live is_won = @level.orders.are_filled(@play.factory)
+pub live win = @play.win()
+pub live is_won = @win is not none
 pub live can_undo = @history.can_undo()
 pub live can_redo = @history.can_redo()
 
@@ -80,7 +79,7 @@ pub fn step_forward() {
 // This is a step like any other, so that it can be undone.
 pub fn start_over() {
   if @play.moves.is_empty() { return }
-  before = replace(edit @play, Play { factory: Factory(@level.plan) })
+  before = replace(edit @play, Play(@level))
   settle(before)
   @history.record(before)
 }
@@ -88,8 +87,7 @@ pub fn start_over() {
 pub fn ask_for_hint() { @hint = advise(@level, @play.moves) }
 
 fn load(next: Level) {
-  @level = next
-  @play = Play { factory: Factory(next.plan) }
+  @play = Play(next)
   @history.clear()
   @pointed_at = none
   @torn = []
@@ -100,15 +98,14 @@ fn load(next: Level) {
 // Returns false if the factory refuses the move.
 fn try_move(line: Size) -> Bool {
   before = copy @play
-  if not @play.factory.advance(line) { return false }
-  @play.moves.push(line)
+  if not @play.advance(line) { return false }
   @history.record(before)
   true
 }
 
 fn save() {
   saved.set_bookmark(Bookmark { level: @level.name, moves: @play.moves })
-  if @is_won { saved.record_score(@level.name, @play.moves.size) }
+  if @win is some(win) { saved.record_score(win) }
   for model in saved.collection.missing_from(@play.factory) {
     saved.collect(model)
     toasts.show("New in the showroom: {model.name()}", duration: 3s)
@@ -128,9 +125,4 @@ fn settle(before: Play) {
   } else {
     motion.stop()
   }
-}
-
-// Whether this is just one move on from an earlier play.
-fn Play.follows(self, earlier: Play) -> Bool {
-  @moves.size == earlier.moves.size + 1 and @moves[..earlier.moves.size] == earlier.moves
 }

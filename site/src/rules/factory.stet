@@ -79,6 +79,26 @@ pub fn Factory.advance(edit self, line: Size) -> Bool {
   true
 }
 
+// The factory after a move, or none if that's refused.
+pub fn Factory.after(self, line: Size) -> Factory? {
+  claim (result is none) == (line >= @plan.lines.size or @is_jammed(line))
+
+  if line >= @plan.lines.size { return none }
+  var next = copy self
+  if next.advance(line) { next } else { none }
+}
+
+spec fn Factory.is_jammed(self, line: Size) -> Bool {
+  driven = @driven_by(line)
+  any car in @cars { @is_torn(car, driven) }
+}
+
+// The factory after a run of moves, or none if any of them is refused.
+pub spec fn replayed(start: Factory, moves: [Size]) -> Factory? {
+  last = moves.last() else return start
+  (try replayed(start, moves[..moves.size - 1])).after(last)
+}
+
 // The loops that move when `line` does: itself first, and then all that cars connect it to.
 pub fn Factory.driven_by(self, line: Size) -> List<Size> {
   claim result.size > 0 and result[0] == line

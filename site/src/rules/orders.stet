@@ -46,12 +46,17 @@ pub fn Orders.stage(self, factory: Factory, body: Size) -> Stage {
   if car.has_left { :delivered } else if is_stranded(factory, car) { :stuck } else { :on_the_line }
 }
 
-pub fn Orders.are_filled(self, factory: Factory) -> Bool {
-  claim result == every body in 0..factory.plan.bodies.size {
+// Every body has left, in a car that's wanted.
+pub spec fn Orders.are_met(self, factory: Factory) -> Bool {
+  every body in 0..factory.plan.bodies.size {
     any car in factory.cars {
       car.body == body and car.has_left and @want(factory.model_of(car))
     }
   }
+}
+
+pub fn Orders.are_filled(self, factory: Factory) -> Bool {
+  claim result == @are_met(factory)
 
   // Nobody wins with a car that wasn't ordered, or with one that's still in the factory.
   claim if result {

@@ -1,6 +1,7 @@
 // The card that comes up when the last car has left.
 import icons { Icon }
 import ../rules/campaign { level_after }
+import ../rules/play { Win }
 import ../shift
 import ./figures { CarPortrait }
 import ./stars { Stars }
@@ -11,15 +12,16 @@ table headline(stars: Int) -> Str {
   else => "Orders filled"
 }
 
-pub view Result(on.browse) {
-  live moves = shift.play.moves.size
-  live stars = shift.level.stars_for(@moves)
+pub view Result(win: Win, on.browse) {
+  live level = win.play.level.value
+  live moves = win.play.moves.size
+  live stars = @level.stars_for(@moves)
 
   <section class="result" aria-label="Result">
     <div class="parade">
-      for i, body in shift.level.plan.bodies key i {
+      for i, body in @level.plan.bodies key i {
         <span style.animation-delay="{i * 90}ms">
-          <CarPortrait model={shift.level.orders.model_for(body.kind)}/>
+          <CarPortrait model={@level.orders.model_for(body.kind)}/>
         </span>
       }
     </div>
@@ -29,13 +31,13 @@ pub view Result(on.browse) {
       "{@moves} moves. "
       match @stars {
         3 => "It can't be done in fewer."
-        2 => "Three stars take {shift.level.par}."
-        else => "Two stars take {shift.level.two_star_limit()}, and three take {shift.level.par}."
+        2 => "Three stars take {@level.par}."
+        else => "Two stars take {@level.two_star_limit()}, and three take {@level.par}."
       }
     </p>
     <div class="choices">
       <button on.click={shift.start_over()}>"Play again"</button>
-      if level_after(shift.level) is some(next) {
+      if level_after(@level) is some(next) {
         <button class="primary" autofocus on.click={shift.begin(next)}>
           "Next level"<Icon name={icons.arrow_right}/>
         </button>
