@@ -1,6 +1,6 @@
 // The sentence under the factory, which says what matters most just now.
 import ./rules/advice { Advice }
-import ./rules/factory { Car, Factory, lines_of }
+import ./rules/factory { Factory, lines_of }
 import ./rules/level { Level }
 import ./rules/plan { line_name }
 
@@ -8,9 +8,9 @@ pub type Tone = calm | helpful | good | bad
 
 pub data Remark { tone: Tone, text: Text }
 
-// `torn` has the cars that stopped the last move.
-pub fn remark(level: Level, factory: Factory, torn: [Car]) -> Remark {
-  if torn.first() is some(car) {
+// `refused` is the loop whose move has just been refused.
+pub fn remark(level: Level, factory: Factory, refused: Size?) -> Remark {
+  if refused is some(line) and factory.torn_by(line).first() is some(car) {
     name = factory.model_of(car).name()
     return Remark { tone: :bad, text: "Nothing moved: that would pull the {name} apart." }
   }

@@ -7,7 +7,6 @@ import ./motion
 import ./rules/advice { Advice, advise }
 import ./rules/campaign { levels }
 import ./rules/daily { daily_level, level_named }
-import ./rules/factory { Car }
 import ./rules/level { Level }
 import ./rules/play { Play }
 import ./saved { Bookmark }
@@ -16,8 +15,8 @@ import ./sound
 pub var play = Play(levels[0])
 var history = undo.History<Play>.new()
 
-// The cars that stopped the last move, if it was refused.
-pub var torn: List<Car> = []
+// The loop whose move has just been refused.
+pub var refused: Size? = none
 
 pub var hint: Advice? = none
 
@@ -61,7 +60,7 @@ pub fn advance(line: Size) {
   if try_move(line) {
     settle(before)
   } else {
-    @torn = @play.factory.torn_by(line)
+    @refused = line
     sound.play(:jam)
   }
 }
@@ -90,7 +89,7 @@ fn load(next: Level) {
   @play = Play(next)
   @history.clear()
   @pointed_at = none
-  @torn = []
+  @refused = none
   @hint = none
   motion.stop()
 }
@@ -114,7 +113,7 @@ fn save() {
 
 // Saves and shows a change to the play.
 fn settle(before: Play) {
-  @torn = []
+  @refused = none
   @hint = none
   save()
   if @play.follows(before) {

@@ -144,7 +144,7 @@ pub fn Factory.torn_by(self, line: Size) -> List<Car> {
 }
 
 // Whether a car is on the loops that move, at a place where its own two go different ways.
-spec fn Factory.is_torn(self, car: Car, driven: [Size]) -> Bool {
+pub spec fn Factory.is_torn(self, car: Car, driven: [Size]) -> Bool {
   (body, engine) = (@plan.bodies[car.body].seat, @plan.engines[car.engine].seat)
   not car.has_left and driven.has(body.line) and @cell_ahead(body) != @cell_ahead(engine)
 }

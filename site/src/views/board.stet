@@ -2,31 +2,18 @@
 import ../art/layout { belt_height, rail_height, sign_place, view_box }
 import ../art/scene { at_rest }
 import ../motion
-import ../rules/forecast { joinings }
-import ../rules/plan { Cell }
+import ../rules/highlights { is_highlighted }
 import ../shift
 import ./conveyors { Belt, Rail, RailShadow, Sign }
 import ./ground { Slab, Zones }
-import ./markers { Badge, Mark, Ring }
+import ./markers { Badge, Ring }
 import ./part { Part, PartShadow }
 
 live plan = shift.level.plan
 live frame = motion.frame else at_rest(shift.play.factory)
 live sprites = @frame.sprites()
-live torn_seats = shift.torn.map(car => @plan.bodies[car.body].seat)
-live marks = marks_to_show()
-
-fn marks_to_show() -> List<(Cell, Mark)> {
-  factory = shift.play.factory
-  var found = @torn_seats.map(seat => (factory.cell_of(seat), Mark.torn))
-  if shift.pointed_at is some(line) and motion.frame is none {
-    for joining in joinings(factory, shift.level.orders, line) {
-      found.push((joining.cell, if joining.is_sound { Mark.sound } else { Mark.unsound }))
-    }
-  }
-
-  found
-}
+live previewed = if motion.frame is none { shift.pointed_at } else { none }
+live marks = highlights.marks(shift.play.factory, shift.level.orders, shift.refused, @previewed)
 
 pub view Board() {
   <svg class="board" viewBox={view_box(@plan)} role="img" aria-label="The factory floor">
@@ -45,7 +32,10 @@ pub view Board() {
     for sprite in @sprites if sprite.load is not :engine(_) { <PartShadow sprite={sprite}/> }
     for sprite in @sprites {
       <Handle line={sprite.seat.line}>
-        <Part sprite={sprite} is_torn={@torn_seats.has(sprite.seat)}/>
+        <Part
+          sprite={sprite}
+          is_torn={is_highlighted(shift.play.factory, shift.refused, sprite.seat)}
+        />
       </Handle>
     }
     for i, line in @plan.lines if line.deck == :overhead key i {

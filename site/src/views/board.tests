@@ -85,3 +85,24 @@ test "a move that would pull a car apart moves nothing, costs nothing, and highl
   tab.click("Undo")
   expect tab.count(css(".torn")) == 0 and text_of(tab, ".moves") == "2"
 }
+
+test "two cars that one move would bolt are both foreseen" {
+  tab = open_level("Spare Part")
+  play(tab, "BA")
+  wait(1s)
+  expect tab.count(css(".pin")) == 2 and tab.count(css(".ring")) == 2
+}
+
+test "a jammed car stays highlighted while another loop's move is foreseen" {
+  tab = open_level("The Knot")
+  play(tab, "BCCA")
+  wait(1s)
+  tab.hover("Advance C")
+  expect tab.count(css(".part.torn")) == 1 and text_of(tab, ".moves") == "3"
+  expect tab.count(css(".pin.torn")) == 1 and tab.count(css(".pin")) == 2
+  expect tab.count(css(".ring.torn")) == 1 and tab.count(css(".ring")) == 2
+
+  // A move that goes through ends the highlight, though the car is still stuck.
+  play(tab, "C")
+  expect tab.count(css(".torn")) == 0 and text_of(tab, ".moves") == "4"
+}

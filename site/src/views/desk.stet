@@ -7,7 +7,7 @@ import ../shift
 pub view Desk() {
   live status = match shift.hint {
     some(advice) => hint_remark(advice, shift.play.moves.size)
-    none => remark(shift.level, shift.play.factory, shift.torn)
+    none => remark(shift.level, shift.play.factory, shift.refused)
   }
 
   <section class="desk" aria-label="Controls">

@@ -1,9 +1,8 @@
 // Badges that float over a square: where a move would bolt a car, and where one has jammed.
 import ../art/camera { lying_at, standing_at }
 import ../art/layout { belt_height, center_of }
+import ../rules/highlights { Mark }
 import ../rules/plan { Cell }
-
-pub type Mark = sound | unsound | torn
 
 const badge_height = 135.0
 
