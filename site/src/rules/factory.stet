@@ -204,6 +204,8 @@ spec fn is_settled(plan: Plan, turns: [Size], cars: [Car], body: Size) -> Bool {
 }
 
 fn stop_at(plan: Plan, turns: [Size], seat: Seat) -> Size {
+  claim result == (seat.carrier + turns[seat.line]) % plan.lines[seat.line].stops.size
+
   plan.lines[seat.line].stop_after(seat.carrier, turns[seat.line])
 }
 

@@ -4,6 +4,7 @@ import ./plan { Plan }
 
 // `par` is the fewest moves that fill the orders.
 pub data Level { key name: Text, note: Text, par: Size, plan: Plan, orders: Orders = Orders {} }
+  where plan.is_tidy()
 
 pub type Stars = Int where 1 <= it <= 3
 

@@ -1,6 +1,9 @@
 // What the customers have ordered, and how far the factory has got with it.
 import ./factory { Car, Factory }
 import ./parts { Body, Engine, Model, usual_model }
+import ./plan { way_out_extends }
+
+part proofs/orders
 
 // Every body in the factory is on order. It's wanted with its usual engine, unless its kind has a
 // special order.
@@ -72,6 +75,8 @@ pub fn Orders.are_filled(self, factory: Factory) -> Bool {
 
 // The oldest car that was a mistake.
 pub fn Orders.mishap(self, factory: Factory) -> Mishap? {
+  claim if factory.plan.is_tidy() { (result is none) == @is_on_course(factory) }
+
   for car in factory.cars {
     if not @want(factory.model_of(car)) { return :misfit(car) }
     if is_stranded(factory, car) { return :stranded(car) }
@@ -83,7 +88,21 @@ pub fn Orders.mishap(self, factory: Factory) -> Mishap? {
 // Whether a car's loops part before they bring it to an exit. Loops only go forward, so such a car
 // can never leave.
 pub fn is_stranded(factory: Factory, car: Car) -> Bool {
+  claim if factory.plan.is_tidy() and factory.cars.has(car) {
+    result == not can_leave(factory, car)
+  }
+
   if car.has_left { return false }
   (body, engine) = (factory.plan.bodies[car.body].seat, factory.plan.engines[car.engine].seat)
   not factory.plan.leads_to_exit(body.line, engine.line, factory.cell_of(body))
+}
+
+// Every car so far is wanted, and has left or has a way out.
+pub spec fn Orders.is_on_course(self, factory: Factory) -> Bool {
+  every car in factory.cars { @want(factory.model_of(car)) and can_leave(factory, car) }
+}
+
+spec fn can_leave(factory: Factory, car: Car) -> Bool {
+  (body, engine) = (factory.plan.bodies[car.body].seat, factory.plan.engines[car.engine].seat)
+  car.has_left or factory.plan.has_way_out(body.line, engine.line, factory.stop_of(body))
 }

@@ -2,6 +2,8 @@
 // before the first move.
 import ./parts { Body, Engine }
 
+part proofs/plan
+
 // A square of the floor. x grows to the east and y to the south.
 pub data Cell { x: Int, y: Int }
 
@@ -32,6 +34,24 @@ fn is_seat(lines: [Line], seat: Seat, deck: Deck) -> Bool {
     and seat.carrier < lines[seat.line].stops.size
 }
 
+// No two stops of one deck are on the same square, and no two parts share a carrier. The factory's
+// rules hold without this, but looking ahead relies on it.
+pub fn Plan.is_tidy(self) -> Bool {
+  every a, one in @lines {
+    every b, other in @lines {
+      one.deck != other.deck or every i, cell in one.stops {
+        every j, other_cell in other.stops { cell != other_cell or (a == b and i == j) }
+      }
+    }
+  }
+    and every a, one in @bodies {
+      every b, other in @bodies { one.seat != other.seat or a == b }
+    }
+    and every a, one in @engines {
+      every b, other in @engines { one.seat != other.seat or a == b }
+    }
+}
+
 // The number of the stop that's `steps` further round the loop.
 pub fn Line.stop_after(self, stop: Size, steps: Size) -> Size {
   require stop < @stops.size and steps < @stops.size
@@ -52,8 +72,29 @@ pub fn line_name(line: Size) -> Text { "{Char(u8('A' + line))}" }
 
 // Whether two loops stay together from a square that they share until they come to an exit.
 pub fn Plan.leads_to_exit(self, rail: Size, belt: Size, from: Cell) -> Bool {
+  require rail < @lines.size and belt < @lines.size
+  claim if @is_tidy() {
+    every stop, start in @lines[rail].stops {
+      start != from or result == @has_way_out(rail, belt, stop)
+    }
+  }
+
   var cell = from
-  for _ in @lines[rail].stops {
+  for steps in 0..@lines[rail].stops.size {
+    invariant if @is_tidy() and steps < @lines[rail].stops.size {
+      every stop, start in @lines[rail].stops {
+        start != from
+          or (cell == @lines[rail].cell_at(stop, steps) and @stay_together(rail, belt, stop, steps))
+      }
+    }
+
+    invariant if @is_tidy() {
+      every stop, start in @lines[rail].stops {
+        start != from
+          or every earlier in 0..steps { not @exits.has(@lines[rail].cell_at(stop, earlier)) }
+      }
+    }
+
     if @exits.has(cell) { return true }
     ahead = @lines[rail].cell_after(cell)
     if ahead != @lines[belt].cell_after(cell) { return false }
@@ -61,6 +102,25 @@ pub fn Plan.leads_to_exit(self, rail: Size, belt: Size, from: Cell) -> Bool {
   }
 
   false
+}
+
+// Whether a car at one of the rail's stops could be driven to an exit, in less than a lap.
+pub spec fn Plan.has_way_out(self, rail: Size, belt: Size, stop: Size) -> Bool {
+  any steps in 0..@lines[rail].stops.size {
+    @exits.has(@lines[rail].cell_at(stop, steps)) and @stay_together(rail, belt, stop, steps)
+  }
+}
+
+pub spec fn Plan.stay_together(self, rail: Size, belt: Size, stop: Size, steps: Size) -> Bool {
+  every step in 0..steps {
+    @lines[belt].goes(@lines[rail].cell_at(stop, step), @lines[rail].cell_at(stop, step + 1))
+  }
+}
+
+pub spec fn Line.cell_at(self, stop: Size, steps: Size) -> Cell { @stops[@stop_after(stop, steps)] }
+
+pub spec fn Line.goes(self, from: Cell, to: Cell) -> Bool {
+  any stop, cell in @stops { cell == from and @cell_at(stop, 1) == to }
 }
 
 // What becomes of a car that's bolted on a square where a rail runs over a belt.
@@ -163,4 +223,14 @@ test "a crossing is a trap, and so is the rest of a stretch after its exit" {
   ]
   zones = Plan(sketches, [(2, 3)]).zones().map(((cell, zone)) => "{cell.x},{cell.y} {zone.name}")
   expect zones == ["1,3 stretch", "2,3 exit", "3,3 trap", "1,1 trap"]
+}
+
+test "a plan isn't tidy if one deck uses a square twice, or a carrier has two parts" {
+  rail = overhead(0, 0, "ESWN", "LT..")
+  plan = Plan([rail, floor(0, 0, "ESWN", "..LT")], [])
+  expect plan.is_tidy()
+  expect not Plan([rail, overhead(1, 1, "ESWN", "....")], []).is_tidy()
+  expect not Plan([floor(0, 0, "ESWNWNES", "........")], []).is_tidy()
+  expect not Plan { ..plan, bodies: plan.bodies + plan.bodies[..1] }.is_tidy()
+  expect not Plan { ..plan, engines: plan.engines + plan.engines[1..] }.is_tidy()
 }
