@@ -88,7 +88,7 @@ pub fn Factory.after(self, line: Size) -> Factory? {
   if next.advance(line) { next } else { none }
 }
 
-spec fn Factory.is_jammed(self, line: Size) -> Bool {
+pub spec fn Factory.is_jammed(self, line: Size) -> Bool {
   driven = @driven_by(line)
   any car in @cars { @is_torn(car, driven) }
 }

@@ -1,6 +1,7 @@
 // Finds the fewest moves that fill the orders, for hints and for par.
 import ./factory { Factory }
 import ./orders { Orders }
+import ./position { fingerprint }
 
 // A position that the search has reached, by advancing `line` from the one at `parent`.
 type Visit { factory: Factory, parent: Size, line: Size }
@@ -23,22 +24,6 @@ pub fn solve(start: Factory, orders: Orders) -> List<Size>? {
   }
 
   none
-}
-
-// Two positions have the same future if their loops have turned as far and the same parts are
-// loose, joined and gone. The order in which the cars were built makes no difference.
-fn fingerprint(factory: Factory) -> Int {
-  plan = factory.plan
-  var turns = 0, bodies = 0, engines = 0, gone = 0
-  for line, turn in factory.turns { turns = turns * plan.lines[line].stops.size + turn }
-  for car in factory.cars {
-    bodies |= 1 << car.body
-    engines |= 1 << car.engine
-    if car.has_left { gone |= 1 << car.body }
-  }
-
-  (body_sets, engine_sets) = (1 << plan.bodies.size, 1 << plan.engines.size)
-  ((turns * body_sets + bodies) * body_sets + gone) * engine_sets + engines
 }
 
 fn path_to(visits: [Visit], last: Size) -> List<Size> {
