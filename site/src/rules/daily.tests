@@ -27,6 +27,16 @@ test "so does a day on a clock that's far out" {
   check_level(date_of(each("1969-12-31", "2028-02-29", "9999-12-31")))
 }
 
+test "so do the days whose par the solver once set too high" {
+  check_level(date_of(each("2088-05-03", "2096-02-10", "2103-12-31")))
+}
+
+test "a day with no good deal gets the campaign's puzzle and par, under its own name" {
+  level = daily_level(date_of("2028-11-03"))
+  expect level.name == "Rush Order 2028-11-03" and mechanic.any(base => base.plan == level.plan)
+  expect opening(level).fewest_moves(level) == level.par
+}
+
 // Saved moves and best scores name only the date. So if one of the next two tests fails, players'
 // results now belong to another puzzle: keep the old deal for the dates that have been played.
 test "a date always has the same puzzle, on each of the six floors" {

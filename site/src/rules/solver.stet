@@ -15,9 +15,13 @@ pub fn solve(start: Factory, orders: Orders) -> List<Size>? {
   while current < visits.size {
     if orders.are_filled(visits[current].factory) { return path_to(visits, current) }
     for line in 0..start.plan.lines.size {
-      var factory = copy visits[current].factory
-      if not factory.advance(line) or not seen.add(fingerprint(factory)) { continue }
-      if orders.mishap(factory) is none { visits.push(Visit { factory, parent: current, line }) }
+      factory = visits[current].factory.after(line) else continue
+      print = fingerprint(factory)
+
+      // A lost position mustn't count as seen, since a sound one can have the same fingerprint.
+      if seen.has(print) or orders.mishap(factory) is not none { continue }
+      seen.add(print)
+      visits.push(Visit { factory, parent: current, line })
     }
 
     current += 1

@@ -1,5 +1,6 @@
 import ./factory { Car }
 import ./helpers { after, side_by_side }
+import ./plan { Plan, floor, overhead }
 
 const usual = Orders {}
 
@@ -61,4 +62,25 @@ test "it moves the wrong engine out of the way first" {
 test "there's nothing to do once the orders are filled, and no way on from a misfit" {
   expect solve(after(side_by_side(".L......", "L......."), "AAA"), usual) == some([])
   expect solve(after(side_by_side(".L......", "T...L..."), "A"), usual) is none
+}
+
+// On these floors one move can send two misfits out, each with the other's engine. That leaves the
+// same parts gone as two sound cars would.
+test "a lost position doesn't hide a sound one that looks the same" {
+  (rail, belt, exits, fewest) = each(
+    (
+      overhead(0, 0, "SSEENNWW", "....R.RT"),
+      floor(0, 1, "SEEENWWW", "..R..T.R"),
+      [(0, 2), (1, 2), (2, 2), (2, 1)],
+      9,
+    ),
+    (
+      overhead(0, 0, "SEEENWWW", "LR..RT.."),
+      floor(1, 0, "ESWN", "RRLT"),
+      [(1, 1), (2, 1), (2, 0), (1, 0)],
+      7,
+    ),
+  )
+  start = Factory(Plan([rail, belt], exits))
+  expect fewest_moves(start) == fewest and solve(start, usual)?.size == fewest
 }
