@@ -1,5 +1,6 @@
 // When two factories are as good as the same, so that a search needs to look at only one of them.
 import ./factory { Car, Factory }
+import ./orders { Orders }
 
 part proofs/position
 

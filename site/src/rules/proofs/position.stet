@@ -1,10 +1,5 @@
 part of position
 
-pub proof fn one_fingerprint_means_alike(print: Fingerprint, a: Factory, b: Factory) {
-  require identical(a.plan, b.plan) and print.describes(a) and print.describes(b)
-  claim are_alike(a, b)
-}
-
 // Alike factories have the same future: a move that goes through in one does in the other, and they
 // are alike after it too.
 pub proof fn alike_after_a_move(a: Factory, b: Factory, line: Size) {
@@ -79,7 +74,7 @@ proof fn loop_is_driven_too(a: Factory, b: Factory, line: Size, later: Size) {
   }
 }
 
-pub proof fn same_cars_built(a: Factory, b: Factory, line: Size, next: Factory, other: Factory) {
+proof fn same_cars_built(a: Factory, b: Factory, line: Size, next: Factory, other: Factory) {
   require a.plan.is_tidy() and are_alike(a, b) and next.turns == other.turns
   require a.after(line) is some(x) and identical(x, next)
   require b.after(line) is some(y) and identical(y, other)
@@ -111,5 +106,26 @@ pub proof fn same_cars_built(a: Factory, b: Factory, line: Size, next: Factory, 
       prove next.cell_of(next.plan.bodies[car.body].seat)
         == next.cell_of(next.plan.engines[car.engine].seat)
     }
+  }
+}
+
+pub proof fn met_if_alike(orders: Orders, a: Factory, b: Factory) {
+  require are_alike(a, b) and orders.are_met(a) and orders.is_on_course(b)
+  claim orders.are_met(b)
+
+  prove every body in 0..a.plan.bodies.size { has_gone(a.cars, body) and has_gone(b.cars, body) }
+}
+
+pub proof fn on_course_if_alike(orders: Orders, a: Factory, b: Factory, line: Size) {
+  require a.plan.is_tidy() and are_alike(a, b) and orders.is_on_course(b)
+  require a.after(line) is some(end) and orders.is_on_course(end)
+  claim if b.after(line) is some(next) { orders.is_on_course(next) }
+
+  some(end) = a.after(line) else return
+  some(next) = b.after(line) else return
+  alike_after_a_move(a, b, line)
+  same_cars_built(b, a, line, next, end)
+  prove every i, car in next.cars {
+    (i < b.cars.size and b.cars[i].has_left and b.cars[i] == car) or end.cars.has(car)
   }
 }
