@@ -6,7 +6,7 @@ import ./factory { Factory }
 import ./level { Level }
 import ./parts { Body, usual_engine }
 import ./plan { Plan }
-import ./solver { solve }
+import ./solver { is_finish, solve, takes_at_least }
 
 const name_prefix = "Rush Order "
 const note = "A new puzzle every day, and the same one for everyone."
@@ -16,6 +16,10 @@ const most_deals = 40
 // It borrows the floor of a three-loop level, and deals the parts afresh until the solver finds a
 // deal that can be finished, but not too quickly. Failing that, the parts stay as they were.
 pub fn daily_level(date: Date) -> Level {
+  claim has_true_par(result) or any base in mechanic {
+    result.plan == base.plan and result.orders == base.orders and result.par == base.par
+  }
+
   var rng = random.new(date.day_number())
   base = mechanic[date.day_number().floor_mod(mechanic.size)]
   name = "{name_prefix}{date}"
@@ -24,10 +28,18 @@ pub fn daily_level(date: Date) -> Level {
     start = Factory(plan)
     if not start.cars.is_empty() { continue }
     moves = solve(start, base.orders) else continue
-    if moves.size >= least_par { return Level { name, note, par: moves.size, plan } }
+    if moves.size >= least_par { return Level { ..base, name, note, par: moves.size, plan } }
   }
 
   Level { ..base, name, note }
+}
+
+// It can be finished in par, and in no fewer moves.
+spec fn has_true_par(level: Level) -> Bool {
+  start = Factory(level.plan)
+  takes_at_least(start, level.orders, level.par) and any moves: List<Size> {
+    moves.size == level.par and is_finish(start, level.orders, moves)
+  }
 }
 
 // A level of the campaign, or the daily level of any date.
