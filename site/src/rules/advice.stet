@@ -25,7 +25,6 @@ pub fn advise(level: Level, moves: [Size]) -> Advice? {
   if solve(factory, level.orders) is some(rest) { return :advance(try rest.first(), rest.size) }
 
   first_lost = find_first_lost(earlier, level.orders)
-  prove is_lost_after(start, level.orders, moves[..first_lost])
   prove first_lost > 0 or is_lost(start, level.orders)
   prove first_lost == 0 or not is_lost_after(start, level.orders, moves[..first_lost - 1])
   :back_up(moves.size + 1 - first_lost)
@@ -40,8 +39,10 @@ fn find_first_lost(positions: [Factory], orders: Orders) -> Size {
   var low = 0, high = positions.size
   while low < high {
     invariant 0 <= low <= high <= positions.size
-    invariant low == 0 or not is_lost(positions[low - 1], orders)
-    invariant high == positions.size or is_lost(positions[high], orders)
+
+    // The one just below the range can be finished, and the one just above it can't.
+    invariant (low == 0 or not is_lost(positions[low - 1], orders))
+      and (high == positions.size or is_lost(positions[high], orders))
 
     middle = (low + high) / 2
     if solve(positions[middle], orders) is none { high = middle } else { low = middle + 1 }

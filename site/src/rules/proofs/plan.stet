@@ -20,6 +20,5 @@ pub proof fn way_out_extends(plan: Plan, rail: Size, belt: Size, stop: Size) {
     prove steps + 1 < line.stops.size
     prove every step in 1..steps + 2 { line.cell_at(stop, step) == line.cell_at(next, step - 1) }
     prove plan.stay_together(rail, belt, stop, steps + 1)
-    prove plan.exits.has(line.cell_at(stop, steps + 1))
   }
 }

@@ -125,7 +125,4 @@ pub proof fn on_course_if_alike(orders: Orders, a: Factory, b: Factory, line: Si
   some(next) = b.after(line) else return
   alike_after_a_move(a, b, line)
   same_cars_built(b, a, line, next, end)
-  prove every i, car in next.cars {
-    (i < b.cars.size and b.cars[i].has_left and b.cars[i] == car) or end.cars.has(car)
-  }
 }

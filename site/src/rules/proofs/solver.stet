@@ -68,11 +68,6 @@ proof fn seen_means_visited(
   require print.describes(factory)
     and every visit in visits { identical(visit.factory.plan, factory.plan) }
   claim if seen.has(print) { is_visited(visits, factory, visits[current].moves.size + 1) }
-
-  prove every visit in visits { visit.moves.size <= visits[current].moves.size + 1 }
-  prove every visit in visits {
-    if print.describes(visit.factory) { are_alike(factory, visit.factory) }
-  }
 }
 
 proof fn lost_after_a_mishap(start: Factory, orders: Orders) {
@@ -90,15 +85,12 @@ proof fn stays_off_course(start: Factory, orders: Orders, moves: [Size]) {
     not orders.is_on_course(end) and not orders.are_met(end)
   }
 
-  some(end) = replayed(start, moves) else return
   if moves.last() is some(line) {
     stays_off_course(start, orders, moves[..moves.size - 1])
     if replayed(start, moves[..moves.size - 1]) is some(before) {
       mishaps_are_final(orders, before, line)
     }
   }
-
-  mishaps_are_final(orders, end, 0)
 }
 
 // A finish can't be shorter than the current visit's moves, and there's none if the search has run
@@ -167,16 +159,11 @@ proof fn search_keeps_up(
       is_visited(visits, end, moves.size)
     }
   } by {
-    prove line < visit.factory.plan.lines.size
     prove is_followed(orders, visits, i, line)
     alike_after_a_move(before, visit.factory, line)
     prove visit.factory.after(line) is not none
     if visit.factory.after(line) is some(next) {
       on_course_if_alike(orders, before, visit.factory, line)
-      prove is_visited(visits, next, moves.size)
-      prove every other in visits {
-        if are_alike(next, other.factory) { are_alike(end, other.factory) }
-      }
     }
   }
 }
