@@ -83,6 +83,14 @@ pub fn Factory.advance(edit self, line: Size) -> Bool {
 pub fn Factory.after(self, line: Size) -> Factory? {
   claim (result is none) == (line >= @plan.lines.size or @is_jammed(line))
 
+  // It's one move of that loop, and no more.
+  claim if result is some(next) {
+    every i, turn in @turns {
+      next.turns[i]
+        == if @driven_by(line).has(i) { @plan.lines[i].stop_after(turn, 1) } else { turn }
+    }
+  }
+
   if line >= @plan.lines.size { return none }
   var next = copy self
   if next.advance(line) { next } else { none }

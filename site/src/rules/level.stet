@@ -12,6 +12,9 @@ pub type Stars = Int where 1 <= it <= 3
 pub fn Level.two_star_limit(self) -> Int { @par + (@par + 1) / 2 }
 
 pub fn Level.stars_for(self, moves: Size) -> Stars {
+  claim (result == 3) == (moves <= @par)
+  claim (result >= 2) == (2 * moves <= 3 * @par + 1)
+
   if moves <= @par { 3 } else if moves <= @two_star_limit() { 2 } else { 1 }
 }
 
