@@ -52,3 +52,15 @@ test "a hint goes with an undo" {
   for key in ["a", "h", "z"] { tab.press(key) }
   expect tab.count(css(".advised")) == 0
 }
+
+test "a hint gives way to the news of a jam" {
+  tab = open_level("Level Crossing")
+  for key in ["a", "a", "a", "h", "a"] { tab.press(key) }
+  expect text_of(tab, ".remark") == "Nothing moved: that would pull the rocket-powered racer apart."
+}
+
+test "each of four loops has its own key" {
+  tab = open_level("Wedding Season")
+  for key in "ddddcdbdccbcccdadabab".chars { tab.press("{key}") }
+  expect text_of(tab, ".moves") == "21" and text_of(tab, ".remark") == "Every order is filled."
+}

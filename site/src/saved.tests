@@ -59,6 +59,9 @@ test "a little over par earns two stars" {
   play(tab, "BBBBBAAA")
   wait(1s)
   expect text_of(tab, ".result p") == "8 moves. Three stars take 7."
+  expect text_of(tab, ".result h2") == "Good work!" and tab.count(css(".result .earned")) == 2
+  tab.click("Levels")
+  expect text_of(tab, ".detail") == "2 of 54 stars" and tab.count(css(".tile .earned")) == 2
 }
 
 test "a reload comes back to the same move, which can still be undone" {
@@ -85,6 +88,7 @@ test "choosing the open level keeps its moves, and choosing another starts afres
 test "a damaged bookmark is followed only as far as it makes sense" {
   (stored, level, moves) = each(
     (`{"level":"Convoy","moves":[1,7,1]}`, "Convoy", "1"),
+    (`{"level":"The Knot","moves":[1,2,2,0,2]}`, "The Knot", "3"),
     (`{"level":"Gone","moves":[1]}`, "First Date", "0"),
     (`{"level":`, "First Date", "0"),
   )

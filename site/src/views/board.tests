@@ -26,6 +26,22 @@ test "the tracks, their arrows and the plates are drawn where the plan has them"
   expect tab.count(css(".zone")) == 4
 }
 
+test "each part is drawn as what it is, on its own square" {
+  tab = open_level("Level Crossing")
+  for (name, x, y) in [
+    ("ice-cream van body", 0, 2),
+    ("tractor body", 2, 3),
+    ("racer body", 3, 2),
+    ("rocket", 1, 0),
+    ("battery", 1, 3),
+    ("tractor engine", 3, 0),
+  ] {
+    expect is_drawn_at(tab, name, x, y)
+  }
+
+  expect tab.count(css(".part")) == 6
+}
+
 test "clicking a loop's sign or one of its parts advances it" {
   tab = open_tab("/")
   tab.click(css(".line-0 .sign"))
@@ -60,9 +76,10 @@ test "a misfit is foreseen, bolted all the same, and spoils its order" {
   expect text_of(tab, ".order small") == "Waiting | Got the tractor engine"
 }
 
-test "a sound car is foreseen too" {
+test "a sound car is foreseen too, once the loops have stopped" {
   tab = open_tab("/")
   play(tab, "BA")
+  expect tab.count(css(".pin")) == 0
   wait(1s)
   expect tab.count(css(".pin.sound")) == 1 and tab.count(css(".pin.unsound")) == 0
 }
@@ -84,6 +101,13 @@ test "a move that would pull a car apart moves nothing, costs nothing, and highl
 
   tab.click("Undo")
   expect tab.count(css(".torn")) == 0 and text_of(tab, ".moves") == "2"
+}
+
+test "a special order's car is foreseen as sound" {
+  tab = open_level("The Customer Is Right")
+  play(tab, "ABBBBBBBBBAB")
+  wait(1s)
+  expect tab.count(css(".pin.sound")) == 2 and tab.count(css(".pin.unsound")) == 0
 }
 
 test "two cars that one move would bolt are both foreseen" {
