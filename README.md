@@ -32,38 +32,70 @@ Where [the brief](SPEC.md) is silent, the game goes like this.
 - Parts that meet on an exit are bolted, and leave at once.
 - Par is the fewest moves possible, and earns three stars. Half as many again earns two.
 - A refused move, an undone move and a hint all cost nothing, and no level is locked.
-- The daily level goes by the player's own date. Sound is off until it's switched on.
+- The daily level goes by the player's own date. On about one day in 750 no deal is good enough, and
+  it repeats a puzzle of the campaign.
+- Sound is off until it's switched on.
 
 ## What's proved
 
-These hold for any floor plan and any run of moves. They're about calls that return: it isn't proved
-that the code never panics.
+The proofs are about calls that return: it isn't proved that the code never panics, or that a search
+ends. They stop at site/src/rules, so that the page calls these functions and draws their answers is
+only tested.
+
+These hold for any floor plan and any run of moves, from the opening position on.
 
 - Each part stays the same number of stops ahead of every other on its loop.
 - No body gets two engines, no engine gets two bodies, and no move unbolts a car.
 - Parts are bolted only where they meet, and a loose body is never left above a loose engine.
 - A move advances the chosen loop, and just those that cars connect it to, by exactly one stop.
 - No car is pulled apart. A move is refused exactly when it would carry a car whose loops go
-  different ways, and then nothing changes. The cars that are blamed are exactly those.
+  different ways, and then nothing changes. The cars to highlight are exactly those, however many.
 - A car leaves when it reaches an exit, and nowhere else.
-- The orders are filled exactly when every body has left in a car that's wanted. Looking up which
-  engine an order wants is only tested.
-- Recording a result never loses a best score or makes one worse. Saving it is only tested.
+- The orders are filled exactly when every body has left in a car that's wanted. That's its special
+  order if it has one, and otherwise its usual engine.
+- The showroom is offered exactly the cars that have left and that it lacks.
+
+These hold for any level, and any other floor that's *tidy*: no two stops of one deck are on the
+same square, and no two parts share a carrier.
+
+- A play's factory is its level's own, after just the moves that are counted.
+- A play is a win exactly when its orders are filled. The result card and recording a score both
+  need a win, so neither can be had with a misfit or an undelivered car.
+- Recording a win keeps the lower of its moves and that level's best, and changes no other score.
+- Three stars take par or fewer, and two take half as many again, rounded up.
+- A car is called stuck exactly when its loops don't carry it to an exit, and it then never leaves.
+- The solver's moves fill the orders, and no fewer do. If it finds none, there are none.
+- A hint's move begins a shortest finish, of the length that it gives. If it says to undo, there's no
+  finish from here. Undoing that many is then enough, and one fewer isn't, provided that the level
+  can be finished at all.
+- A daily level can be finished at its par and in no fewer moves, or else it's a level of the
+  campaign, with that level's par.
+
+## What's checked at run time
+
+- That the floor is tidy, whenever a level is made and on every call of the solver.
+- That each part's seat is on a loop of the right deck, whenever a floor plan is made.
 
 ## What's only tested
 
-- The solver, and so par, the hints and the daily level. It's compared with a plain search on small
-  factories, and with a separately found solution to each of the eighteen levels.
-- Turning a level's sketch into a floor plan, and telling ahead of time that a car is stuck.
-- Everything on the page: the drawing and the highlight, animation, undo, stars, keys, the showroom
-  and saved progress. One test plays the whole campaign through the buttons.
+- The par that's written in each of the eighteen levels. It's compared with the solver, with a known
+  solution, and with a plain version of the game that shares no code with the rules. Moves, wins,
+  hints and daily pars are compared with that version too.
+- That a name or a date always gets the same puzzle, which saved moves and scores rely on. The
+  eighteen levels, every day of 2027 and two far dates are pinned.
+- Turning a level's sketch into a floor plan, the colored squares, and the preview of a move.
+- Everything on the page: the drawing, animation, undo, keys, the showroom and saved progress. One
+  test plays the whole campaign through the buttons. A best score that's read back is taken on trust.
+- Drawing the highlight. None of the eighteen levels can jam two cars at once, so the page is tested
+  with one jammed car and with two marks, and two jammed cars are tested only in the rules.
 - Which sounds go with which move. No test listens to them.
 
 ## The code
 
 In site/src, rules/ has the game with no vars or views, and rules/factory.stet is the place to start.
-art/ works out the drawing and the tunes, views/ has the SVG and HTML, and shift.stet holds the level
-that's being played.
+Its longer proofs are in rules/proofs/, and the plain version is rules/plain.tests. art/ works out
+the drawing and the tunes, views/ has the SVG and HTML, and shift.stet holds the level that's being
+played.
 
 It uses Stet's look, icons, dialog, toasts, shortcuts and extra/undo. Three parts that might have
 fitted were left:
