@@ -61,7 +61,7 @@ pub fn solve(start: Factory, orders: Orders) -> List<Size>? {
 
       factory = visits[current].factory.after(line) else continue
       print = fingerprint(factory)
-      proof seen_means_visited(visits, current, seen, factory, print)
+      proof seen_means_visited(start, orders, visits, current, seen, factory, print)
 
       // A lost position mustn't count as seen, since a sound one can have the same fingerprint.
       if seen.has(print) or orders.mishap(factory) is not none { continue }

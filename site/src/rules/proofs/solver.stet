@@ -58,6 +58,8 @@ spec fn is_visited(visits: [Visit], factory: Factory, within: Int) -> Bool {
 }
 
 proof fn seen_means_visited(
+  start: Factory,
+  orders: Orders,
   visits: [Visit],
   current: Size,
   seen: Set<Fingerprint>,
@@ -65,8 +67,8 @@ proof fn seen_means_visited(
   print: Fingerprint,
 ) {
   require current < visits.size and is_breadth_first(visits, current) and are_visited(seen, visits)
-  require print.describes(factory)
-    and every visit in visits { identical(visit.factory.plan, factory.plan) }
+  require are_reached(start, orders, visits)
+  require print.describes(factory) and identical(factory.plan, start.plan)
   claim if seen.has(print) { is_visited(visits, factory, visits[current].moves.size + 1) }
 }
 
