@@ -64,3 +64,16 @@ test "each of four loops has its own key" {
   for key in "ddddcdbdccbcccdadabab".chars { tab.press("{key}") }
   expect text_of(tab, ".moves") == "21" and text_of(tab, ".remark") == "Every order is filled."
 }
+
+test "a hint's undos can all be made, however long the play" {
+  set_time_limit(120s)
+  tab = open_level("Mind the Tractor")
+  play(tab, "ABB")
+  for _ in 0..1010 { tab.press("a") }
+  tab.press("h")
+  expect text_of(tab, ".remark") == "The orders can't be filled from here. Undo 1,011 moves."
+  for _ in 0..1011 { tab.press("z") }
+  expect text_of(tab, ".moves") == "2"
+  tab.press("h")
+  expect text_of(tab, ".remark").starts_with("Advance A.")
+}
