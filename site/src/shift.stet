@@ -1,6 +1,5 @@
 // The level that's being played, and what the player can do in it.
 import time
-import extra/undo
 import widgets/toasts
 import ./art/tunes { cues_for }
 import ./motion
@@ -9,11 +8,11 @@ import ./rules/campaign { levels }
 import ./rules/daily { daily_level, level_named }
 import ./rules/level { Level }
 import ./rules/play { Play }
+import ./rules/timeline { Timeline }
 import ./saved { Bookmark }
 import ./sound
 
-pub var play = Play(levels[0])
-var history = undo.History<Play>.new()
+var timeline = Timeline(levels[0])
 
 // The loop whose move has just been refused.
 pub var refused: Size? = none
@@ -23,19 +22,20 @@ pub var hint: Advice? = none
 // The loop that the pointer or the focus is on.
 pub var pointed_at: Size? = none
 
+pub live play = @timeline.play
 pub live level = @play.level.value
 pub live would_move = @pointed_at.map(line => @play.factory.driven_by(line)) else []
 pub live win = @play.win()
 pub live is_won = @win is not none
-pub live can_undo = @history.can_undo()
-pub live can_redo = @history.can_redo()
+pub live can_undo = @timeline.can_undo()
+pub live can_redo = @timeline.can_redo()
 
 // Goes back to where the last visit left off, by making its moves again.
 task resume {
   bookmark = copy saved.bookmark
   load(level_named(bookmark.level) else return)
   for line in bookmark.moves {
-    if line >= @level.plan.lines.size or not try_move(line) { break }
+    if line >= @level.plan.lines.size or not @timeline.advance(line) { break }
   }
 }
 
@@ -57,7 +57,7 @@ pub fn advance(line: Size) {
   if @is_won { return }
   @hint = none
   before = copy @play
-  if try_move(line) {
+  if @timeline.advance(line) {
     settle(before)
   } else {
     @refused = line
@@ -67,39 +67,28 @@ pub fn advance(line: Size) {
 
 pub fn step_back() {
   before = copy @play
-  if @history.undo(edit @play) { settle(before) }
+  if @timeline.undo() { settle(before) }
 }
 
 pub fn step_forward() {
   before = copy @play
-  if @history.redo(edit @play) { settle(before) }
+  if @timeline.redo() { settle(before) }
 }
 
 // This is a step like any other, so that it can be undone.
 pub fn start_over() {
-  if @play.moves.is_empty() { return }
-  before = replace(edit @play, Play(@level))
-  settle(before)
-  @history.record(before)
+  before = copy @play
+  if @timeline.restart() { settle(before) }
 }
 
 pub fn ask_for_hint() { @hint = advise(@level, @play.moves) }
 
 fn load(next: Level) {
-  @play = Play(next)
-  @history.clear()
+  @timeline = Timeline(next)
   @pointed_at = none
   @refused = none
   @hint = none
   motion.stop()
-}
-
-// Returns false if the factory refuses the move.
-fn try_move(line: Size) -> Bool {
-  before = copy @play
-  if not @play.advance(line) { return false }
-  @history.record(before)
-  true
 }
 
 fn save() {
