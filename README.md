@@ -59,6 +59,7 @@ These hold for any level, and any other floor that's *tidy*: no two stops of one
 same square, and no two parts share a carrier.
 
 - A play's factory is its level's own, after just the moves that are counted.
+- Undo takes back just the last move, however long the play, and never changes the level.
 - A play is a win exactly when its orders are filled. The result card and recording a score both
   need a win, so neither can be had with a misfit or an undelivered car.
 - Recording a win keeps the lower of its moves and that level's best, and changes no other score.
@@ -75,6 +76,7 @@ same square, and no two parts share a carrier.
 
 - That the floor is tidy, whenever a level is made and on every call of the solver.
 - That each part's seat is on a loop of the right deck, whenever a floor plan is made.
+- That no move is refused when Undo, Redo or a hint makes it again.
 
 ## What's only tested
 
@@ -83,6 +85,7 @@ same square, and no two parts share a carrier.
   hints and daily pars are compared with that version too.
 - That a name or a date always gets the same puzzle, which saved moves and scores rely on. The
   eighteen levels, every day of 2027 and two far dates are pinned.
+- Redo, and undoing a restart. They're compared with a history that keeps a copy of every step.
 - Turning a level's sketch into a floor plan, the colored squares, and the preview of a move.
 - Everything on the page: the drawing, animation, undo, keys, the showroom and saved progress. One
   test plays the whole campaign through the buttons. A best score that's read back is taken on trust.
@@ -97,9 +100,10 @@ Its longer proofs are in rules/proofs/, and the plain version is rules/plain.tes
 the drawing and the tunes, views/ has the SVG and HTML, and shift.stet holds the level that's being
 played.
 
-It uses Stet's look, icons, dialog, toasts, shortcuts and extra/undo. Three parts that might have
-fitted were left:
+It uses Stet's look, icons, dialog, toasts and shortcuts. Four parts that might have fitted were left:
 
+- extra/undo, since it keeps a whole copy of the play for each step. So it has to forget old steps,
+  which a hint may ask to undo, or else take memory by the square of the moves.
 - extra/zoomable, since the whole floor always fits the window, and a tap on it is a move.
 - tooltips, since a part needs only its name, which SVG's own `<title>` gives.
 - tabs, since the three chapters are easier to browse as one list.

@@ -34,6 +34,21 @@ pub fn Play.advance(edit self, line: Size) -> Bool {
   true
 }
 
+// Loops only go forward, so this makes the other moves again from the start.
+pub fn Play.without_last_move(self) -> Play {
+  require not @moves.is_empty()
+  claim identical(result.level, @level) and result.moves == @moves[..@moves.size - 1]
+
+  var earlier = Play(copy @level.value)
+  for made, line in @moves[..@moves.size - 1] {
+    invariant identical(earlier.level, @level) and earlier.moves == @moves[..made]
+
+    if not earlier.advance(line) { panic("these moves were all made once") }
+  }
+
+  earlier
+}
+
 // Whether this is just one move on from an earlier play.
 pub fn Play.follows(self, earlier: Play) -> Bool {
   @moves.size == earlier.moves.size + 1 and @moves[..earlier.moves.size] == earlier.moves
