@@ -85,6 +85,37 @@ test "choosing the open level keeps its moves, and choosing another starts afres
   expect text_of(tab, ".moves") == "0" and tab.is_disabled("Undo") and tab.count(css(".part")) == 13
 }
 
+test "a look at the daily level loses no moves, of its own or of the level that was open" {
+  set_time_limit(120s)
+  tab = open_level("Convoy")
+  play(tab, "BBBBAA")
+  tab.click("Daily")
+  play(tab, "A")
+  if each(false, true) { tab.reload() }
+  tab.click("Levels")
+  tab.click(role(:button, "Convoy"))
+  expect text_of(tab, ".moves") == "6"
+  tab.click("Undo")
+  play(tab, "AAAAA")
+  expect text_of(tab, ".remark") == "Every order is filled." and text_of(tab, ".best") == "10"
+  tab.click("Daily")
+  expect text_of(tab, ".moves") == "1"
+}
+
+test "two tabs keep each other's unfinished moves" {
+  (first, second) = (open_level("Convoy"), open_level("Spare Part"))
+  for _ in 0..3 {
+    play(first, "B")
+    play(second, "BA")
+  }
+
+  first.reload()
+  expect text_of(first, ".briefing h2") == "Spare Part" and text_of(first, ".moves") == "6"
+  first.click("Levels")
+  first.click(role(:button, "Convoy"))
+  expect text_of(first, ".moves") == "3"
+}
+
 test "a damaged bookmark is followed only as far as it makes sense" {
   (stored, level, moves) = each(
     (`{"level":"Convoy","moves":[1,7,1]}`, "Convoy", "1"),
