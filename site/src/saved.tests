@@ -116,6 +116,38 @@ test "two tabs keep each other's unfinished moves" {
   expect text_of(first, ".moves") == "3"
 }
 
+type Choice = Int where 0 <= it <= 2
+type Step = choose(Choice) | advance | undo | reload
+type Visit = List<Step> where it.size <= 15
+
+// None of these levels can jam, or be won in so few moves.
+test "each level keeps its own moves, whatever is opened in between" (steps: Visit) {
+  set_time_limit(120s)
+  names = ["Spare Part", "Two-Way Street", "Double Dealer"]
+  tab = open_level(names[0])
+  var moves = [0, 0, 0], open = 0
+  for step in steps {
+    match step {
+      :choose(next) => {
+        tab.click("Levels")
+        tab.click(role(:button, names[next]))
+        open = next
+      }
+      :advance => {
+        tab.press("a")
+        moves[open] += 1
+      }
+      :undo => {
+        tab.press("z")
+        moves[open] = max(moves[open] - 1, 0)
+      }
+      :reload => tab.reload()
+    }
+
+    expect text_of(tab, ".briefing h2, .moves") == "{names[open]} | {moves[open]}"
+  }
+}
+
 test "a damaged bookmark is followed only as far as it makes sense" {
   (stored, level, moves) = each(
     (`{"level":"Convoy","moves":[1,7,1]}`, "Convoy", "1"),

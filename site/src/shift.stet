@@ -9,7 +9,7 @@ import ./rules/daily { daily_level, level_named }
 import ./rules/level { Level }
 import ./rules/play { Play }
 import ./rules/timeline { Timeline }
-import ./saved { Bookmark }
+import ./saved
 import ./sound
 
 var timeline = Timeline(levels[0])
@@ -34,7 +34,7 @@ pub live can_redo = @timeline.can_redo()
 task resume {
   bookmark = copy saved.bookmark
   load(level_named(bookmark.level) else return)
-  for line in bookmark.moves {
+  for line in bookmark.moves_in(bookmark.level) {
     if line >= @level.plan.lines.size or not @timeline.advance(line) { break }
   }
 }
@@ -92,7 +92,7 @@ fn load(next: Level) {
 }
 
 fn save() {
-  saved.set_bookmark(Bookmark { level: @level.name, moves: @play.moves })
+  saved.record_moves(@play)
   if @win is some(win) { saved.record_score(win) }
   for model in saved.collection.missing_from(@play.factory) {
     saved.collect(model)
