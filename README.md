@@ -5,7 +5,7 @@ stops above an engine is bolted to it. Build every ordered car in few moves, wit
 tractor-engined limousine.
 
 There are eighteen levels, a daily puzzle, and a showroom for all 25 cars, misfits included.
-Progress is saved in the browser.
+Progress is saved in the browser, and an unfinished level goes on from where it was left.
 
 To advance a loop, press its button, click it, or press its letter. Pointing at it first shows which
 loops would move and what would be bolted. Z undoes, Y redoes, R restarts and H gives a hint.
@@ -34,6 +34,8 @@ Where [the brief](SPEC.md) is silent, the game goes like this.
 - A refused move, an undone move and a hint all cost nothing, and no level is locked.
 - The daily level goes by the player's own date. On about one day in 750 no deal is good enough, and
   it repeats a puzzle of the campaign.
+- Each level keeps one set of moves. If two tabs play the same level, the later move's tab wins.
+  Redo, and undoing a restart, last only until the page is reloaded or the level is left.
 - Sound is off until it's switched on.
 
 ## What's proved
@@ -63,6 +65,7 @@ same square, and no two parts share a carrier.
 - A play is a win exactly when its orders are filled. The result card and recording a score both
   need a win, so neither can be had with a misfit or an undelivered car.
 - Recording a win keeps the lower of its moves and that level's best, and changes no other score.
+- Saving a play's moves keeps just those for its level, and changes no other level's.
 - Three stars take par or fewer, and two take half as many again, rounded up.
 - A car is called stuck exactly when its loops don't carry it to an exit, and it then never leaves.
 - The solver's moves fill the orders, and no fewer do. If it finds none, there are none.

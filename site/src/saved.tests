@@ -1,3 +1,4 @@
+import random
 import test_tabs { css, open_blank_tab, open_tab, role, wait }
 import ./helpers { open_level, play, text_of }
 
@@ -74,7 +75,7 @@ test "a reload comes back to the same move, which can still be undone" {
   expect text_of(tab, ".moves") == "3"
 }
 
-test "choosing the open level keeps its moves, and choosing another starts afresh" {
+test "choosing the open level keeps its moves, and one that's new starts afresh" {
   tab = open_tab("/")
   play(tab, "AA")
   tab.click("Levels")
@@ -116,22 +117,21 @@ test "two tabs keep each other's unfinished moves" {
   expect text_of(first, ".moves") == "3"
 }
 
-type Choice = Int where 0 <= it <= 2
-type Step = choose(Choice) | advance | undo | reload
-type Visit = List<Step> where it.size <= 15
+type Step = choose | advance | undo | reload
 
-// None of these levels can jam, or be won in so few moves.
-test "each level keeps its own moves, whatever is opened in between" (steps: Visit) {
+// None of these levels can jam, or be won by loop A alone.
+test "each level keeps its own moves, whatever is opened in between" {
   set_time_limit(120s)
   names = ["Spare Part", "Two-Way Street", "Double Dealer"]
   tab = open_level(names[0])
   var moves = [0, 0, 0], open = 0
-  for step in steps {
-    match step {
-      :choose(next) => {
+  var rng = random.new(each(0..4))
+  for _ in 0..60 {
+    match Step.all[rng.below(Step.all.size)] {
+      :choose => {
+        open = rng.below(names.size)
         tab.click("Levels")
-        tab.click(role(:button, names[next]))
-        open = next
+        tab.click(role(:button, names[open]))
       }
       :advance => {
         tab.press("a")
@@ -209,6 +209,19 @@ test "the game can still be won when the browser has no room to save it" {
   expect text_of(tab, ".briefing h2") == "Mind the Tractor"
 }
 
+test "a level that's left while the browser has no room keeps its moves for that visit" {
+  tab = open_level("Convoy")
+  play(tab, "B")
+  tab.set_storage_full(true)
+  play(tab, "BB")
+  for name in ["First Date", "Convoy"] {
+    tab.click("Levels")
+    tab.click(role(:button, name))
+  }
+
+  expect text_of(tab, ".moves") == "3"
+}
+
 test "a jam and a hint are left behind with their level, and a reload stays on the new one" {
   tab = open_level("Level Crossing")
   play(tab, "AAAA")
@@ -221,9 +234,14 @@ test "a jam and a hint are left behind with their level, and a reload stays on t
   expect text_of(tab, ".briefing h2") == "Convoy"
 }
 
-test "choosing the level that has just been won begins it again" {
+test "choosing a level that has been won begins it again" {
   tab = open_tab("/")
   play(tab, "AABAA")
+  if each(false, true) {
+    wait(1s)
+    tab.click("Next level")
+  }
+
   tab.click("Levels")
   tab.click(role(:button, "First Date"))
   expect text_of(tab, ".moves") == "0" and text_of(tab, ".best") == "5"

@@ -30,19 +30,14 @@ pub live is_won = @win is not none
 pub live can_undo = @timeline.can_undo()
 pub live can_redo = @timeline.can_redo()
 
-// Goes back to where the last visit left off, by making its moves again.
-task resume {
-  bookmark = copy saved.bookmark
-  load(level_named(bookmark.level) else return)
-  for line in bookmark.moves_in(bookmark.level) {
-    if line >= @level.plan.lines.size or not @timeline.advance(line) { break }
-  }
-}
+// Goes back to where the last visit left off.
+task resume { take_up(level_named(saved.bookmark.level) else return) }
 
-// Choosing the level that's already under way leaves its moves alone.
+// A level goes on from where it was left, unless it was won.
 pub fn begin(next: Level) {
   if next.name == @level.name and not @is_won { return }
-  load(next)
+  take_up(next)
+  if @is_won { load(next) }
   save()
 }
 
@@ -82,6 +77,14 @@ pub fn start_over() {
 }
 
 pub fn ask_for_hint() { @hint = advise(@level, @play.moves) }
+
+// Opens a level, and makes its saved moves again for as far as they make sense.
+fn take_up(next: Level) {
+  load(next)
+  for line in saved.bookmark.moves_in(next.name) {
+    if line >= next.plan.lines.size or not @timeline.advance(line) { break }
+  }
+}
 
 fn load(next: Level) {
   @timeline = Timeline(next)

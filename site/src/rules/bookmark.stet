@@ -1,9 +1,14 @@
-// Where the player has got to.
+// Where the player has got to in each level.
 import json { Json }
 import ./play { Play }
 
-// The level that was last open, and the moves that had been made in it.
-pub type Bookmark { pub readonly level: Text = "", moves: List<Size> = [] }
+pub type Bookmark {
+  // The level that was last open, and the moves that had been made in it.
+  pub readonly level: Text = "",
+  moves: List<Size> = [],
+  // The moves in each level as they were when it was left, by its name.
+  left: Map<Text, List<Size>> = Map(),
+}
 
 pub Bookmark is Json
 
@@ -11,7 +16,7 @@ pub fn Bookmark.new() -> Bookmark { Bookmark {} }
 
 // It's empty for a level that hasn't been played.
 pub fn Bookmark.moves_in(self, level: Str) -> List<Size> {
-  if level == @level { @moves } else { [] }
+  if level == @level { @moves } else { @left.get(level) else [] }
 }
 
 pub fn Bookmark.record(edit self, play: Play) {
@@ -22,6 +27,8 @@ pub fn Bookmark.record(edit self, play: Play) {
     other == play.level.name or @moves_in(other) == old @moves_in(other)
   }
 
+  // A level that was only looked at takes no room.
+  if @level != play.level.name and @moves != (@left.get(@level) else []) { @left[@level] = @moves }
   @level = play.level.name
   @moves = play.moves
 }
