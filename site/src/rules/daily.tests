@@ -31,10 +31,8 @@ test "so do the days whose par the solver once set too high" {
   check_level(date_of(each("2088-05-03", "2096-02-10", "2103-12-31")))
 }
 
-test "a day with no good deal gets the campaign's puzzle and par, under its own name" {
-  level = daily_level(date_of("2028-11-03"))
-  expect level.name == "Rush Order 2028-11-03" and mechanic.any(base => base.plan == level.plan)
-  expect opening(level).fewest_moves(level) == level.par
+test "so do the days that take more than forty deals" {
+  check_level(date_of(each("2028-11-03", "2029-07-07", "2039-11-10")))
 }
 
 // Saved moves and best scores name only the date. So if one of the next two tests fails, players'
