@@ -16,9 +16,13 @@ const most_deals = 40
 // It borrows the floor of a three-loop level, and deals the parts afresh until the solver finds a
 // deal that can be finished, but not too quickly. Failing that, the parts stay as they were.
 pub fn daily_level(date: Date) -> Level {
-  claim has_true_par(result) or any base in mechanic {
-    result.plan == base.plan and result.orders == base.orders and result.par == base.par
-  }
+  claim has_true_par(result) and result.par >= least_par
+
+  // Nobody is offered a puzzle from the campaign as new.
+  claim every known in levels { result.plan != known.plan }
+
+  // Moves and scores are saved by name, so a day mustn't go by another level's.
+  claim result.name == "{name_prefix}{date}"
 
   var rng = random.new(date.day_number())
   base = mechanic[date.day_number().floor_mod(mechanic.size)]
