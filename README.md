@@ -32,8 +32,7 @@ Where [the brief](SPEC.md) is silent, the game goes like this.
 - Parts that meet on an exit are bolted, and leave at once.
 - Par is the fewest moves possible, and earns three stars. Half as many again earns two.
 - A refused move, an undone move and a hint all cost nothing, and no level is locked.
-- The daily level goes by the player's own date. On about one day in 750 no deal is good enough, and
-  it repeats a puzzle of the campaign.
+- The daily level goes by the player's own date.
 - Each level keeps one set of moves. If two tabs play the same level, the later move's tab wins.
   Redo, and undoing a restart, last only until the page is reloaded or the level is left.
 - Sound is off until it's switched on.
@@ -72,13 +71,14 @@ same square, and no two parts share a carrier.
 - A hint's move begins a shortest finish, of the length that it gives. If it says to undo, there's no
   finish from here. Undoing that many is then enough, and one fewer isn't, provided that the level
   can be finished at all.
-- A daily level can be finished at its par and in no fewer moves, or else it's a level of the
-  campaign, with that level's par.
+- A daily level can be finished at its par and in no fewer moves. It's named for its date, and it
+  differs from every level of the campaign.
 
 ## What's checked at run time
 
 - That the floor is tidy, whenever a level is made and on every call of the solver.
 - That each part's seat is on a loop of the right deck, whenever a floor plan is made.
+- That a good deal turns up for the daily level, within a thousand tries.
 - That no move is refused when Undo, Redo or a hint makes it again.
 
 ## What's only tested
@@ -87,7 +87,7 @@ same square, and no two parts share a carrier.
   solution, and with a plain version of the game that shares no code with the rules. Moves, wins,
   hints and daily pars are compared with that version too.
 - That a name or a date always gets the same puzzle, which saved moves and scores rely on. The
-  eighteen levels, every day of 2027 and two far dates are pinned.
+  eighteen levels, every day of 2027 and three far dates are pinned.
 - Redo, and undoing a restart. They're compared with a history that keeps a copy of every step.
 - Turning a level's sketch into a floor plan, the colored squares, and the preview of a move.
 - Everything on the page: the drawing, animation, undo, keys, the showroom and saved progress. One

@@ -11,10 +11,12 @@ import ./solver { is_finish, solve, takes_at_least }
 const name_prefix = "Rush Order "
 const note = "A new puzzle every day, and the same one for everyone."
 const least_par = 14
-const most_deals = 40
+
+// On the hardest floor about one deal in nine is good, so only a floor with none gets this far.
+const most_deals = 1000
 
 // It borrows the floor of a three-loop level, and deals the parts afresh until the solver finds a
-// deal that can be finished, but not too quickly. Failing that, the parts stay as they were.
+// deal that can be finished, but not too quickly.
 pub fn daily_level(date: Date) -> Level {
   claim has_true_par(result) and result.par >= least_par
 
@@ -30,12 +32,12 @@ pub fn daily_level(date: Date) -> Level {
   for _ in 0..most_deals {
     plan = deal(base.plan, edit rng)
     start = Factory(plan)
-    if not start.cars.is_empty() { continue }
+    if not start.cars.is_empty() or levels.any(known => known.plan == plan) { continue }
     moves = solve(start, base.orders) else continue
     if moves.size >= least_par { return Level { ..base, name, note, par: moves.size, plan } }
   }
 
-  Level { ..base, name, note }
+  panic("every floor of the second chapter has good deals")
 }
 
 // It can be finished in par, and in no fewer moves.

@@ -46,6 +46,7 @@ test "a date always has the same puzzle, on each of the six floors" {
     ("2027-01-13", "..L...BLR. L..R..BVL..T T.....V...", 21),
     ("2027-01-14", "....R... .B...V.R .B....V.", 15),
     ("2027-02-12", ".TV..RV... R...V...LTVB .....B..L.", 25),
+    ("2028-11-03", "T..BR...R. LVR.B..T...R .....L..V.", 37),
     ("1969-12-31", ".....TBLT. B.RT.L...T.V V..R......", 18),
     ("2040-02-29", "......T. ...TR..V V......R", 16),
   )
