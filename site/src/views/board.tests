@@ -130,3 +130,21 @@ test "a jammed car stays highlighted while another loop's move is foreseen" {
   play(tab, "C")
   expect tab.count(css(".torn")) == 0 and text_of(tab, ".moves") == "4"
 }
+
+test "a loop that's clicked on the floor is still foreseen when a lever loses the focus to it" {
+  tab = open_tab("/")
+  play(tab, "B")
+  tab.click(css(".line-0 .sign"))
+  wait(1s)
+  expect tab.count(css(".line-0 .lit")) == 1 and tab.count(css(".pin.sound")) == 1
+}
+
+test "the lever that the keyboard is on is still foreseen once the pointer has passed by" {
+  tab = open_tab("/")
+  for key in ["b", "a"] { tab.press(key) }
+  wait(1s)
+  tab.focus("Advance A")
+  tab.hover("Advance B")
+  tab.hover(css("h1"))
+  expect tab.count(css(".line-0 .lit")) == 1 and tab.count(css(".pin.sound")) == 1
+}
