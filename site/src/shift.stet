@@ -8,6 +8,7 @@ import ./rules/campaign { levels }
 import ./rules/daily { daily_level, level_named }
 import ./rules/level { Level }
 import ./rules/play { Play }
+import ./rules/pointing { Device, Pointing }
 import ./rules/timeline { Timeline }
 import ./saved
 import ./sound
@@ -19,11 +20,11 @@ pub var refused: Size? = none
 
 pub var hint: Advice? = none
 
-// The loop that the pointer or the focus is on.
-pub var pointed_at: Size? = none
+var pointing = Pointing()
 
 pub live play = @timeline.play
 pub live level = @play.level.value
+pub live pointed_at = @pointing.shown
 pub live would_move = @pointed_at.map(line => @play.factory.driven_by(line)) else []
 pub live win = @play.win()
 pub live is_won = @win is not none
@@ -46,7 +47,7 @@ pub fn begin_daily() {
   begin(daily_level(time.date(local_time)))
 }
 
-pub fn point_at(line: Size?) { @pointed_at = line }
+pub fn point_at(device: Device, line: Size?) { @pointing.move_to(device, line) }
 
 pub fn advance(line: Size) {
   if @is_won { return }
@@ -88,7 +89,7 @@ fn take_up(next: Level) {
 
 fn load(next: Level) {
   @timeline = Timeline(next)
-  @pointed_at = none
+  @pointing = Pointing()
   @refused = none
   @hint = none
   motion.stop()

@@ -54,8 +54,8 @@ view Handle(line: Size, children: view()) {
     class="handle line-{line}"
     role="presentation"
     on.click={shift.advance(line)}
-    on.pointerenter={shift.point_at(line)}
-    on.pointerleave={shift.point_at(none)}
+    on.pointerenter={shift.point_at(:pointer, line)}
+    on.pointerleave={shift.point_at(:pointer, none)}
   >
     children()
   </g>

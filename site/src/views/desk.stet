@@ -45,10 +45,10 @@ view Lever(line: Size, deck: Deck) {
     aria-label="Advance {line_name(line)}"
     disabled={shift.is_won}
     on.click={shift.advance(line)}
-    on.pointerenter={shift.point_at(line)}
-    on.pointerleave={shift.point_at(none)}
-    on.focus={shift.point_at(line)}
-    on.blur={shift.point_at(none)}
+    on.pointerenter={shift.point_at(:pointer, line)}
+    on.pointerleave={shift.point_at(:pointer, none)}
+    on.focus={shift.point_at(:focus, line)}
+    on.blur={shift.point_at(:focus, none)}
   >
     <b>{line_name(line)}</b>
     <small>
