@@ -7,8 +7,9 @@ tractor-engined limousine.
 There are eighteen levels, a daily puzzle, and a showroom for all 25 cars, misfits included.
 Progress is saved in the browser, and an unfinished level goes on from where it was left.
 
-To advance a loop, press its button, click it, or press its letter. Pointing at it first shows which
-loops would move and what would be bolted. Z undoes, Y redoes, R restarts and H gives a hint.
+To advance a loop, press its button, click it, or press its letter. Pointing at it first, or tabbing to
+its button, shows which loops would move and what would be bolted. Z undoes, Y redoes, R restarts and
+H gives a hint.
 
     stet run --watch    # serves it at http://127.0.0.1:8080
     stet test           # runs the tests, some of them in Chromium

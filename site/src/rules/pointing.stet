@@ -18,8 +18,9 @@ pub fn Pointing.move_to(edit self, device: Device, line: Size?) {
 
   match device {
     :pointer => @pointer = line
-    :focus => @focus = line
+    // A click gives its lever the focus too, and that preview should end when the pointer leaves.
+    :focus => @focus = if line == @pointer { none } else { line }
   }
 
-  @shown = line
+  @shown = [line, @pointer, @focus].filter_map(it => it).first()
 }

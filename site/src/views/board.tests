@@ -148,3 +148,20 @@ test "the lever that the keyboard is on is still foreseen once the pointer has p
   tab.hover(css("h1"))
   expect tab.count(css(".line-0 .lit")) == 1 and tab.count(css(".pin.sound")) == 1
 }
+
+test "a win from the keyboard leaves no preview behind, though its lever is disabled" {
+  tab = open_tab("/")
+  tab.set_reduced_motion(each(false, true))
+  for letter in "AABAA".chars { tab.press_in("Advance {letter}", "enter") }
+  wait(2s)
+  tab.press_in("Play again", "enter")
+  expect text_of(tab, ".moves") == "0" and tab.count(css(".lit")) == 0
+}
+
+test "a preview is left behind with its level, since the next may lack that loop" {
+  tab = open_level("Grand Opening")
+  tab.hover("Advance D")
+  expect tab.count(css(".line-3 .lit")) == 1
+  tab.press_in("Daily", "enter")
+  expect tab.count(css(".rail, .belt")) == 3 and tab.count(css(".lit")) == 0
+}
