@@ -55,7 +55,7 @@ These hold for any floor plan and any run of moves, from the opening position on
 - A car leaves when it reaches an exit, and nowhere else.
 - The orders are filled exactly when every body has left in a car that's wanted. That's its special
   order if it has one, and otherwise its usual engine.
-- The showroom is offered exactly the cars that have left and that it lacks.
+- The showroom is offered exactly the cars that have left and that it lacks, and adds none twice.
 
 These hold for any level, and any other floor that's *tidy*: no two stops of one deck are on the
 same square, and no two parts share a carrier.
@@ -66,8 +66,11 @@ same square, and no two parts share a carrier.
   need a win, so neither can be had with a misfit or an undelivered car.
 - Recording a win keeps the lower of its moves and that level's best, and changes no other score.
 - Saving a play's moves keeps just those for its level, and changes no other level's.
-- Three stars take par or fewer, and two take half as many again, rounded up.
-- A car is called stuck exactly when its loops don't carry it to an exit, and it then never leaves.
+- Three stars take par or fewer, and two take half as many again, rounded up. A level has the stars of
+  its best score, or none if it has no score.
+- An order is called spoiled exactly when it got the wrong engine. Any other is called stuck exactly
+  when its car's loops don't carry it to an exit, and that car then never leaves.
+- A mishap is reported exactly when there's a misfit or a stuck car, and the car that's blamed is one.
 - The solver's moves fill the orders, and no fewer do. If it finds none, there are none.
 - A hint's move begins a shortest finish, of the length that it gives. If it says to undo, there's no
   finish from here. Undoing that many is then enough, and one fewer isn't, provided that the level

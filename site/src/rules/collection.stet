@@ -35,5 +35,8 @@ pub fn Collection.add(edit self, model: Model) {
     @models.has(other) == (other == model or old @models.has(other))
   }
 
+  // The showroom's count is the size of this list.
+  claim @models.size == old @models.size + if old @models.has(model) { 0 } else { 1 }
+
   if not @models.has(model) { @models.push(model) }
 }

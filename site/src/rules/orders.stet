@@ -43,6 +43,19 @@ pub fn Orders.stage(self, factory: Factory, body: Size) -> Stage {
     car.body == body and car.has_left and @want(factory.model_of(car))
   }
 
+  // A spoiled order names the engine that it got. Any other is stuck just when its car can't leave.
+  claim every car in factory.cars {
+    if car.body == body {
+      model = factory.model_of(car)
+      if @want(model) {
+        result is not :spoiled(_)
+          and (not factory.plan.is_tidy() or (result == :stuck) == not can_leave(factory, car))
+      } else {
+        result == :spoiled(model.engine)
+      }
+    }
+  }
+
   car = factory.cars.first_where(car => car.body == body) else return :waiting
   model = factory.model_of(car)
   if not @want(model) { return :spoiled(model.engine) }
@@ -76,6 +89,14 @@ pub fn Orders.are_filled(self, factory: Factory) -> Bool {
 // The oldest car that was a mistake.
 pub fn Orders.mishap(self, factory: Factory) -> Mishap? {
   claim if factory.plan.is_tidy() { (result is none) == @is_on_course(factory) }
+
+  // No car is blamed for something that isn't so.
+  claim match result {
+    some(:misfit(car)) => factory.cars.has(car) and not @want(factory.model_of(car))
+    some(:stranded(car)) =>
+      factory.cars.has(car) and (not factory.plan.is_tidy() or not can_leave(factory, car))
+    none => true
+  }
 
   for car in factory.cars {
     if not @want(factory.model_of(car)) { return :misfit(car) }

@@ -28,5 +28,10 @@ pub fn Scores.record(edit self, win: Win) {
 
 // It's 0 for a level that hasn't been finished.
 pub fn Scores.stars(self, level: Level) -> Int {
+  claim match @best.get(level.name) {
+    some(best) => result == level.stars_for(best)
+    none => result == 0
+  }
+
   level.stars_for(@best.get(level.name) else return 0)
 }
