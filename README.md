@@ -7,9 +7,9 @@ tractor-engined limousine.
 There are eighteen levels, a daily puzzle, and a showroom for all 25 cars, misfits included.
 Progress is saved in the browser, and an unfinished level goes on from where it was left.
 
-To advance a loop, press its button, click it, or press its letter. Pointing at it first, or tabbing to
-its button, shows which loops would move and what would be bolted. Z undoes, Y redoes, R restarts and
-H gives a hint.
+To advance a loop, press its button, click it, or press its letter. Pointing at it first, or tabbing
+to its button, shows which loops would move and what would be bolted. Z undoes, Y redoes, R restarts
+and H gives a hint.
 
     stet run --watch    # serves it at http://127.0.0.1:8080
     stet test           # runs the tests, some of them in Chromium
@@ -17,6 +17,17 @@ H gives a hint.
     stet release        # writes the site to site/dist
 
 It's written in Stet, whose pages are experimental.
+
+## Questions for the owner
+
+- Should an earlier day's daily level be open to play? Its moves and score are kept, but once it's
+  left, nothing leads back to it. The list of levels could have a row for recent days.
+- Should a best score be checked when it's read back? One that's edited by hand is believed, even if
+  it's under par. Saving the winning moves with it would let it be played through again.
+- Should the floor be put into words? A part's name shows only under a mouse, so a keyboard player
+  goes by the pictures, and a screen reader isn't told where the parts are.
+- Should a phone name the orders? Below 800 pixels they're only pictures, and nothing but the engine
+  that's drawn on it marks a special order.
 
 ## The rules
 
@@ -34,7 +45,7 @@ Where [the brief](SPEC.md) is silent, the game goes like this.
 - Par is the fewest moves possible, and earns three stars. Half as many again earns two.
 - A refused move, an undone move and a hint all cost nothing, and no level is locked.
 - The daily level goes by the player's own date.
-- Each level keeps one set of moves. If two tabs play the same level, the later move's tab wins.
+- Each level keeps one set of moves. If two tabs play the same level, the last to move is saved.
   Redo, and undoing a restart, last only until the page is reloaded or the level is left.
 - Sound is off until it's switched on.
 
@@ -61,16 +72,16 @@ These hold for any level, and any other floor that's *tidy*: no two stops of one
 same square, and no two parts share a carrier.
 
 - A play's factory is its level's own, after just the moves that are counted.
-- Undo takes back just the last move, however long the play, and never changes the level.
+- If a play has any moves, however many, Undo takes back just the last. It never changes the level.
 - A play is a win exactly when its orders are filled. The result card and recording a score both
   need a win, so neither can be had with a misfit or an undelivered car.
 - Recording a win keeps the lower of its moves and that level's best, and changes no other score.
 - Saving a play's moves keeps just those for its level, and changes no other level's.
-- Three stars take par or fewer, and two take half as many again, rounded up. A level has the stars of
-  its best score, or none if it has no score.
+- Three stars take par or fewer, and two take half as many again, rounded up. A level has the stars
+  of its best score, or none if it has no score.
 - An order is called spoiled exactly when it got the wrong engine. Any other is called stuck exactly
   when its car's loops don't carry it to an exit, and that car then never leaves.
-- A mishap is reported exactly when there's a misfit or a stuck car, and the car that's blamed is one.
+- A mishap is reported exactly when there's a misfit or a stuck car, and it blames such a car.
 - The solver's moves fill the orders, and no fewer do. If it finds none, there are none.
 - A hint's move begins a shortest finish, of the length that it gives. If it says to undo, there's no
   finish from here. Undoing that many is then enough, and one fewer isn't, provided that the level
@@ -107,7 +118,8 @@ Its longer proofs are in rules/proofs/, and the plain version is rules/plain.tes
 the drawing and the tunes, views/ has the SVG and HTML, and shift.stet holds the level that's being
 played.
 
-It uses Stet's look, icons, dialog, toasts and shortcuts. Four parts that might have fitted were left:
+It uses Stet's look, icons, dialog, toasts and shortcuts. Four parts that might have fitted were
+left:
 
 - extra/undo, since it keeps a whole copy of the play for each step. So it has to forget old steps,
   which a hint may ask to undo, or else take memory by the square of the moves.
