@@ -18,23 +18,16 @@ and H gives a hint.
 
 It's written in Stet, whose pages are experimental.
 
-## Questions for the owner
-
-- Should an earlier day's daily level be open to play? Its moves and score are kept, but once it's
-  left, nothing leads back to it. The list of levels could have a row for recent days.
-- Should a best score be checked when it's read back? One that's edited by hand is believed, even if
-  it's under par. Saving the winning moves with it would let it be played through again.
-- Should the floor be put into words? A part's name shows only under a mouse, so a keyboard player
-  goes by the pictures, and a screen reader isn't told where the parts are.
-- Should a phone name the orders? Below 800 pixels they're only pictures, and nothing but the engine
-  that's drawn on it marks a special order.
-
 ## The rules
 
 - Parts keep their order around each loop.
 - A body that stops above an engine is bolted to it, and each body joins exactly one engine.
 - A move advances every loop that's connected through joined cars, until those cars reach an exit.
 - If a move would pull a car apart, nothing moves and the car is highlighted.
+- The preview marks exactly the cars that the move would bolt, and calls one good exactly when it's
+  wanted and can reach an exit.
+- The floor in words always agrees with the floor that's being played.
+- No puzzle changes, and no saved move or score is lost.
 
 Where [the brief](SPEC.md) is silent, the game goes like this.
 
@@ -44,9 +37,20 @@ Where [the brief](SPEC.md) is silent, the game goes like this.
 - Parts that meet on an exit are bolted, and leave at once.
 - Par is the fewest moves possible, and earns three stars. Half as many again earns two.
 - A refused move, an undone move and a hint all cost nothing, and no level is locked.
-- The daily level goes by the player's own date.
+- The daily level goes by the player's own date. Levels offers today and the six days before as Rush
+  Orders, newest first, and no later day. An older day that's open stays open. The total of stars
+  counts only the campaign's 54.
+- Saved scores are trusted, since nobody else sees them. A warning says when storage is too full to
+  save one.
 - Each level keeps one set of moves. If two tabs play the same level, the last to move is saved.
   Redo, and undoing a restart, last only until the page is reloaded or the level is left.
+- "Floor in words" shows a list for each loop, and the keys still play. A list has the loop's stops
+  in the direction of travel, with numbers that never change. Each says what's on it, which stop
+  it's above or below, and whether it's an exit. A car is in both of its loops' lists until it leaves.
+- A loop's button tells a screen reader which cars its move would bolt, each as good or bad.
+- Below 800 pixels a special order is marked by more than color, and one tap shows every order's
+  name and state. The floor gets no smaller, and the loops' buttons stay in reach.
+- No part at rest covers a loop's letter, and the drawing alone shows which loop a letter names.
 - Sound is off until it's switched on.
 
 ## What's proved
