@@ -2,7 +2,7 @@
 // `refused` is the loop whose move has just been refused, if there is one.
 import ./factory { Car, Factory }
 import ./forecast { joinings }
-import ./orders { Orders }
+import ./orders { Orders, can_leave }
 import ./plan { Cell, Seat }
 
 pub type Mark = sound | unsound | torn
@@ -35,6 +35,27 @@ pub fn marks(
     }
   }
 
+  // Every car that the previewed move would bolt gets the mark that it deserves.
+  claim if factory.plan.is_tidy()
+      and previewed is some(line)
+      and factory.after(line) is some(next) {
+    every i in factory.cars.size..next.cars.size {
+      result.has(deserved(next, orders, next.cars[i]))
+    }
+  }
+
+  // Nothing else is called sound or unsound.
+  claim if factory.plan.is_tidy() {
+    every marked in result {
+      marked.1 == :torn
+        or (previewed is some(line)
+          and factory.after(line) is some(next)
+          and any i in factory.cars.size..next.cars.size {
+            marked == deserved(next, orders, next.cars[i])
+          })
+    }
+  }
+
   torn = refused.map(line => factory.torn_by(line)) else []
   foreseen = previewed.map(line => joinings(factory, orders, line)) else []
   torn.map(car => (factory.cell_of(factory.plan.bodies[car.body].seat), Mark.torn))
@@ -47,4 +68,9 @@ spec fn is_blamed(factory: Factory, refused: Size?, car: Car) -> Bool {
 
 spec fn cell_of(factory: Factory, car: Car) -> Cell {
   factory.cell_of(factory.plan.bodies[car.body].seat)
+}
+
+spec fn deserved(factory: Factory, orders: Orders, car: Car) -> (Cell, Mark) {
+  is_sound = orders.want(factory.model_of(car)) and can_leave(factory, car)
+  (cell_of(factory, car), if is_sound { Mark.sound } else { Mark.unsound })
 }

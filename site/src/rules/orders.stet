@@ -123,7 +123,7 @@ pub spec fn Orders.is_on_course(self, factory: Factory) -> Bool {
   every car in factory.cars { @want(factory.model_of(car)) and can_leave(factory, car) }
 }
 
-spec fn can_leave(factory: Factory, car: Car) -> Bool {
+pub spec fn can_leave(factory: Factory, car: Car) -> Bool {
   (body, engine) = (factory.plan.bodies[car.body].seat, factory.plan.engines[car.engine].seat)
   car.has_left or factory.plan.has_way_out(body.line, engine.line, factory.stop_of(body))
 }

@@ -4,6 +4,7 @@
 import random
 import ./campaign { levels }
 import ./factory { Factory }
+import ./forecast { Joining, joinings }
 import ./helpers { solutions }
 import ./level { Level }
 import ./parts { Body, Engine, Model }
@@ -69,6 +70,11 @@ fn ahead(level: Level, place: (Size, Size)) -> Cell {
 
 // It's none if the move is refused.
 pub fn Floor.moved(self, level: Level, line: Size) -> Floor? {
+  (try @turned(level, line)).cleared(level)
+}
+
+// The same, before any car has left.
+fn Floor.turned(self, level: Level, line: Size) -> Floor? {
   if not @torn(level, line).is_empty() { return none }
   var next = copy self
   for i, is_moving in @moving(@pairs(level), line) {
@@ -77,18 +83,42 @@ pub fn Floor.moved(self, level: Level, line: Size) -> Floor? {
     next.stops[i].insert(0, last)
   }
 
-  next.cleared(level)
+  next
+}
+
+// The cars that a move would bolt. Those that are there already are known by where they'll be.
+fn Floor.foreseen(self, level: Level, line: Size) -> List<Joining> {
+  next = @turned(level, line) else return []
+  moving = @moving(@pairs(level), line)
+  known = @pairs(level).map(it => if moving[it.body.0] { ahead(level, it.body) } else { it.cell })
+  next.pairs(level).filter(pair => not known.has(pair.cell)).map(pair => Joining {
+    cell: pair.cell,
+    is_sound: is_ordered(level, pair.model) and gets_out(level, pair),
+  })
+}
+
+fn gets_out(level: Level, pair: Pair) -> Bool {
+  (rail, belt) = (level.plan.lines[pair.body.0].stops, level.plan.lines[pair.engine.0].stops)
+  for steps in 0..rail.size {
+    cell = rail[(pair.body.1 + steps) % rail.size]
+    if cell != belt[(pair.engine.1 + steps) % belt.size] { return false }
+    if level.plan.exits.has(cell) { return true }
+  }
+
+  false
+}
+
+fn is_ordered(level: Level, model: Model) -> Bool {
+  match level.orders.specials.first_where(it => it.body == model.body) {
+    some(special) => special == model
+    none => model.body.letter == model.engine.letter
+  }
 }
 
 // Notes any misfit, and takes away the cars that are on exits.
 fn Floor.cleared(take self, level: Level) -> Floor {
   for pair in @pairs(level) {
-    is_ordered = match level.orders.specials.first_where(it => it.body == pair.model.body) {
-      some(special) => special == pair.model
-      none => pair.model.body.letter == pair.model.engine.letter
-    }
-
-    if not is_ordered { @is_spoiled = true }
+    if not is_ordered(level, pair.model) { @is_spoiled = true }
     if level.plan.exits.has(pair.cell) {
       for (line, stop) in [pair.body, pair.engine] { @stops[line][stop] = none }
     }
@@ -148,6 +178,9 @@ test "every level plays as the plain version does" (seed: u32) {
     for line in solution[..rng.below(solution.size + 1)] + wandering {
       blamed = factory.torn_by(line).map(car => factory.model_of(car))
       expect blamed == floor.torn(level, line).map(pair => pair.model)
+
+      (shown, due) = (joinings(factory, level.orders, line), floor.foreseen(level, line))
+      expect shown.size == due.size and due.all(joining => shown.has(joining))
 
       next = floor.moved(level, line)
       expect factory.advance(line) == (next is not none)

@@ -117,6 +117,35 @@ test "two cars that one move would bolt are both foreseen" {
   expect tab.count(css(".pin")) == 2 and tab.count(css(".ring")) == 2
 }
 
+fn pin_over(x: Int, y: Int) -> Text {
+  standing_at(Point { x: F64(x * 100), y: F64(y * 100), z: 135.0 })
+}
+
+test "a misfit is foreseen on two other loops that the move would drive" {
+  tab = open_level("Full Steam")
+  play(tab, "ABBBC")
+  wait(1s)
+  tab.hover("Advance D")
+  expect tab.count(css(".pin")) == 1
+  expect tab.attribute(css(".pin.unsound"), "transform") == pin_over(3, 1)
+  play(tab, "D")
+  expect text_of(tab, ".remark") == "Nobody ordered a rocket-powered tractor!"
+}
+
+test "a good car is foreseen as good, though the same move would bolt a misfit" {
+  tab = open_level("Three Doors")
+  play(tab, "C")
+  wait(1s)
+  tab.hover("Advance B")
+  expect tab.count(css(".pin")) == 2
+  expect tab.attribute(css(".pin.sound"), "transform") == pin_over(4, 2)
+  expect tab.attribute(css(".pin.unsound"), "transform") == pin_over(3, 4)
+  play(tab, "B")
+  wait(1s)
+  expect is_drawn_at(tab, "rocket-powered racer", 4, 2)
+  expect is_drawn_at(tab, "tractor-engined bubble car", 3, 4)
+}
+
 test "a jammed car stays highlighted while another loop's move is foreseen" {
   tab = open_level("The Knot")
   play(tab, "BCCA")
