@@ -1,7 +1,7 @@
 // The level that's being played, and what the player can do in it.
-import time
 import widgets/toasts
 import ./art/tunes { cues_for }
+import ./calendar
 import ./motion
 import ./rules/advice { Advice, advise }
 import ./rules/campaign { levels }
@@ -42,10 +42,7 @@ pub fn begin(next: Level) {
   save()
 }
 
-pub fn begin_daily() {
-  local_time = Clock.now() + 1m * Window.utc_offset_minutes()
-  begin(daily_level(time.date(local_time)))
-}
+pub fn begin_daily() { begin(daily_level(calendar.today())) }
 
 pub fn point_at(device: Device, line: Size?) { @pointing.move_to(device, line) }
 

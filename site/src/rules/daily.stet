@@ -11,6 +11,7 @@ import ./solver { is_finish, solve, takes_at_least }
 const name_prefix = "Rush Order "
 const note = "A new puzzle every day, and the same one for everyone."
 const least_par = 14
+const days_offered = 7
 
 // On the hardest floor about one deal in nine is good, so only a floor with none gets this far.
 const most_deals = 1000
@@ -28,7 +29,7 @@ pub fn daily_level(date: Date) -> Level {
 
   var rng = random.new(date.day_number())
   base = mechanic[date.day_number().floor_mod(mechanic.size)]
-  name = "{name_prefix}{date}"
+  name = daily_name(date)
   for _ in 0..most_deals {
     plan = deal(base.plan, edit rng)
     start = Factory(plan)
@@ -38,6 +39,19 @@ pub fn daily_level(date: Date) -> Level {
   }
 
   panic("every floor of the second chapter has good deals")
+}
+
+pub fn daily_name(date: Date) -> Text { "{name_prefix}{date}" }
+
+// The days whose levels can be chosen.
+pub fn recent_days(today: Date) -> List<Date> {
+  // They're today and the six days before, newest first, unless the calendar begins sooner.
+  claim if today.plus_days(-6) is not none { result.size == 7 }
+  claim every i, date in result { date.day_number() == today.day_number() - i }
+
+  var days = List<Date>()
+  for back in 0..days_offered { days.push(today.plus_days(-back) else break) }
+  days
 }
 
 // It can be finished in par, and in no fewer moves.

@@ -67,3 +67,14 @@ test "a daily level is found again by its name" {
   expect level.name == "Rush Order 2027-01-09" and level_named(level.name) == level
   expect level_named("Rush Order soon") is none and level_named("Convoy")?.par == 10
 }
+
+test "the recent days run back over the end of a year, and over a leap day" {
+  (today, days) = each(
+    ("2028-01-03", "01-03 01-02 01-01 12-31 12-30 12-29 12-28"),
+    ("2028-03-02", "03-02 03-01 02-29 02-28 02-27 02-26 02-25"),
+  )
+  expect recent_days(date_of(today))
+      .map(date => "{date.month.zero_pad(2)}-{date.day.zero_pad(2)}")
+      .join(" ")
+    == days
+}

@@ -1,6 +1,8 @@
 // The list of levels, with a map of each and the stars that it has earned.
 import ../art/layout { floor_bounds, track }
+import ../calendar
 import ../rules/campaign { chapters, levels }
+import ../rules/daily { daily_level, daily_name, recent_days }
 import ../rules/level { Level }
 import ../rules/plan { Plan }
 import ../saved
@@ -20,28 +22,65 @@ pub view LevelPicker(on.close) {
     for chapter in chapters {
       <h3>{chapter.title}</h3>
       <div class="tiles">
-        for level in chapter.levels { <Tile level={level} on.choose={choose(level)}/> }
+        for level in chapter.levels {
+          <Tile name={level.name} caption={level.name} level={level} on.choose={choose(level)}/>
+        }
       </div>
     }
+    <RushOrders on.choose={choose(value)}/>
   </Panel>
 }
 
-view Tile(level: Level, on.choose) {
+view RushOrders(on.choose: Level) {
+  var today = calendar.today()
+  live days = recent_days(@today)
+
+  // One sleep until midnight would miss a device that has slept, or has changed its time zone.
+  task follow_the_date {
+    loop {
+      await sleep(1m)
+      @today = calendar.today()
+    }
+  }
+
+  task deal {
+    restart on @today
+
+    for date in copy @days { await calendar.deal(date) }
+  }
+
+  <h3>"Rush Orders"</h3>
+  <div class="tiles week">
+    for date in @days key date {
+      <Tile
+        name={daily_name(date)}
+        caption="{date}"
+        level={calendar.dealt.get(date)}
+        on.choose={on.choose(calendar.dealt.get(date) else daily_level(date))}
+      />
+    }
+  </div>
+}
+
+// `level` is none while a daily level is being dealt.
+view Tile(name: Str, caption: Str, level: Level?, on.choose) {
+  live stars = level.map(it => saved.scores.stars(it))
+
   <button
     class="plain tile"
-    aria-label={level.name}
-    aria-description="{saved.scores.stars(level)} of 3 stars"
-    aria-current={if level.name == shift.level.name { "true" }}
+    aria-label={name}
+    aria-description={@stars.map(count => "{count} of 3 stars")}
+    aria-current={if name == shift.level.name { "true" }}
     on.click={on.choose()}
   >
-    <Sketch plan={level.plan}/>
-    <strong>{level.name}</strong>
-    <Stars count={saved.scores.stars(level)}/>
+    if level is some(it) { <Sketch plan={it.plan}/> } else { <span class="sketch"></span> }
+    <strong>{caption}</strong>
+    <Stars count={@stars else 0}/>
     <small>
-      if saved.scores.best.get(level.name) is some(best) {
-        "Best {best}, par {level.par}"
-      } else {
-        "Par {level.par}"
+      match (level, saved.scores.best.get(name)) {
+        (some(it), some(best)) => "Best {best}, par {it.par}"
+        (some(it), none) => "Par {it.par}"
+        (none, _) => "Dealing…"
       }
     </small>
   </button>
