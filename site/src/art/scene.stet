@@ -1,7 +1,7 @@
 // Turns one instant of a move into the list of things to draw. The loops travel first, then new
 // cars are bolted together, and then finished ones leave.
 import ../rules/factory { Car, Factory }
-import ../rules/parts { Body, Engine, Model }
+import ../rules/parts { Load }
 import ../rules/plan { Seat }
 import ./camera { toward_camera }
 import ./layout { Pose, belt_height, hanging_height, pose_on }
@@ -13,8 +13,6 @@ pub const leaving_ends = 900.0
 
 // `time` is how far the move from one position to the next has got.
 pub data Frame { from: Factory, to: Factory, time: F64 }
-
-pub type Load = body(Body) | engine(Engine) | car(Model)
 
 // A car is known by its body's seat. `fit` goes from 0 to 1 as it's bolted, and `departure` as it
 // leaves.

@@ -35,6 +35,17 @@ pub fn Model.name(self) -> Text {
   "{@engine.adjective} {@body.label}"
 }
 
+// What a carrier can hold.
+pub type Load = body(Body) | engine(Engine) | car(Model)
+
+pub fn Load.name(self) -> Text {
+  match self {
+    :body(body) => "{body.label} body"
+    :engine(engine) => engine.label
+    :car(model) => model.name()
+  }
+}
+
 expect Model { body: :limousine, engine: :diesel }.name() == "tractor-engined limousine"
 expect usual_model(:tractor).name() == "diesel tractor"
 expect Body.all.all(body => usual_engine(body).letter == body.letter)

@@ -7,8 +7,9 @@ import ./factory { Factory }
 import ./forecast { Joining, joinings }
 import ./helpers { solutions }
 import ./level { Level }
-import ./parts { Body, Engine, Model }
+import ./parts { Body, Engine, Load, Model }
 import ./plan { Cell }
+import ./stops { stops_of }
 
 pub type Part = body(Body) | engine(Engine)
 
@@ -167,6 +168,20 @@ fn picture_of(factory: Factory) -> List<List<Part?>> {
   stops
 }
 
+// What's at each stop, where a body and an engine on one square are a car at both of their stops.
+fn Floor.loads(self, level: Level) -> List<List<Load?>> {
+  var loads = @stops.map(parts => parts.map(part => part.map(it => match it {
+    :body(body) => Load.body(body)
+    :engine(engine) => Load.engine(engine)
+  })))
+
+  for pair in @pairs(level) {
+    for (line, stop) in [pair.body, pair.engine] { loads[line][stop] = :car(pair.model) }
+  }
+
+  loads
+}
+
 // Each run follows a level's solution for a while, so that some get as far as a win.
 test "every level plays as the plain version does" (seed: u32) {
   set_time_limit(120s)
@@ -186,6 +201,7 @@ test "every level plays as the plain version does" (seed: u32) {
       expect factory.advance(line) == (next is not none)
       floor = next else continue
       expect picture_of(factory) == floor.stops
+      for i, loads in floor.loads(level) { expect stops_of(factory, i).map(it => it.load) == loads }
       expect level.orders.are_filled(factory) == floor.is_won()
       if floor.is_spoiled { expect level.orders.mishap(factory) is not none }
     }

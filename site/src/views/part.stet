@@ -2,7 +2,7 @@
 import math { tau }
 import ../art/camera { Point, lying_at, standing_at }
 import ../art/layout { belt_height, rail_height }
-import ../art/scene { Load, Sprite }
+import ../art/scene { Sprite }
 import ./figures { BodyFigure, EngineFigure, MountedEngine, Shadow }
 
 const roof_height = 26.0
@@ -17,11 +17,11 @@ pub view Part(sprite: Sprite, is_torn: Bool) {
   <g
     class="part"
     class.torn={is_torn}
-    data-name={name_of(sprite.load)}
+    data-name={sprite.load.name()}
     transform={standing_at(place)}
     opacity={1.0 - sprite.departure.powi(3)}
   >
-    <title>{name_of(sprite.load)}</title>
+    <title>{sprite.load.name()}</title>
     match sprite.load {
       :engine(engine) => <EngineFigure engine={engine} heading={@heading}/>
       :body(body) => {
@@ -45,14 +45,6 @@ pub view PartShadow(sprite: Sprite) {
   >
     <Shadow heading={sprite.pose.heading}/>
   </g>
-}
-
-fn name_of(load: Load) -> Text {
-  match load {
-    :engine(engine) => engine.label
-    :body(body) => "{body.label} body"
-    :car(model) => model.name()
-  }
 }
 
 // The rod from the rail down to the roof of a body that's at some height.
