@@ -32,6 +32,8 @@ main {
   padding: 1rem 2rem 1rem 1.5rem;
 }
 
+main.in-words { grid-template: "stage sheet" minmax(0, 1fr) "words sheet" minmax(0, 1fr) "desk sheet" auto / minmax(0, 1fr) 16.5rem; }
+
 /* The floor is a diamond, which leaves the stage's top right corner free. */
 .briefing { grid-area: stage; place-self: start end; z-index: 1; max-width: 19rem; text-align: right; pointer-events: none; }
 .briefing h2 { margin: 0; font-size: 1.6rem; font-weight: 800; }
@@ -41,6 +43,7 @@ main {
 
 @media (width < 1150px) {
   main { grid-template: "briefing sheet" auto "stage sheet" minmax(0, 1fr) "desk sheet" auto / minmax(0, 1fr) 15rem; }
+  main.in-words { grid-template: "briefing sheet" auto "stage sheet" minmax(0, 1fr) "words sheet" minmax(0, 1fr) "desk sheet" auto / minmax(0, 1fr) 15rem; }
   .briefing { grid-area: briefing; place-self: start; max-width: none; text-align: left; }
 }
 
@@ -51,6 +54,8 @@ main {
   nav { gap: 0; }
   nav button { padding-inline: 0.55rem; }
   main { grid-template: "briefing" auto "sheet" auto "stage" minmax(17rem, 1fr) "desk" auto / minmax(0, 1fr); gap: 0.5rem; padding: 0.75rem; }
+  main.in-words { grid-template: "briefing" auto "sheet" auto "stage" minmax(18rem, 1fr) "words" auto "desk" auto / minmax(0, 1fr); }
+  .in-words :global(.desk) { position: sticky; bottom: 0; z-index: 3; margin: 0 -0.75rem -0.75rem; padding: 0 0.75rem 0.75rem; background: #121826; }
   .briefing h2 { font-size: 1.25rem; }
   .stage { margin-inline: -0.7rem; }
 }

@@ -6,6 +6,7 @@ import ./shift
 import ./sound
 import ./views/board { Board }
 import ./views/desk { Desk }
+import ./views/floor_in_words { FloorInWords }
 import ./views/help { Help }
 import ./views/level_picker { LevelPicker }
 import ./views/order_sheet { OrderSheet }
@@ -15,6 +16,7 @@ import ./views/showroom { Showroom }
 type Overlay = levels | showroom | help
 
 var overlay: Overlay? = none
+var is_in_words = false
 
 view Page() {
   <div class="app dark" on.keydown={commands.press(event)}>
@@ -39,7 +41,7 @@ view Page() {
         </button>
       </nav>
     </header>
-    <main>
+    <main class.in-words={@is_in_words}>
       <hgroup class="briefing">
         <h2>{shift.level.name}</h2>
         <p>{shift.level.note}</p>
@@ -50,6 +52,7 @@ view Page() {
           <Result win={win} on.browse={@overlay = :levels}/>
         }
       </div>
+      <FloorInWords is_shown={edit @is_in_words}/>
       <OrderSheet/>
       <Desk/>
     </main>

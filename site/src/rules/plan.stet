@@ -7,7 +7,10 @@ part proofs/plan
 // A square of the floor. x grows to the east and y to the south.
 pub data Cell { x: Int, y: Int }
 
-pub type Deck = overhead | floor
+pub table Deck | label: Str {
+  overhead     | "Rail"
+  floor        | "Belt"
+}
 
 // A loop of conveyor, with its stops in the order that it visits them. It has as many carriers as
 // stops, and carrier n starts at stop n.

@@ -53,7 +53,7 @@ view Lever(line: Size, deck: Deck) {
     <b>{line_name(line)}</b>
     <small>
       if @partners.is_empty() {
-        if deck == :overhead { "Rail" } else { "Belt" }
+        {deck.label}
       } else {
         <Icon name={icons.link}/>
         {@partners.map(line_name).join(" ")}
