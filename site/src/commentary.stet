@@ -1,6 +1,7 @@
 // The sentence under the factory, which says what matters most just now.
 import ./rules/advice { Advice }
 import ./rules/factory { Factory, lines_of }
+import ./rules/forecast { Joining }
 import ./rules/level { Level }
 import ./rules/plan { line_name }
 
@@ -43,6 +44,14 @@ pub fn hint_remark(advice: Advice, moves_made: Size) -> Remark {
       text: "The orders can't be filled from here. Undo {moves.with_noun("move", "moves")}.",
     }
   }
+}
+
+// A move's preview, for a screen reader.
+pub fn preview_in_words(joinings: [Joining]) -> Text {
+  if joinings.is_empty() { return "Would bolt no car." }
+  joinings
+    .map(it => "Would bolt {with_article(it.model.name())}: {if it.is_sound { "good" } else { "bad" }}.")
+    .join(" ")
 }
 
 fn progress_remark(factory: Factory) -> Remark {

@@ -94,6 +94,7 @@ fn Floor.foreseen(self, level: Level, line: Size) -> List<Joining> {
   known = @pairs(level).map(it => if moving[it.body.0] { ahead(level, it.body) } else { it.cell })
   next.pairs(level).filter(pair => not known.has(pair.cell)).map(pair => Joining {
     cell: pair.cell,
+    model: pair.model,
     is_sound: is_ordered(level, pair.model) and gets_out(level, pair),
   })
 }

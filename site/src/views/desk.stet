@@ -1,6 +1,7 @@
 // The control desk: a button for each loop, and the ways to take a move back.
 import icons { Icon }
-import ../commentary { hint_remark, remark }
+import ../commentary { hint_remark, preview_in_words, remark }
+import ../rules/forecast { joinings }
 import ../rules/plan { Deck, line_name }
 import ../shift
 
@@ -37,18 +38,27 @@ pub view Desk() {
 }
 
 view Lever(line: Size, deck: Deck) {
+  var has_focus = false
   live partners = shift.play.factory.driven_by(line)[1..].sorted()
+  live preview = preview_in_words(joinings(shift.play.factory, shift.level.orders, line))
 
   <button
     class="plain lever line-{line}"
     class.advised={shift.hint is some(:advance(advised, _)) and advised == line}
     aria-label="Advance {line_name(line)}"
+    aria-describedby="preview-{line}"
     disabled={shift.is_won}
     on.click={shift.advance(line)}
     on.pointerenter={shift.point_at(:pointer, line)}
     on.pointerleave={shift.point_at(:pointer, none)}
-    on.focus={shift.point_at(:focus, line)}
-    on.blur={shift.point_at(:focus, none)}
+    on.focus={
+      @has_focus = true
+      shift.point_at(:focus, line)
+    }
+    on.blur={
+      @has_focus = false
+      shift.point_at(:focus, none)
+    }
   >
     <b>{line_name(line)}</b>
     <small>
@@ -60,4 +70,9 @@ view Lever(line: Size, deck: Deck) {
       }
     </small>
   </button>
+
+  // A description is read as the focus arrives. Being live, it's read again if a move changes it.
+  <span id="preview-{line}" class="sr-only" aria-live={if @has_focus { "polite" } else { "off" }}>
+    {@preview}
+  </span>
 }
