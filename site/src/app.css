@@ -58,4 +58,7 @@ main.in-words { grid-template: "stage sheet" minmax(0, 1fr) "words sheet" minmax
   .in-words :global(.desk) { position: sticky; bottom: 0; z-index: 3; margin: 0 -0.75rem -0.75rem; padding: 0 0.75rem 0.75rem; background: #121826; }
   .briefing h2 { font-size: 1.25rem; }
   .stage { margin-inline: -0.7rem; }
+
+  /* The floor slides to the foot of the stage, to leave its spare room to the orders' names. */
+  main:has(:global(.names)) :global(.board) { bottom: 0; height: auto; max-height: 100%; }
 }

@@ -65,7 +65,10 @@ small { color: var(--state); font-weight: 600; }
   color: #fff;
 }
 
-/* On a phone the orders are a strip of pictures, and their words are left to screen readers. */
+.strip { display: contents; }
+.rosette, .unfold, .names { display: none; }
+
+/* On a phone the orders are a strip of pictures, and a tap on it unfolds their words. */
 @media (width < 800px) {
   .sheet { flex-direction: row; align-items: center; gap: 0.5rem; max-height: none; margin: 0; padding: 0.3rem 0.6rem; box-shadow: none; }
   .sheet::before { display: none; }
@@ -73,8 +76,37 @@ small { color: var(--state); font-weight: 600; }
   dl div { display: flex; align-items: baseline; justify-content: space-between; gap: 0.4rem; }
   dt { font-size: 0.65rem; letter-spacing: 0; }
   dd { min-width: 2ch; font-size: 1.2rem; }
-  ul { display: flex; flex: 1; justify-content: center; overflow: visible; }
-  .order { display: block; flex: 0 1 4.5rem; min-width: 0; border: 0; }
-  .words { position: absolute; width: 1px; height: 1px; overflow: hidden; clip-path: inset(50%); }
+
+  .strip { position: relative; display: flex; flex: 1; min-width: 0; padding-right: 0.9rem; }
+  .strip ul { display: flex; flex: 1; justify-content: center; min-width: 0; overflow: visible; }
+  .strip .order { display: block; flex: 0 1 4.5rem; min-width: 0; border: 0; }
+  .strip .words { position: absolute; width: 1px; height: 1px; overflow: hidden; clip-path: inset(50%); }
   .stamp { inset: auto 0 0 auto; width: 1.2rem; height: 1.2rem; }
+  .unfold { position: absolute; inset: 0 -0.4rem 0 0; display: flex; align-items: center; justify-content: end; width: auto; }
+
+  .rosette {
+    position: absolute;
+    inset: 0 auto auto 0;
+    display: grid;
+    place-items: center;
+    width: 1.1rem;
+    height: 1.1rem;
+    border-radius: 4px;
+    background: #8a3fc7;
+    color: #fff;
+  }
+
+  .rosette :global(svg) { width: 0.85rem; height: 0.85rem; fill: currentColor; }
+
+  /* They hang over the stage and take none of its room, so the floor and the desk keep theirs. */
+  .names { position: absolute; inset: calc(100% - 0.3rem) 0 auto; z-index: 1; display: block; padding: 0.1rem 0.6rem 0.2rem; border-radius: 0 0 8px 8px; background: inherit; }
+  .names .order { display: flex; gap: 0.3rem; padding: 0; font-size: 0.78rem; }
+  .names :global(.portrait) { flex: none; width: 1.4rem; }
+  .names .words { display: flex; flex: 1; align-items: baseline; justify-content: space-between; gap: 0.3rem; }
+  .names small { flex: none; font-size: inherit; line-height: 1.2; }
+  .names .rosette { position: static; order: 1; flex: none; width: 1rem; height: 1rem; }
+  .names .stamp { display: none; }
+
+  /* Until then, a screen reader has them from the strip. */
+  .strip:has(+ .names) .words { display: none; }
 }
