@@ -50,7 +50,9 @@ pub fn hint_remark(advice: Advice, moves_made: Size) -> Remark {
 pub fn preview_in_words(joinings: [Joining]) -> Text {
   if joinings.is_empty() { return "Would bolt no car." }
   joinings
-    .map(it => "Would bolt {with_article(it.model.name())}: {if it.is_sound { "good" } else { "bad" }}.")
+    .map(
+      it => "Would bolt {with_article(it.model.name())}: {if it.is_sound { "good" } else { "bad" }}."
+    )
     .join(" ")
 }
 

@@ -48,6 +48,8 @@ pub fn Point.on_screen(self) -> Pixel {
   Pixel { x: seen.x, y: seen.y * pitch.sin() - seen.z * pitch.cos() }
 }
 
+pub fn Pixel.distance_to(self, other: Pixel) -> F64 { (@x - other.x).hypot(@y - other.y) }
+
 // The corners of a polygon, for its `points` attribute.
 pub fn outline(corners: [Point]) -> Text {
   corners

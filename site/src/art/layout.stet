@@ -43,23 +43,6 @@ pub fn Pose.flat(self) -> Text {
   "translate({@place.x.to_fixed(1)} {@place.y.to_fixed(1)}) rotate({@heading.to_degrees().round()})"
 }
 
-// A loop's sign goes between two stops, as far as it can from the other loops.
-pub fn sign_place(plan: Plan, line: Size) -> Point {
-  own = plan.lines[line]
-  var others = List<Point>()
-  for i, other in plan.lines {
-    if i != line { others.append(other.stops.map(center_of)) }
-  }
-
-  places = List.filled_by(own.stops.size, stop => pose_on(own, stop, 0.5).place)
-  farthest = places.max_by(place => {
-    nearest = others.map(other => other.minus(place)).map(gap => gap.dot(gap)).min() else 0.0
-    nearest.to_int_clamped()
-  })
-
-  farthest else panic("a loop has stops")
-}
-
 // The rectangle of floor that the loops stand on.
 pub fn floor_bounds(plan: Plan) -> Bounds {
   stops = plan.lines.flat_map(line => line.stops.map(center_of))
@@ -73,13 +56,17 @@ pub fn Bounds.corners(self) -> List<Point> {
 }
 
 // The part of the screen that holds the whole factory.
-pub fn view_box(plan: Plan) -> Text {
+pub fn screen_bounds(plan: Plan) -> Bounds {
   corners = floor_bounds(plan).corners()
   rails = plan.lines.flat_map(
     line => line.stops.map(cell => center_of(cell).at_height(rail_height + 30.0))
   )
   points = corners + corners.map(corner => corner.at_height(-slab_depth)) + rails
-  box = around(points.map(point => point.on_screen()).map(at => (at.x, at.y)), 6.0)
+  around(points.map(point => point.on_screen()).map(at => (at.x, at.y)), 6.0)
+}
+
+pub fn view_box(plan: Plan) -> Text {
+  box = screen_bounds(plan)
   [box.left, box.top, box.width, box.height].map(length => length.to_fixed(0)).join(" ")
 }
 

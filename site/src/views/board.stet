@@ -1,15 +1,17 @@
 // The factory floor, painted from the ground up.
-import ../art/layout { belt_height, rail_height, sign_place, view_box }
+import ../art/layout { view_box }
 import ../art/scene { at_rest }
+import ../art/signs { signposts }
 import ../motion
 import ../rules/highlights { is_highlighted }
 import ../shift
-import ./conveyors { Belt, Rail, RailShadow, Sign }
+import ./conveyors { Belt, Rail, RailShadow, Sign, SignArm }
 import ./ground { Slab, Zones }
 import ./markers { Badge, Ring }
 import ./part { Part, PartShadow }
 
 live plan = shift.level.plan
+live posts = signposts(@plan)
 live frame = motion.frame else at_rest(shift.play.factory)
 live sprites = @frame.sprites()
 live previewed = if motion.frame is none { shift.pointed_at } else { none }
@@ -23,8 +25,8 @@ pub view Board() {
     }
     for i, line in @plan.lines if line.deck == :floor key i {
       <Handle line={i}>
+        <SignArm post={@posts[i]}/>
         <Belt line={line} travel={@frame.travel(i)} is_lit={shift.would_move.has(i)}/>
-        <Sign line={i} place={sign_place(@plan, i).at_height(belt_height)}/>
       </Handle>
     }
     <Zones plan={@plan}/>
@@ -40,9 +42,12 @@ pub view Board() {
     }
     for i, line in @plan.lines if line.deck == :overhead key i {
       <Handle line={i}>
+        <SignArm post={@posts[i]}/>
         <Rail line={line} travel={@frame.travel(i)} is_lit={shift.would_move.has(i)}/>
-        <Sign line={i} place={sign_place(@plan, i).at_height(rail_height)}/>
       </Handle>
+    }
+    for i, post in @posts key i {
+      <Handle line={i}><Sign line={i} post={post}/></Handle>
     }
     for i, (cell, mark) in @marks key i { <Badge cell={cell} mark={mark}/> }
   </svg>

@@ -194,3 +194,31 @@ test "a preview is left behind with its level, since the next may lack that loop
   tab.press_in("Daily", "enter")
   expect tab.count(css(".rail, .belt")) == 3 and tab.count(css(".lit")) == 0
 }
+
+test "the V12 goes all the way round without touching a letter's disc" {
+  set_time_limit(120s)
+  tab = open_tab("/")
+  tab.set_reduced_motion(true)
+  for _ in 0..8 {
+    play(tab, "B")
+    for disc in tab.bounding_boxes(css(".sign circle")) {
+      expect tab.bounding_boxes(css(".part")).all(part => not part.overlaps(disc))
+    }
+  }
+
+  expect is_drawn_at(tab, "V12", 3, 0)
+}
+
+test "in County Fair each letter has an arm in its loop's color, and C's and D's are far apart" {
+  set_time_limit(120s)
+  tab = open_level("County Fair")
+  for i, letter in ["A", "B", "C", "D"] {
+    expect text_of(tab, ".line-{i} .sign") == letter
+    expect tab.bounding_box(css(".line-{i} .arm"))
+      .overlaps(tab.bounding_box(css(".line-{i} .sign")))
+  }
+
+  (c, d) = (tab.bounding_box(css(".line-2 .sign")), tab.bounding_box(css(".line-3 .sign")))
+  expect (c.x - d.x).hypot(c.y - d.y) > 5.0 * c.width
+  expect not d.overlaps(tab.bounding_box(css(".line-2 .rail")))
+}

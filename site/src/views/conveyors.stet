@@ -1,6 +1,7 @@
 // The belts on the floor and the rails overhead.
-import ../art/camera { Point, lying_at, standing_at }
+import ../art/camera { lying_at }
 import ../art/layout { belt_height, pose_on, rail_height, track }
+import ../art/signs { Signpost }
 import ../rules/plan { Line, line_name }
 
 pub view Belt(line: Line, travel: F64, is_lit: Bool) {
@@ -29,6 +30,7 @@ pub view Rail(line: Line, travel: F64, is_lit: Bool) {
   <path class="rail-side" transform={lying_at(rail_height - 4.0)} d={track(line)}/>
   <g class.lit={is_lit} transform={lying_at(rail_height)}>
     <path class="grip" d={track(line)}/>
+    <path class="rail-edge" d={track(line)}/>
     <path class="rail" d={track(line)}/>
     for stop in 0..line.stops.size {
       <path
@@ -41,8 +43,16 @@ pub view Rail(line: Line, travel: F64, is_lit: Bool) {
   </g>
 }
 
-pub view Sign(line: Size, place: Point) {
-  <g class="sign" transform={standing_at(place)}>
+// It's painted before its loop, and so seems to grow out of the loop's edge.
+pub view SignArm(post: Signpost) {
+  path = "M{post.foot.x.to_fixed(1)} {post.foot.y.to_fixed(1)}L{post.disc.x.to_fixed(1)} {post.disc.y.to_fixed(1)}"
+
+  <path class="arm-edge" d={path}/>
+  <path class="arm" d={path}/>
+}
+
+pub view Sign(line: Size, post: Signpost) {
+  <g class="sign" transform="translate({post.disc.x.to_fixed(1)} {post.disc.y.to_fixed(1)})">
     <circle r="16"/>
     <text y="7">{line_name(line)}</text>
   </g>

@@ -77,6 +77,8 @@ test "on a phone every floor fills the width and the desk is in reach, with or w
       tab.tap("Order names")
       expect tab.bounding_box(css(".concrete")).width > 330.0
       expect tab.bounding_boxes(css(".desk button")).all(it => it.y + it.height <= 740.0)
+      switch = tab.bounding_box("Floor in words")
+      expect tab.bounding_boxes(css(".sign")).all(sign => not sign.overlaps(switch))
       expect not tab.overflows_horizontally(css("html"))
     }
   }
