@@ -41,6 +41,11 @@ main.in-words { grid-template: "stage sheet" minmax(0, 1fr) "words sheet" minmax
 
 .stage { grid-area: stage; position: relative; min-height: 0; }
 
+/* Above the lists the floor is too low to leave that corner free. */
+@media (width >= 1150px) {
+  .in-words .stage { margin-right: 19rem; }
+}
+
 @media (width < 1150px) {
   main { grid-template: "briefing sheet" auto "stage sheet" minmax(0, 1fr) "desk sheet" auto / minmax(0, 1fr) 15rem; }
   main.in-words { grid-template: "briefing sheet" auto "stage sheet" minmax(0, 1fr) "words sheet" minmax(0, 1fr) "desk sheet" auto / minmax(0, 1fr) 15rem; }

@@ -83,3 +83,11 @@ test "on a phone the lists leave the floor its size, and the levers in reach" {
   expect not tab.overflows_horizontally(css("html"))
   expect tab.bounding_boxes(css(".lever")).all(lever => lever.y + lever.height <= 740.0)
 }
+
+test "on a wide screen the lists don't push the floor under the level's note" {
+  set_time_limit(120s)
+  tab = open_level("The Knot")
+  tab.resize(1150, 700)
+  tab.click("Floor in words")
+  expect not tab.bounding_box(css(".concrete")).overlaps(tab.bounding_box(css(".briefing")))
+}

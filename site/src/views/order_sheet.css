@@ -99,7 +99,8 @@ small { color: var(--state); font-weight: 600; }
   .rosette :global(svg) { width: 0.85rem; height: 0.85rem; fill: currentColor; }
 
   /* They hang over the stage and take none of its room, so the floor and the desk keep theirs. */
-  .names { position: absolute; inset: calc(100% - 0.3rem) 0 auto; z-index: 1; display: block; padding: 0.1rem 0.6rem 0.2rem; border-radius: 0 0 8px 8px; background: inherit; }
+  .names { position: absolute; inset: calc(100% - 0.3rem) 0 auto; z-index: 3; display: block; padding: 0.1rem 0.6rem 0.2rem; border-radius: 0 0 8px 8px; background: inherit; }
+  .sheet:has(.names) { border-radius: 8px 8px 0 0; }
   .names .order { display: flex; gap: 0.3rem; padding: 0; font-size: 0.78rem; }
   .names :global(.portrait) { flex: none; width: 1.4rem; }
   .names .words { display: flex; flex: 1; align-items: baseline; justify-content: space-between; gap: 0.3rem; }

@@ -83,3 +83,15 @@ test "on a phone every floor fills the width and the desk is in reach, with or w
     }
   }
 }
+
+test "the names can be read over the result card, whose buttons stay free" {
+  set_time_limit(120s)
+  tab = open_level("The Customer Is Right")
+  tab.resize(360, 740)
+  play(tab, "ABBBBBBBBBABBAAA")
+  wait(4s)
+  tab.tap("Order names")
+  tab.hover(css(".names li:last-child strong"))
+  tab.tap("Next level")
+  expect text_of(tab, ".briefing h2") == "Full Steam"
+}
