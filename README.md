@@ -4,12 +4,13 @@ A puzzle of crossing conveyors. Car bodies hang from rails, engines ride on belt
 stops above an engine is bolted to it. Build every ordered car in few moves, without making a
 tractor-engined limousine.
 
-There are eighteen levels, a daily puzzle, and a showroom for all 25 cars, misfits included.
-Progress is saved in the browser, and an unfinished level goes on from where it was left.
+There are eighteen levels, a daily puzzle that's on offer for a week, and a showroom for all 25 cars,
+misfits included. Progress is saved in the browser, and an unfinished level goes on from where it
+was left.
 
 To advance a loop, press its button, click it, or press its letter. Pointing at it first, or tabbing
 to its button, shows which loops would move and what would be bolted. Z undoes, Y redoes, R restarts
-and H gives a hint.
+and H gives a hint. "Floor in words" lists every stop, for playing without the pictures.
 
     stet run --watch    # serves it at http://127.0.0.1:8080
     stet test           # runs the tests, some of them in Chromium
@@ -86,12 +87,20 @@ same square, and no two parts share a carrier.
 - An order is called spoiled exactly when it got the wrong engine. Any other is called stuck exactly
   when its car's loops don't carry it to an exit, and that car then never leaves.
 - A mishap is reported exactly when there's a misfit or a stuck car, and it blames such a car.
+- The preview has a mark for each car that the move would bolt, whichever loops it's on, and for no
+  other. It calls a car good exactly when that car is wanted and can reach an exit. The list that a
+  screen reader is told has the same cars, each once and with its own body and engine.
+- A loop's list has each of its stops once, in the plan's order. A stop has just the body, engine or
+  car that's on it, so a car is on both of its loops until it leaves. It has the stop that's above or
+  below it if there is one, and is called an exit exactly when it is one.
 - The solver's moves fill the orders, and no fewer do. If it finds none, there are none.
 - A hint's move begins a shortest finish, of the length that it gives. If it says to undo, there's no
   finish from here. Undoing that many is then enough, and one fewer isn't, provided that the level
   can be finished at all.
 - A daily level can be finished at its par and in no fewer moves. It's named for its date, and it
   differs from every level of the campaign.
+- The days on offer are the given day and the six before it, newest first. Finding the player's own
+  date is only tested.
 
 ## What's checked at run time
 
@@ -104,11 +113,16 @@ same square, and no two parts share a carrier.
 
 - The par that's written in each of the eighteen levels. It's compared with the solver, with a known
   solution, and with a plain version of the game that shares no code with the rules. Moves, wins,
-  hints and daily pars are compared with that version too.
+  previews, the loops' lists, hints and daily pars are compared with that version too.
 - That a name or a date always gets the same puzzle, which saved moves and scores rely on. The
   eighteen levels, every day of 2027 and three far dates are pinned.
 - Redo, and undoing a restart. They're compared with a history that keeps a copy of every step.
-- Turning a level's sketch into a floor plan, the colored squares, and the preview of a move.
+- Turning a level's sketch into a floor plan, and the colored squares.
+- The wording of the floor in words and of a button's preview. The tests read the page's markup, and
+  no real screen reader has been tried.
+- Where the letters go. On each of the eighteen floors, which the daily levels borrow from, every
+  kind of part is tried at every stop. A new floor has no such guarantee until that test passes.
+- The phone's layout, at 360 by 740 for every level of the campaign.
 - Everything on the page: the drawing, animation, undo, keys, the showroom and saved progress. One
   test plays the whole campaign through the buttons. A best score that's read back is taken on trust.
 - Drawing the highlight. None of the eighteen levels can jam two cars at once, so the page is tested
@@ -120,13 +134,15 @@ same square, and no two parts share a carrier.
 In site/src, rules/ has the game with no vars or views, and rules/factory.stet is the place to start.
 Its longer proofs are in rules/proofs/, and the plain version is rules/plain.tests. art/ works out
 the drawing and the tunes, views/ has the SVG and HTML, and shift.stet holds the level that's being
-played.
+played. calendar.stet has the player's date, and deals the week's levels in a worker.
 
-It uses Stet's look, icons, dialog, toasts and shortcuts. Four parts that might have fitted were
+It uses Stet's look, icons, dialog, toasts and shortcuts. Five parts that might have fitted were
 left:
 
 - extra/undo, since it keeps a whole copy of the play for each step. So it has to forget old steps,
   which a hint may ask to undo, or else take memory by the square of the moves.
 - extra/zoomable, since the whole floor always fits the window, and a tap on it is a move.
 - tooltips, since a part needs only its name, which SVG's own `<title>` gives.
-- tabs, since the three chapters are easier to browse as one list.
+- menus' Popover, since the orders' names on a phone and the floor in words both have to stay open
+  while the game is played.
+- tabs, since the chapters are easier to browse as one list.
