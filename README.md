@@ -29,6 +29,10 @@ It's written in Stet, whose pages are experimental.
   wanted and can reach an exit.
 - The floor in words always agrees with the floor that's being played.
 - No puzzle changes, and no saved move or score is lost.
+- Every floor that can be played can be finished at its par and in no fewer moves, wherever it came
+  from. "Can't be finished" is said only when it's true.
+- A link gives back exactly the floor that was shared, and links made today must always work.
+- No floor, name or link changes another puzzle's moves or score.
 
 Where [the brief](SPEC.md) is silent, the game goes like this.
 
@@ -47,12 +51,42 @@ Where [the brief](SPEC.md) is silent, the game goes like this.
   Redo, and undoing a restart, last only until the page is reloaded or the level is left.
 - "Floor in words" shows a list for each loop, and the keys still play. A list has the loop's stops
   in the direction of travel, with numbers that never change. Each says what's on it, which stop
-  it's above or below, and whether it's an exit. A car is in both of its loops' lists until it leaves.
+  it's above or below, and whether it's an exit or a dead end. A car is in both of its loops' lists
+  until it leaves. Whether the lists show isn't saved.
 - A loop's button tells a screen reader which cars its move would bolt, each as good or bad.
 - Below 800 pixels a special order is marked by more than color, and one tap shows every order's
   name and state. The floor gets no smaller, and the loops' buttons stay in reach.
 - No part at rest covers a loop's letter, and the drawing alone shows which loop a letter names.
 - Sound is off until it's switched on.
+
+### The Workshop
+
+- A floor is made on a plan of 7 columns by 5 rows, from nothing or from a copy of any level. No key
+  moves the level behind the Workshop.
+- It has up to four loops, lettered in the order they're made. Each is a rail or a belt, round a
+  rectangle of at least 2 by 2 squares, and runs either way. Two rails never share a square, nor do
+  two belts.
+- Up to six bodies go on rails, and eight engines on belts, one to a stop. No body starts above an
+  engine. An exit goes only where a rail is above a belt. Any kind of body can have a special order.
+- A name has 1 to 30 characters, in any script.
+- An edit that would break one of these is refused with its reason, and changes nothing. Removing a
+  loop removes its parts, and any exit that needed it. Edits can be undone and redone, and the draft
+  survives a reload.
+- After each edit the verdict is the par, or that the floor has no body, can't be finished, or is too
+  tangled to check. It's never an earlier draft's. Only a floor with a par can be saved, played or
+  shared.
+- **A floor is too tangled if play can reach more than 200,000 positions** without a misfit or a stuck
+  car. That's a count and not a time, so it's the same on every device. It covers every position, and
+  not just those on the way to par, since a hint may have to search them all. The limit may rise but
+  never fall, or old links would stop working.
+- Saved floors are in Levels, under My Floors, to play, edit, share or delete. An edit can replace
+  its floor or be saved beside it. A floor plays as any level does, but its stars aren't among the
+  54, and its cars don't go to the showroom.
+- Moves and the best score belong to the puzzle, and not to its name. A changed puzzle starts afresh,
+  and changing it back brings them back. A floor shares nothing with a campaign or daily level.
+- A link holds the whole floor and its name, in 500 characters at most. Opening it plays the floor
+  and adds it to My Floors, unless that puzzle is there already. It gets the same checks as a draft,
+  and one that fails says why, adds nothing, and leaves the player where they were.
 
 ## What's proved
 
