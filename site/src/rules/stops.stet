@@ -7,7 +7,7 @@ import ./plan { Plan, Seat }
 pub data Spot { line: Size, stop: Size }
 
 // `opposite` is the stop of another loop that this one is above or below.
-pub data Stop { load: Load?, opposite: Spot?, is_exit: Bool }
+pub data Stop { load: Load?, opposite: Spot?, is_exit: Bool, is_dead_end: Bool }
 
 // A loop's stops in the direction of travel. They're in the plan's order, which no move changes.
 pub fn stops_of(factory: Factory, line: Size) -> List<Stop> {
@@ -20,12 +20,40 @@ pub fn stops_of(factory: Factory, line: Size) -> List<Stop> {
   }
 
   claim every stop, it in result { names_load(factory, Spot { line, stop }, it.load) }
+  claim if factory.plan.is_tidy() {
+    every stop, it in result {
+      it.is_dead_end
+        == (it.opposite is some(other)
+          and not have_way_out(factory.plan, Spot { line, stop }, other))
+    }
+  }
 
-  List.filled_by(factory.plan.lines[line].stops.size, stop => Stop {
-    load: load_at(factory, Spot { line, stop }),
-    opposite: opposite_of(factory.plan, Spot { line, stop }),
-    is_exit: factory.plan.exits.has(factory.plan.lines[line].stops[stop]),
+  List.filled_by(factory.plan.lines[line].stops.size, stop => {
+    spot = Spot { line, stop }
+    opposite = opposite_of(factory.plan, spot)
+    Stop {
+      load: load_at(factory, spot),
+      opposite,
+      is_exit: factory.plan.exits.has(factory.plan.lines[line].stops[stop]),
+      is_dead_end: opposite is some(other) and not lead_to_exit(factory.plan, spot, other),
+    }
   })
+}
+
+// Whether a car could leave from two stops that are on one square.
+fn lead_to_exit(plan: Plan, one: Spot, other: Spot) -> Bool {
+  claim if plan.is_tidy() { result == have_way_out(plan, one, other) }
+
+  (rail, belt) = if plan.lines[one.line].deck == :overhead { (one, other) } else { (other, one) }
+  plan.leads_to_exit(rail.line, belt.line, plan.lines[rail.line].stops[rail.stop])
+}
+
+pub spec fn have_way_out(plan: Plan, one: Spot, other: Spot) -> Bool {
+  if plan.lines[one.line].deck == :overhead {
+    plan.has_way_out(one.line, other.line, one.stop)
+  } else {
+    plan.has_way_out(other.line, one.line, other.stop)
+  }
 }
 
 fn load_at(factory: Factory, spot: Spot) -> Load? {

@@ -30,6 +30,7 @@ view LoopList(line: Size, deck: Deck) {
             ", {if deck == :overhead { "above" } else { "below" }} {line_name(spot.line)} stop {spot.stop + 1}"
           }
           if stop.is_exit { ", " <b>"exit"</b> }
+          if stop.is_dead_end { ", " <b class="dead-end">"dead end"</b> }
         </li>
       }
     </ol>

@@ -60,7 +60,7 @@ test "the lists go with the level, to more loops and back to fewer" {
   expect text_of(tab, ".lists h3") == "Rail A | Belt B | Rail C | Belt D"
   expect stops(tab, "Rail C") == [
     "1. empty, above D stop 8, exit",
-    "2. ice-cream van body, above D stop 3",
+    "2. ice-cream van body, above D stop 3, dead end",
     "3. limousine body",
     "4. bubble car body, above B stop 1",
     "5. tractor body, above B stop 2, exit",
@@ -71,6 +71,13 @@ test "the lists go with the level, to more loops and back to fewer" {
   tab.click("Levels")
   tab.click(role(:button, "First Date"))
   expect taken(tab) == ["1. limousine body", "8. V12"]
+}
+
+test "a red square is a dead end in both of its loops' lists" {
+  tab = open_level("Level Crossing")
+  tab.click("Floor in words")
+  expect tab.texts(css(".lists li", showing: "dead end"))
+    == ["10. empty, above B stop 2, dead end", "2. empty, below A stop 10, dead end"]
 }
 
 test "on a phone the lists leave the floor its size, and the levers in reach" {
