@@ -1,0 +1,116 @@
+// A floor that a player has made, and the rules that it has to keep, whether it comes from an edit
+// or from a link.
+import unicode
+import ./blueprint { Blueprint, Loop, Square, blueprint_of, cell_of, deck_for, square_count }
+import ./level { Level }
+
+pub const most_loops = 4
+const most_bodies = 6
+const most_engines = 8
+const most_characters = 30
+
+// One character can have any number of accents, and the name has to fit in a link.
+pub const most_name_bytes = 240
+
+pub table Fault    | reason: Str {
+  too_many_loops   | "A floor has at most four loops."
+  small_loop       | "A loop goes round at least 2 by 2 squares."
+  rails_meet       | "Two rails can't share a square."
+  belts_meet       | "Two belts can't share a square."
+  body_off_rail    | "A body has to go on a rail."
+  engine_off_belt  | "An engine has to go on a belt."
+  too_many_bodies  | "A floor has at most six bodies."
+  too_many_engines | "A floor has at most eight engines."
+  body_over_engine | "No body can start above an engine."
+  misplaced_exit   | "An exit goes only where a rail is above a belt."
+  name_length      | "A name has 1 to 30 characters."
+  name_bulk        | "That name has too many accents or joined emoji to fit in a link."
+}
+
+pub type Design { pub readonly name: Text, pub readonly blueprint: Blueprint }
+  claim is_name(@name) and is_legal(@blueprint)
+
+pub fn Design.new(take name: Text, take blueprint: Blueprint) -> Design fails Fault {
+  claim succeeds == (is_name(name) and is_legal(blueprint))
+  claim if succeeds { result.name == name and result.blueprint == blueprint }
+
+  check_loops(blueprint.loops)
+  check_squares(blueprint)
+  if blueprint.count_on(:overhead) > most_bodies { fail Fault.too_many_bodies }
+  if blueprint.count_on(:floor) > most_engines { fail Fault.too_many_engines }
+  if unicode.trim(name).is_empty() or unicode.grapheme_count(name) > most_characters {
+    fail Fault.name_length
+  }
+
+  if name.size > most_name_bytes { fail Fault.name_bulk }
+  Design { name, blueprint }
+}
+
+pub fn empty_design() -> Design {
+  Design("My Floor", Blueprint {}) catch _ { panic("an empty floor breaks no rule") }
+}
+
+pub fn copy_of(level: Level) -> Design {
+  Design(level.name, blueprint_of(level)) catch _ {
+    panic("every level keeps the Workshop's rules")
+  }
+}
+
+fn check_loops(loops: [Loop]) fails Fault {
+  claim succeeds == are_legal_loops(loops)
+
+  if loops.size > most_loops { fail Fault.too_many_loops }
+  for later, it in loops {
+    (low, high) = (cell_of(it.top_left), cell_of(it.bottom_right))
+    if high.x <= low.x or high.y <= low.y { fail Fault.small_loop }
+    if loops[..later].any(other => other.deck == it.deck and cross(it, other)) {
+      fail if it.deck == :overhead { Fault.rails_meet } else { Fault.belts_meet }
+    }
+  }
+}
+
+fn cross(one: Loop, other: Loop) -> Bool {
+  any square in 0..square_count { one.visits(square) and other.visits(square) }
+}
+
+fn check_squares(blueprint: Blueprint) fails Fault {
+  claim succeeds == every square in 0..square_count { is_legal_square(blueprint, square) }
+
+  for square in 0..square_count {
+    (has_rail, has_belt) =
+      (blueprint.has_deck(:overhead, square), blueprint.has_deck(:floor, square))
+    if blueprint.parts[square] is some(:body(_)) and not has_rail { fail Fault.body_off_rail }
+    if blueprint.parts[square] is some(:engine(_)) and not has_belt { fail Fault.engine_off_belt }
+    if blueprint.exits[square] and not (has_rail and has_belt) { fail Fault.misplaced_exit }
+  }
+}
+
+pub spec fn is_name(name: Str) -> Bool {
+  not unicode.trim(name).is_empty() and unicode.grapheme_count(name) <= 30 and name.size <= 240
+}
+
+pub spec fn is_legal(blueprint: Blueprint) -> Bool {
+  are_legal_loops(blueprint.loops)
+    and blueprint.count_on(:overhead) <= 6
+    and blueprint.count_on(:floor) <= 8
+    and every square in 0..square_count { is_legal_square(blueprint, square) }
+}
+
+pub spec fn are_legal_loops(loops: [Loop]) -> Bool {
+  loops.size <= 4 and every later, it in loops {
+    cell_of(it.top_left).x < cell_of(it.bottom_right).x
+      and cell_of(it.top_left).y < cell_of(it.bottom_right).y
+      and every earlier in 0..later {
+        loops[earlier].deck != it.deck or every square in 0..square_count {
+          not (it.visits(square) and loops[earlier].visits(square))
+        }
+      }
+  }
+}
+
+pub spec fn is_legal_square(blueprint: Blueprint, square: Square) -> Bool {
+  (blueprint.parts[square] is not some(part) or blueprint.has_deck(deck_for(part), square))
+    and if blueprint.exits[square] {
+      blueprint.has_deck(:overhead, square) and blueprint.has_deck(:floor, square)
+    }
+}
