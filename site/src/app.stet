@@ -47,7 +47,7 @@ view Page() {
         <p>{shift.level.note}</p>
       </hgroup>
       <div class="stage">
-        <Board key={shift.level.name}/>
+        <Board key={shift.level.id()}/>
         if shift.win is some(win) and motion.frame is none {
           <Result win={win} on.browse={@overlay = :levels}/>
         }

@@ -36,7 +36,7 @@ task resume { take_up(level_named(saved.bookmark.level) else return) }
 
 // A level goes on from where it was left, unless it was won.
 pub fn begin(next: Level) {
-  if next.name == @level.name and not @is_won { return }
+  if next.id() == @level.id() and next.name == @level.name and not @is_won { return }
   take_up(next)
   if @is_won { load(next) }
   save()
@@ -79,7 +79,7 @@ pub fn ask_for_hint() { @hint = advise(@level, @play.moves) }
 // Opens a level, and makes its saved moves again for as far as they make sense.
 fn take_up(next: Level) {
   load(next)
-  for line in saved.bookmark.moves_in(next.name) {
+  for line in saved.bookmark.moves_in(next.id()) {
     if line >= next.plan.lines.size or not @timeline.advance(line) { break }
   }
 }

@@ -3,10 +3,10 @@ import json { Json }
 import ./play { Play }
 
 pub type Bookmark {
-  // The level that was last open, and the moves that had been made in it.
+  // The id of the level that was last open, and the moves that had been made in it.
   pub readonly level: Text = "",
   moves: List<Size> = [],
-  // The moves in each level as they were when it was left, by its name.
+  // The moves in each level as they were when it was left, by its id.
   left: Map<Text, List<Size>> = Map(),
 }
 
@@ -20,15 +20,15 @@ pub fn Bookmark.moves_in(self, level: Str) -> List<Size> {
 }
 
 pub fn Bookmark.record(edit self, play: Play) {
-  claim @level == play.level.name and @moves_in(play.level.name) == play.moves
+  claim @level == play.level.id() and @moves_in(play.level.id()) == play.moves
 
   // Playing one level never costs the moves that were made in another.
   claim every other: Text {
-    other == play.level.name or @moves_in(other) == old @moves_in(other)
+    other == play.level.id() or @moves_in(other) == old @moves_in(other)
   }
 
   // A level that was only looked at takes no room.
-  if @level != play.level.name and @moves != (@left.get(@level) else []) { @left[@level] = @moves }
-  @level = play.level.name
+  if @level != play.level.id() and @moves != (@left.get(@level) else []) { @left[@level] = @moves }
+  @level = play.level.id()
   @moves = play.moves
 }

@@ -259,5 +259,5 @@ const foreman: List<Level> = [
 
 // It's none for the last level, and for one that isn't in the campaign.
 pub fn level_after(level: Level) -> Level? {
-  levels.get((try levels.find_where(other => other.name == level.name)) + 1)
+  levels.get((try levels.find_where(other => other.id() == level.id())) + 1)
 }

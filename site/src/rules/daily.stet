@@ -24,8 +24,8 @@ pub fn daily_level(date: Date) -> Level {
   // Nobody is offered a puzzle from the campaign as new.
   claim every known in levels { result.plan != known.plan }
 
-  // Moves and scores are saved by name, so a day mustn't go by another level's.
-  claim result.name == "{name_prefix}{date}"
+  // Moves and scores are saved by id, so a day mustn't go by another level's.
+  claim result.name == "{name_prefix}{date}" and result.id() == result.name
 
   var rng = random.new(date.day_number())
   base = mechanic[date.day_number().floor_mod(mechanic.size)]
@@ -55,7 +55,7 @@ pub fn recent_days(today: Date) -> List<Date> {
 }
 
 // It can be finished in par, and in no fewer moves.
-spec fn has_true_par(level: Level) -> Bool {
+pub spec fn has_true_par(level: Level) -> Bool {
   start = Factory(level.plan)
   takes_at_least(start, level.orders, level.par) and any moves: List<Size> {
     moves.size == level.par and is_finish(start, level.orders, moves)

@@ -62,3 +62,17 @@ pub fn random_design(
 
   design
 }
+
+// Two rails right over two belts, with six limousines. It has millions of positions.
+pub fn tangle() -> List<Edit> {
+  [rail((1, 1), (7, 5)), belt((1, 1), (7, 5)), rail((2, 2), (6, 4)), belt((2, 2), (6, 4))]
+    + [(1, 1), (2, 1), (3, 1), (2, 2), (3, 2), (4, 2)].map(((x, y)) => body(:limousine, x, y))
+    + [(5, 5), (6, 5), (7, 5), (4, 4), (5, 4), (6, 4)].map(((x, y)) => engine(:v12, x, y))
+    + [exit(1, 3), exit(2, 3)]
+}
+
+// A rail and a belt that meet on four squares, of which three are dead ends.
+pub fn crossroads() -> List<Edit> {
+  [rail((1, 2), (5, 4)), body(:limousine, 1, 2), body(:racer, 3, 2)]
+    + [belt((2, 1), (4, 5)), engine(:v12, 2, 3), engine(:rocket, 4, 1), exit(4, 4)]
+}

@@ -3,8 +3,26 @@ import ./orders { Orders }
 import ./plan { Plan }
 
 // `par` is the fewest moves that fill the orders.
-pub data Level { key name: Text, note: Text, par: Size, plan: Plan, orders: Orders = Orders {} }
-  where plan.is_tidy()
+pub data Level {
+  key name: Text,
+  note: Text,
+  par: Size,
+  plan: Plan,
+  orders: Orders = Orders {},
+  // Only a floor from the Workshop has one.
+  puzzle_code: Text? = none,
+} where plan.is_tidy()
+
+pub fn Level.is_homemade(self) -> Bool { @puzzle_code is not none }
+
+// What its moves and best score are saved under. A player can call a floor anything, so that goes
+// by its puzzle.
+pub fn Level.id(self) -> Text {
+  if @puzzle_code is some(code) { floor_id(code) } else { @name }
+}
+
+// No campaign or daily level's name begins like this.
+pub fn floor_id(puzzle_code: Str) -> Text { "floor:{puzzle_code}" }
 
 pub type Stars = Int where 1 <= it <= 3
 

@@ -70,7 +70,7 @@ view Tile(name: Str, caption: Str, level: Level?, on.choose) {
     class="plain tile"
     aria-label={name}
     aria-description={@stars.map(count => "{count} of 3 stars")}
-    aria-current={if name == shift.level.name { "true" }}
+    aria-current={if name == shift.level.id() { "true" }}
     on.click={on.choose()}
   >
     if level is some(it) { <Sketch plan={it.plan}/> } else { <span class="sketch"></span> }

@@ -14,7 +14,7 @@ pub view OrderSheet() {
     <dl>
       <div><dt>"Moves"</dt><dd class="moves">{shift.play.moves.size}</dd></div>
       <div><dt>"Par"</dt><dd class="par">{shift.level.par}</dd></div>
-      if saved.scores.best.get(shift.level.name) is some(best) {
+      if saved.scores.best.get(shift.level.id()) is some(best) {
         <div><dt>"Best"</dt><dd class="best">{best}</dd></div>
       }
     </dl>

@@ -1,0 +1,87 @@
+// What the Workshop says of a floor. It's the only way for one to become a level.
+import ./blueprint { Blueprint }
+import ./daily { has_true_par }
+import ./design { Design }
+import ./factory { Factory }
+import ./level { Level }
+import ./link { puzzle_code }
+import ./orders { Orders }
+import ./position { fingerprint }
+import ./solver { is_lost, solve }
+
+// It may rise but never fall, or links that were made under it would stop working.
+pub const most_positions = 200_000
+
+const note = "Made in the Workshop."
+
+pub type Verdict = par(Size) | no_body | unfinishable | too_tangled
+
+// Only this file can make one, so no par is taken on trust, from a link or from storage.
+pub type Report { pub readonly blueprint: Blueprint, pub readonly verdict: Verdict, level: Level? }
+  claim (@verdict is :par(_)) == (@level is not none)
+  claim if @level is some(level) {
+    @verdict == :par(level.par) and has_true_par(level) and is_made_from(level, @blueprint)
+  }
+
+pub fn check(design: Design) -> Report {
+  spec drawn = design.blueprint.plan()
+  claim result.blueprint == design.blueprint
+  claim (result.verdict == :no_body) == drawn.bodies.is_empty()
+  claim if result.verdict == :unfinishable { is_lost(Factory(drawn), design.blueprint.orders()) }
+
+  blueprint = design.blueprint
+  (plan, orders) = (blueprint.plan(), blueprint.orders())
+  if plan.bodies.is_empty() { return Report { blueprint, verdict: :no_body, level: none } }
+  start = Factory(plan)
+  if is_tangled(start, orders, most_positions) {
+    return Report { blueprint, verdict: :too_tangled, level: none }
+  }
+
+  moves = solve(start, orders) else return Report { blueprint, verdict: :unfinishable, level: none }
+  level = Level {
+    name: "",
+    note,
+    par: moves.size,
+    plan,
+    orders,
+    puzzle_code: puzzle_code(blueprint),
+  }
+
+  Report { blueprint, verdict: :par(level.par), level }
+}
+
+// The floor to play, if it has a par.
+pub fn Report.level_named(self, name: Str) -> Level? {
+  claim (result is not none) == (@verdict is :par(_))
+  claim if result is some(level) {
+    has_true_par(level) and is_made_from(level, @blueprint) and level.name == name
+  }
+
+  Level { ..try @level, name }
+}
+
+pub spec fn is_made_from(level: Level, blueprint: Blueprint) -> Bool {
+  identical(level.plan, blueprint.plan())
+    and level.orders == blueprint.orders()
+    and level.puzzle_code == puzzle_code(blueprint)
+}
+
+// Whether play can reach more than `limit` positions with no mishap. The solver stops at par, but a
+// hint can be asked for anywhere and may have to search all that's left, so this counts them all.
+fn is_tangled(start: Factory, orders: Orders, limit: Int) -> Bool {
+  var seen = Set.of([fingerprint(start)]), unexplored: List<Factory> = [start]
+  while unexplored.pop() is some(factory) {
+    if orders.are_filled(factory) { continue }
+    for line in 0..factory.plan.lines.size {
+      next = factory.after(line) else continue
+      print = fingerprint(next)
+      if seen.has(print) or orders.mishap(next) is not none { continue }
+      seen.add(print)
+      unexplored.push(next)
+    }
+
+    if seen.size > limit { return true }
+  }
+
+  false
+}
