@@ -1,7 +1,7 @@
 // Where a plan's squares, tracks and signs are in the drawing.
 import math { pi, tau }
 import ../rules/plan { Cell, Line, Plan }
-import ./camera { Point }
+import ./camera { Pixel, Point }
 
 pub const square = 100.0
 pub const belt_height = 5.0
@@ -65,9 +65,14 @@ pub fn screen_bounds(plan: Plan) -> Bounds {
   around(points.map(point => point.on_screen()).map(at => (at.x, at.y)), 6.0)
 }
 
-pub fn view_box(plan: Plan) -> Text {
-  box = screen_bounds(plan)
-  [box.left, box.top, box.width, box.height].map(length => length.to_fixed(0)).join(" ")
+pub fn Bounds.holds(self, center: Pixel, radius: F64) -> Bool {
+  @left + radius <= center.x <= @left + @width - radius
+    and @top + radius <= center.y <= @top + @height - radius
+}
+
+pub fn Bounds.grown_to_hold(self, center: Pixel, radius: F64) -> Bounds {
+  disc = [(center.x - radius, center.y - radius), (center.x + radius, center.y + radius)]
+  around([(@left, @top), (@left + @width, @top + @height)] + disc, 0.0)
 }
 
 fn around(points: [(F64, F64)], margin: F64) -> Bounds {

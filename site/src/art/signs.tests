@@ -1,4 +1,5 @@
 import ../rules/campaign { levels }
+import ../rules/designs { belt, made, rail, random_design, tangle }
 import ../rules/parts { Body, Engine }
 import ./shapes { body_shape, engine_shape, mount }
 import ./solids { Solid, facets }
@@ -42,9 +43,7 @@ fn anything_at(plan: Plan, line: Line, stop: Size) -> List<Pixel> {
   found
 }
 
-// A daily level has one of these floors too.
-test "no part of any kind touches a letter's disc, at any stop of any floor" {
-  plan = levels[each(0..levels.size)].plan
+fn check_discs(plan: Plan) {
   discs = signposts(plan).map(post => post.disc)
   for line in plan.lines {
     for stop in 0..line.stops.size {
@@ -55,6 +54,32 @@ test "no part of any kind touches a letter's disc, at any stop of any floor" {
       }
     }
   }
+}
+
+// A daily level has one of these floors too.
+test "no part of any kind touches a letter's disc, at any stop of any floor" {
+  check_discs(levels[each(0..levels.size)].plan)
+}
+
+test "nor on a floor from the Workshop" (seed: u32) {
+  set_time_limit(120s)
+  check_discs(random_design(seed).blueprint.plan())
+}
+
+test "nor on the most crowded of them, where the picture grows to hold the discs" {
+  loops = each(
+    tangle(),
+    [rail((1, 1), (4, 4)), belt((1, 1), (4, 4)), rail((2, 2), (3, 3)), belt((2, 2), (3, 3))],
+    [rail((2, 2), (3, 3)), rail((4, 2), (5, 3)), rail((1, 1), (6, 4)), belt((1, 1), (6, 4))],
+    [belt((1, 1), (2, 2))],
+  )
+  plan = made(loops).blueprint.plan()
+  check_discs(plan)
+  posts = signposts(plan)
+  [some(left), some(top), some(width), some(height)] =
+    view_box(plan, posts).words().list().map(it => it.to_float())[..] else panic("not a box")
+  box = layout.Bounds { left, top, width, height }
+  expect posts.all(post => box.holds(post.disc, disc_radius - 1.0))
 }
 
 test "each letter's arm is on its own loop, and its disc is off every other loop and disc" {

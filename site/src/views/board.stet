@@ -1,7 +1,6 @@
 // The factory floor, painted from the ground up.
-import ../art/layout { view_box }
 import ../art/scene { at_rest }
-import ../art/signs { signposts }
+import ../art/signs { signposts, view_box }
 import ../motion
 import ../rules/highlights { is_highlighted }
 import ../shift
@@ -18,7 +17,7 @@ live previewed = if motion.frame is none { shift.pointed_at } else { none }
 live marks = highlights.marks(shift.play.factory, shift.level.orders, shift.refused, @previewed)
 
 pub view Board() {
-  <svg class="board" viewBox={view_box(@plan)} role="img" aria-label="The factory floor">
+  <svg class="board" viewBox={view_box(@plan, @posts)} role="img" aria-label="The factory floor">
     <Slab plan={@plan}/>
     for i, line in @plan.lines if line.deck == :overhead key i {
       <g class="line-{i}"><RailShadow line={line}/></g>
