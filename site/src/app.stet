@@ -12,19 +12,22 @@ import ./views/level_picker { LevelPicker }
 import ./views/order_sheet { OrderSheet }
 import ./views/result { Result }
 import ./views/showroom { Showroom }
+import ./views/workshop { Workshop }
 
-type Overlay = levels | showroom | help
+type Overlay = levels | workshop | showroom | help
 
 var overlay: Overlay? = none
 var is_in_words = false
 
 view Page() {
-  <div class="app dark" on.keydown={commands.press(event)}>
+  // A dialog keeps its keys to itself only while it has the focus, which a disabled button loses.
+  <div class="app dark" on.keydown={if @overlay is none { commands.press(event) }}>
     <header class="masthead">
       <h1>"Body " <span>"Meets"</span> " Engine"</h1>
       <nav>
         <NavButton label="Levels" icon={icons.layout_grid} on.press={@overlay = :levels}/>
         <NavButton label="Daily" icon={icons.calendar_days} on.press={shift.begin_daily()}/>
+        <NavButton label="Workshop" icon={icons.pencil_ruler} on.press={@overlay = :workshop}/>
         <NavButton label="Showroom" icon={icons.car_front} on.press={@overlay = :showroom}/>
         <NavButton
           label="How to play"
@@ -58,6 +61,7 @@ view Page() {
     </main>
     match @overlay {
       some(:levels) => <LevelPicker on.close={@overlay = none}/>
+      some(:workshop) => <Workshop on.close={@overlay = none}/>
       some(:showroom) => <Showroom on.close={@overlay = none}/>
       some(:help) => <Help on.close={@overlay = none}/>
       none => {}

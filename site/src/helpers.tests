@@ -1,5 +1,7 @@
-import test_tabs { BrowserTab, css, open_tab, role }
+import test_tabs { BrowserTab, becomes_true, css, open_blank_tab, open_tab, role }
 import ./art/camera { Point, standing_at }
+import ./rules/design { Design }
+import ./rules/link { code_of }
 
 // Presses the desk's buttons, one for each letter.
 pub fn play(tab: BrowserTab, moves: Str) {
@@ -23,5 +25,46 @@ pub fn open_level(name: Str) -> BrowserTab {
   tab = open_tab("/")
   tab.click("Levels")
   tab.click(role(:button, name))
+  tab
+}
+
+// In the Workshop, a square is (column, row), from (1, 1) at the top left.
+pub fn square(column: Int, row: Int) -> Text { css("#square-{column}-{row}") }
+
+// Picks up one of the Workshop's tools, and uses it on each square in turn.
+pub fn use_tool(tab: BrowserTab, tool: Str, squares: [(Int, Int)]) {
+  tab.click(role(:radio, tool))
+  for (column, row) in squares { tab.click(square(column, row)) }
+}
+
+// What the Workshop says of its draft, once it has been checked.
+pub fn verdict_in(tab: BrowserTab) -> Text {
+  expect becomes_true(60s, () => text_of(tab, ".verdict") != "Checking…")
+  text_of(tab, ".verdict")
+}
+
+pub fn open_workshop() -> BrowserTab {
+  tab = open_tab("/")
+  tab.click("Workshop")
+  tab
+}
+
+// A rail and a belt that meet on four squares, of which three are dead ends.
+pub fn make_crossroads(tab: BrowserTab) {
+  use_tool(tab, "Rail", [(1, 2), (5, 4)])
+  use_tool(tab, "limousine", [(1, 2)])
+  use_tool(tab, "racer", [(3, 2)])
+  use_tool(tab, "Belt", [(2, 1), (4, 5)])
+  use_tool(tab, "V12", [(2, 3)])
+  use_tool(tab, "rocket", [(4, 1)])
+  use_tool(tab, "Exit", [(4, 4)])
+}
+
+// Opens the Workshop on a draft that's been made already.
+pub fn open_draft(design: Design) -> BrowserTab {
+  tab = open_blank_tab()
+  tab.store(:local, "body-meets-engine.draft", `{"id":"draft","code":"` + code_of(design) + `"}`)
+  tab.visit("/")
+  tab.click("Workshop")
   tab
 }

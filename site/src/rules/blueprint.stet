@@ -2,7 +2,7 @@
 // record the order in which things were put down, so a change that's taken back leaves no trace.
 import ./level { Level }
 import ./orders { Orders }
-import ./parts { Body, Engine, Model, usual_engine }
+import ./parts { Body, Engine, Load, Model, usual_engine }
 import ./plan { Cell, Deck, Line, Plan, Seat, SeatedBody, SeatedEngine }
 
 pub const columns = 7
@@ -54,6 +54,13 @@ pub fn Loop.line(self) -> Line {
 }
 
 pub type Part = body(Body) | engine(Engine)
+
+pub fn Part.name(self) -> Text {
+  match self {
+    :body(body) => Load.body(body).name()
+    :engine(engine) => Load.engine(engine).name()
+  }
+}
 
 pub table deck_for(part: Part) -> Deck {
   :body(_)   => :overhead

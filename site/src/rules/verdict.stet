@@ -16,6 +16,15 @@ const note = "Made in the Workshop."
 
 pub type Verdict = par(Size) | no_body | unfinishable | too_tangled
 
+pub fn Verdict.in_words(self) -> Text {
+  match self {
+    :par(par) => "Par {par}"
+    :no_body => "This floor has no body."
+    :unfinishable => "This floor can't be finished."
+    :too_tangled => "This floor is too tangled to check."
+  }
+}
+
 // Only this file can make one, so no par is taken on trust, from a link or from storage.
 pub type Report { pub readonly blueprint: Blueprint, pub readonly verdict: Verdict, level: Level? }
   claim (@verdict is :par(_)) == (@level is not none)

@@ -46,7 +46,7 @@ pub view Board() {
       </Handle>
     }
     for i, post in @posts key i {
-      <Handle line={i}><Sign line={i} post={post}/></Handle>
+      <Handle line={i}><Sign line={i} at={post.disc}/></Handle>
     }
     for i, (cell, mark) in @marks key i { <Badge cell={cell} mark={mark}/> }
   </svg>

@@ -1,7 +1,7 @@
 // The slab that the factory stands on, and the markings that are painted on it.
-import ../art/camera { lying_at, outline }
+import ../art/camera { Point, lying_at, outline }
 import ../art/layout { belt_height, center_of, floor_bounds, slab_depth }
-import ../rules/plan { Plan }
+import ../rules/plan { Plan, Zone }
 
 pub view Slab(plan: Plan) {
   bounds = floor_bounds(plan)
@@ -31,15 +31,18 @@ pub view Slab(plan: Plan) {
 pub view Zones(plan: Plan) {
   <g class="zones" transform={lying_at(belt_height)}>
     for i, (cell, zone) in plan.zones() key i {
-      at = center_of(cell)
-      <g class="zone {zone.name}" transform="translate({at.x} {at.y})">
-        <rect x="-39" y="-39" width="78" height="78" rx="12"/>
-        match zone {
-          :exit => <text y="9">"EXIT"</text>
-          :trap => <path d="M-16 -16L16 16M16 -16L-16 16"/>
-          :stretch => <path d="M0 -15L13 -7.5V7.5L0 15L-13 7.5V-7.5Z"/>
-        }
-      </g>
+      <Plate zone={zone} at={center_of(cell)}/>
+    }
+  </g>
+}
+
+pub view Plate(zone: Zone, at: Point) {
+  <g class="zone {zone.name}" transform="translate({at.x} {at.y})">
+    <rect x="-39" y="-39" width="78" height="78" rx="12"/>
+    match zone {
+      :exit => <text y="9">"EXIT"</text>
+      :trap => <path d="M-16 -16L16 16M16 -16L-16 16"/>
+      :stretch => <path d="M0 -15L13 -7.5V7.5L0 15L-13 7.5V-7.5Z"/>
     }
   </g>
 }

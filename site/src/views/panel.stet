@@ -2,8 +2,8 @@
 import icons { Icon }
 import widgets/dialog
 
-pub view Panel(title: Str, detail: Str = "", children: view(), on.close) {
-  <dialog.Dialog class="panel" aria-label={title} on.close={on.close()}>
+pub view Panel(title: Str, detail: Str = "", children: view(), on.close, ...dialog) {
+  <dialog.Dialog class="panel" aria-label={title} on.close={on.close()} ...>
     <header class="heading">
       <h2>{title}</h2>
       <p class="detail">{detail}</p>

@@ -1,0 +1,77 @@
+// The floor that's on the Workshop's table, and the steps that can be undone.
+import page
+import storage
+import extra/undo
+import ./rules/design { Design, Fault, empty_design }
+import ./rules/edits { Edit, edited }
+import ./rules/link { code_of }
+import ./rules/shelf { Entry }
+
+// A name that's being typed, which makes one step however many keys it takes.
+data Typing { text: Text, before: Entry, fault: Fault? }
+
+// Undo mustn't erase another tab's work.
+live slot = storage.slot("body-meets-engine.draft", Entry {}, on.outside_change: forget_steps())
+
+var history = undo.History<Entry>.new()
+var typing: Typing? = none
+
+live entry = @slot.value
+live is_renamed = @typing is some(typing) and typing.before != @entry
+
+pub live design = @entry.design() else empty_design()
+pub live typed_name = @typing?.text else @design.name
+pub live name_fault = @typing?.fault
+pub live can_undo = @history.can_undo() or @is_renamed
+pub live can_redo = @history.can_redo() and not @is_renamed
+
+pub fn apply(change: Edit) fails Fault { step_to(holding(edited(@design, change))) }
+
+// It's a step like any other, so that Undo brings the last draft back.
+pub fn start_from(design: Design) { step_to(Entry { id: page.uuid(), code: code_of(design) }) }
+
+// While the text isn't a name, the floor has the one that it had before the typing began.
+pub fn type_name(text: Str) {
+  before = @typing?.before else @entry
+  renamed = edited(@design, :rename(text)) catch fault {
+    @typing = Typing { text, before, fault }
+    @slot.set(before)
+    return
+  }
+
+  @typing = Typing { text, before, fault: none }
+  @slot.set(holding(renamed))
+}
+
+pub fn finish_typing() {
+  if @is_renamed and @typing is some(typing) { @history.record(typing.before) }
+  @typing = none
+}
+
+pub fn step_back() {
+  finish_typing()
+  var earlier = copy @entry
+  if @history.undo(edit earlier) { @slot.set(earlier) }
+}
+
+pub fn step_forward() {
+  finish_typing()
+  var later = copy @entry
+  if @history.redo(edit later) { @slot.set(later) }
+}
+
+fn holding(design: Design) -> Entry {
+  Entry { id: if @entry.id.is_empty() { page.uuid() } else { @entry.id }, code: code_of(design) }
+}
+
+fn step_to(next: Entry) {
+  finish_typing()
+  if next == @entry { return }
+  @history.record(@entry)
+  @slot.set(next)
+}
+
+fn forget_steps() {
+  @history.clear()
+  @typing = none
+}

@@ -1,0 +1,169 @@
+import test_tabs { BrowserTab, css, open_blank_tab, role, wait }
+import ../helpers {
+  make_crossroads, open_draft, open_workshop, play, square, text_of, use_tool, verdict_in,
+}
+import ../rules/designs { exit, made, tangle }
+
+with test_tabs
+
+const no_body = "This floor has no body."
+const unfinishable = "This floor can't be finished."
+
+// All that a screen reader is told of the draft.
+fn described(tab: BrowserTab) -> List<Text> {
+  List.filled_by(35, i => tab.name_of(square(i % 7 + 1, i / 7 + 1)))
+    + [text_of(tab, ".loops span"), tab.value("Name"), tab.value("Engine for the limousine")]
+}
+
+test "the verdict follows each edit, and the draft survives a reload" {
+  set_time_limit(120s)
+  tab = open_workshop()
+  use_tool(tab, "Rail", [(1, 1), (3, 3)])
+  use_tool(tab, "Belt", [(5, 1), (3, 3)])
+  tab.click("Reverse B")
+  expect verdict_in(tab) == no_body
+  expect text_of(tab, ".loops li span") == "Rail, clockwise | Belt, counterclockwise"
+  use_tool(tab, "limousine", [(1, 1)])
+  use_tool(tab, "V12", [(4, 1)])
+  expect verdict_in(tab) == unfinishable and tab.count(css(".plates .trap")) == 3
+  use_tool(tab, "Exit", [(3, 3)])
+  expect verdict_in(tab) == "Par 5" and tab.count(css(".plates .stretch")) == 2
+  tab.click("Reverse B")
+  expect verdict_in(tab) == "Par 9" and tab.name_of(square(4, 1)) == "Column 4, row 1, Belt B, V12"
+  tab.click("Undo edit")
+  expect verdict_in(tab) == "Par 5"
+  use_tool(tab, "tractor engine", [(4, 1)])
+  expect verdict_in(tab) == unfinishable
+  tab.type("Engine for the limousine", "tractor engine (special)")
+  expect verdict_in(tab) == "Par 5"
+  expect tab.name_of(square(3, 3)) == "Column 3, row 3, Rail A, Belt B, exit"
+
+  before = described(tab)
+  tab.reload()
+  tab.click("Workshop")
+  expect described(tab) == before and verdict_in(tab) == "Par 5"
+}
+
+test "a name that's refused changes nothing, and typing one is a single step" {
+  tab = open_workshop()
+  tab.type("Name", "Zany")
+  tab.press("enter")
+  tab.type("Name", each("", "x".repeat(31)))
+  expect text_of(tab, "#name-fault") == "A name has 1 to 30 characters."
+  tab.click("Close")
+  tab.click("Workshop")
+  expect tab.value("Name") == "Zany" and text_of(tab, "#name-fault") == ""
+  tab.click("Undo edit")
+  expect tab.value("Name") == "My Floor" and tab.attribute("Undo edit", "aria-disabled") == "true"
+  tab.click("Redo edit")
+  expect tab.value("Name") == "Zany"
+  tab.type("Name", "Half typed")
+  tab.reload()
+  tab.click("Workshop")
+  expect tab.value("Name") == "Half typed"
+}
+
+test "a huge floor is too tangled, and an edit during its check gets a verdict of its own" {
+  set_time_limit(180s)
+  tab = open_draft(made(tangle() + [exit(2, 3)]))
+  use_tool(tab, "Exit", [(2, 3)])
+  if each(false, true) {
+    expect verdict_in(tab) == "This floor is too tangled to check."
+  }
+
+  tab.click("Remove C")
+  expect text_of(tab, ".loops b") == "A | B | C" and tab.count(css(".piece")) == 9
+  expect text_of(tab, ".verdict") is "Checking…" | "Par 53"
+  expect verdict_in(tab) == "Par 53"
+  wait(1m)
+  expect text_of(tab, ".verdict") == "Par 53"
+}
+
+fn press_all(tab: BrowserTab, keys: Str) {
+  for key in keys.words() { tab.press(key) }
+}
+
+test "a floor can be made by the keyboard alone" {
+  set_time_limit(120s)
+  tab = open_workshop()
+  press_all(tab, "tab tab tab tab")
+  expect tab.is_focused(square(1, 1))
+
+  // A corner can be put back, without closing the Workshop.
+  press_all(tab, "up left enter escape")
+  press_all(tab, "enter right right down down enter")
+  press_all(tab, "tab right right right right right right right shift+tab")
+  press_all(tab, "enter right right up up space")
+  press_all(tab, "tab right right shift+tab left enter")
+  press_all(tab, "tab left left left left left left left shift+tab left left left enter")
+  press_all(tab, "tab left shift+tab right right down down enter")
+  expect verdict_in(tab) == "Par 9"
+  tab.press_in("Reverse B", "enter")
+  expect verdict_in(tab) == "Par 5"
+  tab.press_in(square(1, 1), "delete")
+  expect verdict_in(tab) == no_body
+  press_all(tab, "ctrl+z z y")
+  expect verdict_in(tab) == "Par 5"
+}
+
+test "no key moves the level behind the Workshop, wherever the focus has gone" {
+  set_time_limit(120s)
+  tab = open_workshop()
+  tab.click("Close")
+  play(tab, "AA")
+  tab.click("Workshop")
+  use_tool(tab, "Rail", [(1, 1), (2, 2)])
+  tab.press_in(each("Remove A", "Undo edit", "Name", square(4, 4)), "enter")
+  press_all(tab, "a b h z z r")
+  tab.click("Close")
+  expect text_of(tab, ".moves") == "2" and tab.count(css(".advised")) == 0
+}
+
+test "a drag makes a loop too" {
+  tab = open_workshop()
+  tab.point_at(square(5, 4), 20.0, 20.0)
+  tab.pointer_down()
+  tab.point_at(square(2, 2), 20.0, 20.0)
+  tab.pointer_up()
+  expect tab.attribute(css("dialog .rail"), "d")
+    == "M100 100L200 100L300 100L400 100L400 200L400 300L300 300L200 300L100 300L100 200Z"
+  expect tab.count(css(".outline")) == 0
+}
+
+test "a floor can be made by touch on a small phone, with plan, tools and verdict all in sight" {
+  set_time_limit(120s)
+  tab = open_blank_tab()
+  tab.add_touch_screen()
+  tab.resize(360, 740)
+  tab.visit("/")
+  tab.tap("Workshop")
+  for target in [square(1, 1), square(2, 2), role(:radio, "Belt"), square(2, 2), square(3, 3)] {
+    tab.tap(target)
+  }
+
+  for (tool, x) in [("Exit", 2), ("ice-cream van", 1), ("battery", 3)] {
+    tab.tap(role(:radio, tool))
+    tab.tap(square(x, 2))
+  }
+
+  expect verdict_in(tab) == "Par 6"
+  expect not tab.overflows_horizontally(css("dialog"))
+  foot = tab.bounding_box(css(".outcome"))
+  expect foot.y + foot.height <= 740.0
+  for box in tab.bounding_boxes(css(".square, .tool")) {
+    expect box.width >= 40.0
+      and box.height >= 40.0
+      and box.y >= 0.0
+      and box.y + box.height <= foot.y
+  }
+}
+
+test "two tabs share the draft, and Undo in one doesn't erase the other's work" {
+  set_time_limit(120s)
+  (first, second) = (open_workshop(), open_workshop())
+  make_crossroads(first)
+  second.click("Reverse A")
+  first.click("Undo edit")
+  expect described(first) == described(second)
+  expect text_of(first, ".loops li span") == "Rail, counterclockwise | Belt, clockwise"
+}
