@@ -1,7 +1,7 @@
 // The Workshop's tools, and what using one on a square does to the draft.
 import ./draft
 import ./rules/blueprint { Part, Square, cell_of, loop_between }
-import ./rules/design { Fault }
+import ./rules/design { Design, Fault }
 import ./rules/edits { Edit }
 import ./rules/plan { Deck }
 
@@ -43,6 +43,11 @@ pub fn drag(from: Square, to: Square) {
 pub fn make(change: Edit) {
   reset()
   draft.apply(change) catch fault { @refusal = fault }
+}
+
+pub fn start_from(design: Design) {
+  reset()
+  draft.start_from(design)
 }
 
 pub fn step_back() {

@@ -49,6 +49,12 @@ pub fn open_workshop() -> BrowserTab {
   tab
 }
 
+// Starts the Workshop's draft from a level.
+pub fn copy_level(tab: BrowserTab, name: Str) {
+  tab.click("Copy a level")
+  tab.click(role(:button, name))
+}
+
 // A rail and a belt that meet on four squares, of which three are dead ends.
 pub fn make_crossroads(tab: BrowserTab) {
   use_tool(tab, "Rail", [(1, 2), (5, 4)])

@@ -19,16 +19,21 @@ pub view LevelPicker(on.close) {
   }
 
   <Panel title="Levels" detail="{@earned} of {levels.size * 3} stars" on.close={on.close()}>
-    for chapter in chapters {
-      <h3>{chapter.title}</h3>
-      <div class="tiles">
-        for level in chapter.levels {
-          <Tile name={level.name} caption={level.name} level={level} on.choose={choose(level)}/>
-        }
-      </div>
-    }
-    <RushOrders on.choose={choose(value)}/>
+    <LevelTiles on.choose={choose(value)}/>
   </Panel>
+}
+
+// The campaign, and the days that are on offer.
+pub view LevelTiles(on.choose: Level) {
+  for chapter in chapters {
+    <h3>{chapter.title}</h3>
+    <div class="tiles">
+      for level in chapter.levels {
+        <Tile name={level.name} caption={level.name} level={level} on.choose={on.choose(level)}/>
+      }
+    </div>
+  }
+  <RushOrders on.choose={on.choose(value)}/>
 }
 
 view RushOrders(on.choose: Level) {

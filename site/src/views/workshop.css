@@ -1,6 +1,6 @@
-dialog.workshop { width: 64rem; max-height: calc(100dvh - 1rem); padding-block: 1rem 0; scroll-padding-bottom: 7rem; }
+dialog.workshop { width: 66rem; max-height: calc(100dvh - 1rem); padding-block: 1rem 0; scroll-padding-bottom: 7rem; }
 
-.bench { display: grid; grid-template: "table toolbar" auto "table details" 1fr "outcome outcome" auto / minmax(0, 1fr) 21rem; gap: 0.4rem 1.5rem; }
+.bench { display: grid; grid-template: "table toolbar" auto "table details" 1fr "outcome outcome" auto / minmax(0, 1fr) 22.5rem; gap: 0.4rem 1.5rem; }
 
 .toolbar { grid-area: toolbar; display: flex; gap: 0.3rem; margin-top: 0.6rem; }
 .toolbar button { padding-inline: 0.6rem; }

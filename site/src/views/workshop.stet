@@ -4,11 +4,12 @@ import widgets/shortcuts { Command }
 import ../bench
 import ../checks
 import ../draft
-import ../rules/design { empty_design }
+import ../rules/design { Design, copy_of, empty_design }
 import ../rules/parts { Body, Engine, Model, usual_engine }
 import ../rules/plan { line_name }
 import ../rules/verdict { Verdict }
 import ./drawing_board { DrawingBoard }
+import ./level_picker { LevelTiles }
 import ./panel { Panel }
 import ./toolbox { Toolbox, instruction }
 
@@ -76,15 +77,21 @@ pub view Workshop(on.close) {
 
 // Undo and Redo are never really disabled, since they'd lose the keyboard's place.
 view Toolbar() {
+  var is_copying = false
+
+  fn start_from(design: Design) {
+    bench.start_from(design)
+    @is_copying = false
+  }
+
+  if @is_copying {
+    <Panel title="Copy a level" on.close={@is_copying = false}>
+      <LevelTiles on.choose={start_from(copy_of(value))}/>
+    </Panel>
+  }
   <div class="toolbar">
-    <button
-      on.click={
-        bench.reset()
-        draft.start_from(empty_design())
-      }
-    >
-      <Icon name={icons.file}/>"Empty floor"
-    </button>
+    <button on.click={start_from(empty_design())}>"Empty floor"</button>
+    <button on.click={@is_copying = true}>"Copy a level"</button>
     <button
       class="end"
       aria-label="Undo edit"

@@ -1,6 +1,7 @@
 import test_tabs { BrowserTab, css, open_blank_tab, role, wait }
 import ../helpers {
-  make_crossroads, open_draft, open_workshop, play, square, text_of, use_tool, verdict_in,
+  copy_level, make_crossroads, open_draft, open_workshop, play, square, text_of, use_tool,
+  verdict_in,
 }
 import ../rules/designs { exit, made, tangle }
 
@@ -42,6 +43,51 @@ test "the verdict follows each edit, and the draft survives a reload" {
   tab.reload()
   tab.click("Workshop")
   expect described(tab) == before and verdict_in(tab) == "Par 5"
+}
+
+test "an edit that breaks a rule says why and changes nothing, and one Undo brings a loop back" {
+  set_time_limit(120s)
+  tab = open_workshop()
+  copy_level(tab, "First Date")
+  use_tool(tab, "racer", [(3, 2)])
+  with_racer = described(tab)
+  tab.click("Undo edit")
+  copied = described(tab)
+  for (tool, squares, reason) in [
+    ("Rail", [(3, 3), (5, 5)][..], "Two rails can't share a square."),
+    ("Belt", [(6, 1), (6, 4)][..], "A loop goes round at least 2 by 2 squares."),
+    ("Exit", [(1, 1)][..], "An exit goes only where a rail is above a belt."),
+    ("V12", [(1, 2)][..], "An engine has to go on a belt."),
+  ] {
+    use_tool(tab, tool, squares)
+    expect text_of(tab, ".notice") == reason
+    expect described(tab) == copied and verdict_in(tab) == "Par 5"
+  }
+
+  tab.click("Redo edit")
+  use_tool(tab, "rocket", [(3, 2)])
+  expect text_of(tab, ".notice") == "No body can start above an engine."
+  expect described(tab) == with_racer
+  tab.click("Remove B")
+  expect tab.count(css(".piece")) == 2 and tab.count(css(".plates .zone")) == 0
+  tab.click("Undo edit")
+  expect described(tab) == with_racer
+}
+
+test "a draft starts empty or from a level, and Undo brings the last one back" {
+  set_time_limit(120s)
+  tab = open_workshop()
+  copy_level(tab, "County Fair")
+  expect verdict_in(tab) == "Par 28" and tab.value("Name") == "County Fair"
+  expect text_of(tab, ".wanted.special span") == "tractor | racer | ice-cream van"
+  copy_level(tab, "Rush Order 2027-02-25")
+  expect verdict_in(tab) == "Par 14"
+  tab.click("Empty floor")
+  expect verdict_in(tab) == no_body and tab.count(css(".loops li")) == 0
+  for _ in 0..2 { tab.click("Undo edit") }
+  expect text_of(tab, ".verdict") == "Par 28"
+  tab.click("Close")
+  expect text_of(tab, ".briefing h2") == "First Date"
 }
 
 test "a name that's refused changes nothing, and typing one is a single step" {
@@ -86,7 +132,7 @@ fn press_all(tab: BrowserTab, keys: Str) {
 test "a floor can be made by the keyboard alone" {
   set_time_limit(120s)
   tab = open_workshop()
-  press_all(tab, "tab tab tab tab")
+  press_all(tab, "tab tab tab tab tab")
   expect tab.is_focused(square(1, 1))
 
   // A corner can be put back, without closing the Workshop.
