@@ -32,11 +32,12 @@ main {
   padding: 1rem 2rem 1rem 1.5rem;
 }
 
+main.standing-in { visibility: hidden; }
 main.in-words { grid-template: "stage sheet" minmax(0, 1fr) "words sheet" minmax(0, 1fr) "desk sheet" auto / minmax(0, 1fr) 16.5rem; }
 
 /* The floor is a diamond, which leaves the stage's top right corner free. */
 .briefing { grid-area: stage; place-self: start end; z-index: 1; max-width: 19rem; text-align: right; pointer-events: none; }
-.briefing h2 { margin: 0; font-size: 1.6rem; font-weight: 800; }
+.briefing h2 { margin: 0; font-size: 1.6rem; font-weight: 800; overflow-wrap: anywhere; }
 .briefing p { margin: 0.2rem 0 0; color: var(--faint); }
 
 .stage { grid-area: stage; position: relative; min-height: 0; }

@@ -1,7 +1,10 @@
 import icons { Icon }
+import widgets/dialog
 import widgets/toasts
 import ./commands
+import ./floors
 import ./motion
+import ./overlay
 import ./shift
 import ./sound
 import ./views/board { Board }
@@ -9,30 +12,28 @@ import ./views/desk { Desk }
 import ./views/floor_in_words { FloorInWords }
 import ./views/help { Help }
 import ./views/level_picker { LevelPicker }
+import ./views/opening { Opening }
 import ./views/order_sheet { OrderSheet }
 import ./views/result { Result }
 import ./views/showroom { Showroom }
 import ./views/workshop { Workshop }
 
-type Overlay = levels | workshop | showroom | help
-
-var overlay: Overlay? = none
 var is_in_words = false
 
 view Page() {
   // A dialog keeps its keys to itself only while it has the focus, which a disabled button loses.
-  <div class="app dark" on.keydown={if @overlay is none { commands.press(event) }}>
+  <div class="app dark" on.keydown={if overlay.shown is none { commands.press(event) }}>
     <header class="masthead">
       <h1>"Body " <span>"Meets"</span> " Engine"</h1>
       <nav>
-        <NavButton label="Levels" icon={icons.layout_grid} on.press={@overlay = :levels}/>
+        <NavButton label="Levels" icon={icons.layout_grid} on.press={overlay.show(:levels)}/>
         <NavButton label="Daily" icon={icons.calendar_days} on.press={shift.begin_daily()}/>
-        <NavButton label="Workshop" icon={icons.pencil_ruler} on.press={@overlay = :workshop}/>
-        <NavButton label="Showroom" icon={icons.car_front} on.press={@overlay = :showroom}/>
+        <NavButton label="Workshop" icon={icons.pencil_ruler} on.press={overlay.show(:workshop)}/>
+        <NavButton label="Showroom" icon={icons.car_front} on.press={overlay.show(:showroom)}/>
         <NavButton
           label="How to play"
           icon={icons.circle_question_mark}
-          on.press={@overlay = :help}
+          on.press={overlay.show(:help)}
         />
         <button
           class="ghost icon"
@@ -44,28 +45,33 @@ view Page() {
         </button>
       </nav>
     </header>
-    <main class.in-words={@is_in_words}>
+    <main
+      class.in-words={@is_in_words}
+      class.standing-in={floors.being_checked?.source == :last_visit}
+    >
       <hgroup class="briefing">
-        <h2>{shift.level.name}</h2>
+        <h2><bdi>{shift.level.name}</bdi></h2>
         <p>{shift.level.note}</p>
       </hgroup>
       <div class="stage">
         <Board key={shift.level.id()}/>
         if shift.win is some(win) and motion.frame is none {
-          <Result win={win} on.browse={@overlay = :levels}/>
+          <Result win={win} on.browse={overlay.show(:levels)}/>
         }
       </div>
       <FloorInWords is_shown={edit @is_in_words}/>
       <OrderSheet/>
       <Desk/>
     </main>
-    match @overlay {
-      some(:levels) => <LevelPicker on.close={@overlay = none}/>
-      some(:workshop) => <Workshop on.close={@overlay = none}/>
-      some(:showroom) => <Showroom on.close={@overlay = none}/>
-      some(:help) => <Help on.close={@overlay = none}/>
+    match overlay.shown {
+      some(:levels) => <LevelPicker on.close={overlay.close()}/>
+      some(:workshop) => <Workshop on.close={overlay.close()}/>
+      some(:showroom) => <Showroom on.close={overlay.close()}/>
+      some(:help) => <Help on.close={overlay.close()}/>
       none => {}
     }
+    <Opening/>
+    <dialog.ConfirmDialog/>
     <toasts.ToastList/>
   </div>
 }

@@ -4,6 +4,7 @@ import ./rules/blueprint { Part, Square, cell_of, loop_between }
 import ./rules/design { Design, Fault }
 import ./rules/edits { Edit }
 import ./rules/plan { Deck }
+import ./rules/shelf { SavedFloor }
 
 pub type Tool = track(Deck) | part(Part) | exit | eraser
 
@@ -48,6 +49,11 @@ pub fn make(change: Edit) {
 pub fn start_from(design: Design) {
   reset()
   draft.start_from(design)
+}
+
+pub fn start_editing(floor: SavedFloor) {
+  reset()
+  draft.start_editing(floor)
 }
 
 pub fn step_back() {

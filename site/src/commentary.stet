@@ -37,7 +37,7 @@ pub fn hint_remark(advice: Advice, moves_made: Size) -> Remark {
   match advice {
     :advance(line, moves_left) => Remark {
       tone: :helpful,
-      text: "Advance {line_name(line)}. The best finish from here is {moves_made + moves_left} moves in all.",
+      text: "Advance {line_name(line)}. The best finish from here is {(moves_made + moves_left).with_noun("move", "moves")} in all.",
     }
     :back_up(moves) => Remark {
       tone: :bad,

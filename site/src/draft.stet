@@ -5,7 +5,8 @@ import extra/undo
 import ./rules/design { Design, Fault, empty_design }
 import ./rules/edits { Edit, edited }
 import ./rules/link { code_of }
-import ./rules/shelf { Entry }
+import ./rules/shelf { Entry, SavedFloor }
+import ./saved
 
 // A name that's being typed, which makes one step however many keys it takes.
 data Typing { text: Text, before: Entry, fault: Fault? }
@@ -20,6 +21,7 @@ live entry = @slot.value
 live is_renamed = @typing is some(typing) and typing.before != @entry
 
 pub live design = @entry.design() else empty_design()
+pub live original = saved.floors.first_where(floor => floor.id == @entry.id)
 pub live typed_name = @typing?.text else @design.name
 pub live name_fault = @typing?.fault
 pub live can_undo = @history.can_undo() or @is_renamed
@@ -29,6 +31,23 @@ pub fn apply(change: Edit) fails Fault { step_to(holding(edited(@design, change)
 
 // It's a step like any other, so that Undo brings the last draft back.
 pub fn start_from(design: Design) { step_to(Entry { id: page.uuid(), code: code_of(design) }) }
+
+// The draft is then tied to that floor, and can replace it.
+pub fn start_editing(floor: SavedFloor) {
+  step_to(Entry { id: floor.id, code: code_of(floor.design) })
+}
+
+// This replaces the floor that the draft is tied to, if there is one.
+pub fn save() {
+  finish_typing()
+  saved.keep_floor(@entry)
+}
+
+pub fn save_beside() {
+  finish_typing()
+  @slot.set(Entry { ..@entry, id: page.uuid() })
+  saved.keep_floor(@entry)
+}
 
 // While the text isn't a name, the floor has the one that it had before the typing began.
 pub fn type_name(text: Str) {

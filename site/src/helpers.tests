@@ -74,3 +74,25 @@ pub fn open_draft(design: Design) -> BrowserTab {
   tab.click("Workshop")
   tab
 }
+
+// Names the Workshop's draft and saves it, which goes on to play it.
+pub fn save_as(tab: BrowserTab, name: Str, by: Str = "Save and play") {
+  expect verdict_in(tab).starts_with("Par ")
+  tab.type("Name", name)
+  tab.click(by)
+}
+
+// The open level's name, moves, par and any best score, once no floor is being checked.
+pub fn shown_level(tab: BrowserTab) -> Text {
+  expect becomes_true(60s, () => tab.count(css(".checking")) == 0)
+  text_of(tab, ".briefing h2, .moves, .par, .best")
+}
+
+// What the tiles in My Floors say.
+pub fn tiles_in(tab: BrowserTab) -> Text {
+  tab.click("Levels")
+  expect becomes_true(60s, () => not text_of(tab, ".floors small").contains("Checking…"))
+  said = text_of(tab, ".floors :is(strong, small)")
+  tab.click("Close")
+  said
+}

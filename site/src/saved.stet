@@ -5,17 +5,24 @@ import ./rules/collection { Collection }
 import ./rules/parts { Model }
 import ./rules/play { Play, Win }
 import ./rules/scores { Scores }
+import ./rules/shelf { Entry, Shelf }
 
 live scores_slot = storage.slot("body-meets-engine.scores", Scores())
 live bookmark_slot = storage.slot("body-meets-engine.bookmark", Bookmark())
 live collection_slot = storage.slot("body-meets-engine.showroom", Collection {})
+live shelf_slot = storage.slot("body-meets-engine.floors", Shelf {})
 
 pub live collection = @collection_slot.value
 pub live scores = @scores_slot.value
 pub live bookmark = @bookmark_slot.value
+pub live floors = @shelf_slot.value.floors()
 
 pub fn record_score(win: Win) { @scores_slot.change(it => it.record(win)) }
 
 pub fn collect(model: Model) { @collection_slot.change(it => it.add(model)) }
 
 pub fn record_moves(play: Play) { @bookmark_slot.change(it => it.record(play)) }
+
+pub fn keep_floor(entry: Entry) { @shelf_slot.change(it => it.put(entry)) }
+
+pub fn delete_floor(id: Str) { @shelf_slot.change(it => it.remove(id)) }

@@ -31,8 +31,9 @@ pub live is_won = @win is not none
 pub live can_undo = @timeline.can_undo()
 pub live can_redo = @timeline.can_redo()
 
-// Goes back to where the last visit left off.
-task resume { take_up(level_named(saved.bookmark.level) else return) }
+// Goes back to where the last visit left off. If that was one of the player's floors, the first
+// level stands in until it has been checked.
+task resume { take_up(level_named(saved.bookmark.level) else levels[0]) }
 
 // A level goes on from where it was left, unless it was won.
 pub fn begin(next: Level) {
@@ -77,7 +78,7 @@ pub fn start_over() {
 pub fn ask_for_hint() { @hint = advise(@level, @play.moves) }
 
 // Opens a level, and makes its saved moves again for as far as they make sense.
-fn take_up(next: Level) {
+pub fn take_up(next: Level) {
   load(next)
   for line in saved.bookmark.moves_in(next.id()) {
     if line >= next.plan.lines.size or not @timeline.advance(line) { break }
@@ -95,6 +96,9 @@ fn load(next: Level) {
 fn save() {
   saved.record_moves(@play)
   if @win is some(win) { saved.record_score(win) }
+
+  // It would be too easy to fill the showroom from the Workshop.
+  if @level.is_homemade() { return }
   for model in saved.collection.missing_from(@play.factory) {
     saved.collect(model)
     toasts.show("New in the showroom: {model.name()}", duration: 3s)

@@ -6,6 +6,8 @@ pub type Bookmark {
   // The id of the level that was last open, and the moves that had been made in it.
   pub readonly level: Text = "",
   moves: List<Size> = [],
+  // That level's name, since one puzzle may be among the player's floors under several.
+  pub readonly name: Text = "",
   // The moves in each level as they were when it was left, by its id.
   left: Map<Text, List<Size>> = Map(),
 }
@@ -30,5 +32,6 @@ pub fn Bookmark.record(edit self, play: Play) {
   // A level that was only looked at takes no room.
   if @level != play.level.id() and @moves != (@left.get(@level) else []) { @left[@level] = @moves }
   @level = play.level.id()
+  @name = play.level.name
   @moves = play.moves
 }

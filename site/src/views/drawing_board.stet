@@ -97,7 +97,9 @@ view Drawing() {
   for square, held in @blueprint.parts key square {
     part = held else continue
     at = center_of(cell_of(square))
-    <g class="piece" transform="translate({at.x} {at.y + 12.0}) scale(0.9)"><PartFigure part={part}/></g>
+    <g class="piece" transform="translate({at.x} {at.y + 12.0}) scale(0.9)">
+      <PartFigure part={part}/>
+    </g>
   }
 
   // A rail and a belt may go round the same squares, so their letters are at opposite corners.

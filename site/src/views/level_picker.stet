@@ -3,10 +3,12 @@ import ../art/layout { floor_bounds, track }
 import ../calendar
 import ../rules/campaign { chapters, levels }
 import ../rules/daily { daily_level, daily_name, recent_days }
+import ../rules/design { Design, copy_of }
 import ../rules/level { Level }
 import ../rules/plan { Plan }
 import ../saved
 import ../shift
+import ./my_floors { FloorTiles, MyFloors }
 import ./panel { Panel }
 import ./stars { Stars }
 
@@ -20,16 +22,35 @@ pub view LevelPicker(on.close) {
 
   <Panel title="Levels" detail="{@earned} of {levels.size * 3} stars" on.close={on.close()}>
     <LevelTiles on.choose={choose(value)}/>
+    <h3>"My Floors"</h3>
+    <MyFloors/>
+  </Panel>
+}
+
+// The same tiles, for the Workshop to start from.
+pub view CopyPicker(on.choose: Design, on.close) {
+  <Panel title="Copy a level" on.close={on.close()}>
+    <LevelTiles on.choose={on.choose(copy_of(value))}/>
+    if not saved.floors.is_empty() {
+      <h3>"My Floors"</h3>
+      <FloorTiles on.choose={on.choose(value)}/>
+    }
   </Panel>
 }
 
 // The campaign, and the days that are on offer.
-pub view LevelTiles(on.choose: Level) {
+view LevelTiles(on.choose: Level) {
   for chapter in chapters {
     <h3>{chapter.title}</h3>
     <div class="tiles">
       for level in chapter.levels {
-        <Tile name={level.name} caption={level.name} level={level} on.choose={on.choose(level)}/>
+        <Tile
+          name={level.name}
+          caption={level.name}
+          level={level}
+          is_open={level.id() == shift.level.id()}
+          on.choose={on.choose(level)}
+        />
       }
     </div>
   }
@@ -61,31 +82,33 @@ view RushOrders(on.choose: Level) {
         name={daily_name(date)}
         caption="{date}"
         level={calendar.dealt.get(date)}
+        status="Dealing…"
+        is_open={daily_name(date) == shift.level.id()}
         on.choose={on.choose(calendar.dealt.get(date) else daily_level(date))}
       />
     }
   </div>
 }
 
-// `level` is none while a daily level is being dealt.
-view Tile(name: Str, caption: Str, level: Level?, on.choose) {
+// `level` is none until it has been dealt or checked, and `status` then shows in place of its par.
+pub view Tile(name: Str, caption: Str, level: Level?, status: Str = "", is_open: Bool, on.choose) {
   live stars = level.map(it => saved.scores.stars(it))
 
   <button
     class="plain tile"
     aria-label={name}
     aria-description={@stars.map(count => "{count} of 3 stars")}
-    aria-current={if name == shift.level.id() { "true" }}
+    aria-current={if is_open { "true" }}
     on.click={on.choose()}
   >
     if level is some(it) { <Sketch plan={it.plan}/> } else { <span class="sketch"></span> }
-    <strong>{caption}</strong>
+    <strong dir="auto">{caption}</strong>
     <Stars count={@stars else 0}/>
     <small>
-      match (level, saved.scores.best.get(name)) {
-        (some(it), some(best)) => "Best {best}, par {it.par}"
-        (some(it), none) => "Par {it.par}"
-        (none, _) => "Dealing…"
+      match level {
+        some(it) if saved.scores.best.get(it.id()) is some(best) => "Best {best}, par {it.par}"
+        some(it) => "Par {it.par}"
+        none => "{status}"
       }
     </small>
   </button>

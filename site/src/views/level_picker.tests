@@ -20,7 +20,7 @@ test "an earlier day can be won, and its stars aren't added to the campaign's" {
   set_time_limit(120s)
   tab = open_tab("/")
   tab.click("Levels")
-  expect text_of(tab, "dialog h3") == "Apprentice | Mechanic | Foreman | Rush Orders"
+  expect text_of(tab, "dialog h3") == "Apprentice | Mechanic | Foreman | Rush Orders | My Floors"
   expect dates(tab) == back_from_march_1
   wait_for_deals(tab)
   expect text_of(tab, "[aria-label='Rush Order 2027-02-25'] small") == "Par 14"

@@ -28,7 +28,7 @@ pub view Result(win: Win, on.browse) {
     <h2>{headline(@stars)}</h2>
     <div class="score"><Stars count={@stars}/></div>
     <p>
-      "{@moves} moves. "
+      "{@moves.with_noun("move", "moves")}. "
       match @stars {
         3 => "It can't be done in fewer."
         2 => "Three stars take {@level.par}."

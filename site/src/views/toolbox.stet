@@ -57,7 +57,11 @@ view Picture(tool: Tool) {
   } else {
     <svg viewBox="-50 -42 100 84" aria-hidden="true">
       match tool {
-        :part(part) => <g transform="translate(0 16) scale({if part is :body(_) { 1.05 } else { 1.4 }})"><PartFigure part={part}/></g>
+        :part(
+          part
+        ) => <g transform="translate(0 16) scale({if part is :body(_) { 1.05 } else { 1.4 }})">
+          <PartFigure part={part}/>
+        </g>
         :track(:overhead) => <rect class="track line-0" x="-36" y="-27" width="72" height="54"/>
         :track(:floor) => {
           <rect class="track wide line-1" x="-33" y="-24" width="66" height="48"/>

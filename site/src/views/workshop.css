@@ -29,6 +29,7 @@ h3, .name span { margin: 0.7rem 0 0.3rem; color: var(--faint); font-size: 0.8rem
 .outcome { grid-area: outcome; position: sticky; bottom: 0; display: flex; flex-wrap: wrap; align-items: center; justify-content: end; gap: 0.4rem; padding: 0.7rem 0; border-top: 1px solid #39466a; background: #171e2e; }
 .verdict { flex: 1 0 auto; margin: 0; color: var(--caution); font-size: 1.15rem; font-weight: 800; }
 .verdict.good { color: var(--go); }
+.replace span { overflow: hidden; text-overflow: ellipsis; white-space: nowrap; }
 
 @media (width < 800px) {
   dialog.workshop { padding: 0.5rem 0.5rem 0; }
@@ -36,4 +37,6 @@ h3, .name span { margin: 0.7rem 0 0.3rem; color: var(--faint); font-size: 0.8rem
   .toolbar { margin: 0; }
   .notice { min-height: 2.6rem; font-size: 0.9rem; }
   .verdict { flex-basis: 100%; font-size: 1rem; text-align: center; }
+  .outcome button { padding-inline: 0.6rem; }
+  .outcome .primary { flex: 1 1 0; min-width: 0; }
 }

@@ -4,12 +4,13 @@ import widgets/shortcuts { Command }
 import ../bench
 import ../checks
 import ../draft
-import ../rules/design { Design, copy_of, empty_design }
+import ../floors
+import ../rules/design { Design, empty_design }
 import ../rules/parts { Body, Engine, Model, usual_engine }
 import ../rules/plan { line_name }
 import ../rules/verdict { Verdict }
 import ./drawing_board { DrawingBoard }
-import ./level_picker { LevelTiles }
+import ./level_picker { CopyPicker }
 import ./panel { Panel }
 import ./toolbox { Toolbox, instruction }
 
@@ -66,11 +67,7 @@ pub view Workshop(on.close) {
         <Loops/>
         <SpecialOrders/>
       </div>
-      <div class="outcome">
-        <p class="verdict" class.good={@verdict is some(:par(_))} role="status">
-          if @verdict is some(verdict) { {verdict.in_words()} } else { "Checking…" }
-        </p>
-      </div>
+      <Outcome/>
     </div>
   </Panel>
 }
@@ -85,9 +82,7 @@ view Toolbar() {
   }
 
   if @is_copying {
-    <Panel title="Copy a level" on.close={@is_copying = false}>
-      <LevelTiles on.choose={start_from(copy_of(value))}/>
-    </Panel>
+    <CopyPicker on.choose={start_from(value)} on.close={@is_copying = false}/>
   }
   <div class="toolbar">
     <button on.click={start_from(empty_design())}>"Empty floor"</button>
@@ -107,6 +102,55 @@ view Toolbar() {
     >
       <Icon name={icons.redo_2}/><span class="wide-only">"Redo"</span>
     </button>
+  </div>
+}
+
+// The verdict, and what can be done with a floor that has a par.
+view Outcome() {
+  live has_par = @verdict is some(:par(_))
+  live is_ready = @has_par and draft.name_fault is none
+
+  fn play() {
+    bench.reset()
+    floors.open(draft.design, :choice)
+  }
+
+  <div class="outcome">
+    <p class="verdict" class.good={@has_par} role="status">
+      if @verdict is some(verdict) { {verdict.in_words()} } else { "Checking…" }
+    </p>
+    if draft.original is some(original) {
+      <button
+        disabled={not @is_ready}
+        on.click={
+          draft.save_beside()
+          play()
+        }
+      >
+        "Save beside"
+      </button>
+      <button
+        class="primary replace"
+        disabled={not @is_ready}
+        on.click={
+          draft.save()
+          play()
+        }
+      >
+        <span>"Replace “" <bdi>{original.design.name}</bdi> "”"</span>
+      </button>
+    } else {
+      <button
+        class="primary"
+        disabled={not @is_ready}
+        on.click={
+          draft.save()
+          play()
+        }
+      >
+        "Save and play"
+      </button>
+    }
   </div>
 }
 

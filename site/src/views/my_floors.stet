@@ -1,0 +1,82 @@
+// The player's own floors, as tiles.
+import icons { Icon }
+import widgets/dialog
+import ../bench
+import ../checks
+import ../floors
+import ../overlay
+import ../rules/design { Design }
+import ../rules/shelf { SavedFloor }
+import ../saved
+import ./level_picker { Tile }
+
+pub view MyFloors() {
+  <FloorTiles has_buttons={true} on.choose={floors.open(value, :choice)}/>
+  if saved.floors.is_empty() {
+    <p class="none-yet">
+      "The floors that you make, and those that friends send you, are kept here."
+      <button on.click={overlay.show(:workshop)}>"Make a floor"</button>
+    </p>
+  }
+}
+
+pub view FloorTiles(has_buttons: Bool = false, on.choose: Design) {
+  task check {
+    restart on saved.floors
+
+    for floor in saved.floors.reversed() { _ = await checks.report_on(floor.design) }
+  }
+
+  // It has the focus when a floor has been deleted.
+  <div class="floors" tabindex="-1">
+    for floor in saved.floors {
+      <div class="floor">
+        <FloorTile floor={floor} on.choose={on.choose(floor.design)}/>
+        if has_buttons { <Buttons floor={floor}/> }
+      </div>
+    }
+  </div>
+}
+
+view FloorTile(floor: SavedFloor, on.choose) {
+  live report = checks.reports.get(floor.design.blueprint)
+
+  <Tile
+    name={floor.design.name}
+    caption={floor.design.name}
+    level={@report?.level_named(floor.design.name)}
+    status={@report?.verdict.in_words() else "Checking…"}
+    is_open={floors.open_floor?.id == floor.id}
+    on.choose={on.choose()}
+  />
+}
+
+view Buttons(floor: SavedFloor) {
+  live name = floor.design.name
+
+  <div class="buttons">
+    <button
+      class="ghost icon"
+      aria-label="Edit {@name}"
+      title="Edit"
+      on.click={
+        bench.start_editing(floor)
+        overlay.show(:workshop)
+      }
+    >
+      <Icon name={icons.pencil}/>
+    </button>
+    <button
+      class="ghost icon"
+      aria-label="Delete {@name}"
+      title="Delete"
+      on.click={
+        if await dialog.confirm("Delete “{@name}”?", accept: "Delete", is_destructive: true) {
+          floors.delete(floor.id)
+        }
+      }
+    >
+      <Icon name={icons.trash}/>
+    </button>
+  </div>
+}

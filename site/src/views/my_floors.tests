@@ -1,0 +1,212 @@
+import test_tabs { BrowserTab, css, open_tab, role, wait }
+import ../helpers {
+  copy_level, make_crossroads, open_draft, open_workshop, play, save_as, shown_level, text_of,
+  tiles_in, use_tool, verdict_in,
+}
+import ../rules/campaign { levels }
+import ../rules/design { copy_of }
+import ../rules/designs { belt, body, engine, exit, made, rail }
+import ../rules/link { code_of }
+import ../rules/parts { Model }
+
+with test_tabs
+
+fn edit_floor(tab: BrowserTab, name: Str) {
+  tab.click("Levels")
+  tab.click("Edit {name}")
+}
+
+fn move_v12(tab: BrowserTab, from: Int, to: Int) {
+  use_tool(tab, "Erase", [(from, 1)])
+  use_tool(tab, "V12", [(to, 1)])
+}
+
+fn with_mine() -> BrowserTab {
+  tab = open_draft(copy_of(levels[0]))
+  save_as(tab, "Mine")
+  tab
+}
+
+test "a floor earns stars, but none of the 54, and sends no car to the showroom" {
+  order = Model { body: :limousine, engine: :diesel }
+  tab = open_draft(made([engine(:diesel, 4, 1), :order(order)], from: copy_of(levels[0])))
+  save_as(tab, "First Date")
+  play(tab, "AABAA")
+  wait(2s)
+  expect tab.count(css(".result .earned")) == 3 and tab.count(role(:button, "Next level")) == 0
+  tab.click("Choose a level")
+  expect text_of(tab, ".detail") == "0 of 54 stars" and tab.count(css(".tile[aria-current]")) == 1
+  tab.click("Close")
+  tab.click("Showroom")
+  expect text_of(tab, ".detail") == "0 of 25 built"
+}
+
+test "only a floor with a par and a name can be saved" {
+  tab = open_draft(copy_of(levels[0]))
+  expect verdict_in(tab) == "Par 5" and tab.is_enabled("Save and play")
+  if each(false, true) { tab.type("Name", "") } else { use_tool(tab, "Exit", [(3, 3)]) }
+  expect tab.is_disabled("Save and play")
+  _ = verdict_in(tab)
+  expect tab.is_disabled("Save and play")
+}
+
+test "a floor shares nothing with the level whose name it has" {
+  set_time_limit(120s)
+  tab = open_workshop()
+  copy_level(tab, "Spare Part")
+  expect verdict_in(tab) == "Par 18"
+  use_tool(tab, "Erase", [(4, 1)])
+  expect verdict_in(tab) == "Par 11"
+  save_as(tab, "Spare Part")
+  play(tab, "AABBBBAAAAA")
+  expect tiles_in(tab) == "Spare Part | Best 11, par 11"
+  tab.click("Levels")
+  expect tab.count(css(".floors .earned")) == 3 and tab.count(css(".tile .earned")) == 3
+  tab.click(css(".tiles [aria-label='Spare Part']"))
+  expect shown_level(tab) == "Spare Part | 0 | 18"
+}
+
+test "nor does a floor that has a level's layout too" {
+  set_time_limit(120s)
+  tab = open_tab("/")
+  play(tab, "A")
+  tab.click("Workshop")
+  copy_level(tab, "First Date")
+  save_as(tab, "First Date")
+  expect shown_level(tab) == "First Date | 0 | 5"
+  play(tab, "AA")
+  tab.reload()
+  expect shown_level(tab) == "First Date | 2 | 5"
+  tab.click("Levels")
+  tab.click(css(".tiles [aria-label='First Date']"))
+  expect shown_level(tab) == "First Date | 1 | 5"
+}
+
+test "moves and the best score follow the puzzle, and not the name" {
+  set_time_limit(120s)
+  tab = with_mine()
+  play(tab, "AABAA")
+  wait(2s)
+  tab.click("Play again")
+  play(tab, "AA")
+  edit_floor(tab, "Mine")
+  save_as(tab, "Ours", by: "Replace “Mine”")
+  expect shown_level(tab) == "Ours | 2 | 5 | 5"
+  edit_floor(tab, "Ours")
+  move_v12(tab, 4, 5)
+  save_as(tab, "Ours", by: "Replace “Ours”")
+  expect shown_level(tab) == "Ours | 0 | 6" and tiles_in(tab) == "Ours | Par 6"
+  tab.click("Workshop")
+  if each(false, true) {
+    move_v12(tab, 5, 4)
+  } else {
+    for _ in 0..2 { tab.click("Undo edit") }
+  }
+
+  save_as(tab, "Ours", by: "Replace “Ours”")
+  expect shown_level(tab) == "Ours | 2 | 5 | 5" and tiles_in(tab) == "Ours | Best 5, par 5"
+}
+
+test "an edit can be saved beside its floor, and a reload knows which of two names was open" {
+  set_time_limit(120s)
+  tab = with_mine()
+  play(tab, "A")
+  edit_floor(tab, "Mine")
+  save_as(tab, "Twin", by: "Save beside")
+  tab.reload()
+  expect shown_level(tab) == "Twin | 1 | 5"
+  tab.click("Workshop")
+  move_v12(tab, 4, 5)
+  save_as(tab, "Other", by: "Save beside")
+  expect tiles_in(tab) == "Mine | Par 5 | Twin | Par 5 | Other | Par 6"
+
+  // A copy is a new floor, which has nothing to replace.
+  tab.click("Workshop")
+  copy_level(tab, "Mine")
+  expect verdict_in(tab) == "Par 5" and tab.is_enabled("Save and play")
+}
+
+test "a floor is deleted only after a question, and that costs no level its moves" {
+  set_time_limit(120s)
+  tab = open_tab("/")
+  play(tab, "AAA")
+  tab.click("Workshop")
+  copy_level(tab, "Convoy")
+  save_as(tab, "Mine")
+  play(tab, "B")
+  tab.click("Levels")
+  tab.click("Delete Mine")
+  tab.click("Cancel")
+  expect tab.count(css(".floors .tile")) == 1
+  tab.click("Delete Mine")
+  tab.click(css(".confirm-buttons .danger"))
+  tab.click("Close")
+  if each(false, true) { tab.reload() }
+  expect shown_level(tab) == "First Date | 3 | 5" and tiles_in(tab) == ""
+  tab.click("Workshop")
+  save_as(tab, "Mine again")
+  expect shown_level(tab) == "Mine again | 1 | 10"
+}
+
+test "a floor has previews, jams, hints and dead ends in words, as any level has" {
+  set_time_limit(120s)
+  tab = open_workshop()
+  make_crossroads(tab)
+  save_as(tab, "Crossroads")
+  expect shown_level(tab) == "Crossroads | 0 | 14"
+  tab.click("Floor in words")
+  for list in ["Rail A", "Belt B"] {
+    stops = tab.texts(css("ol[aria-label='{list}'] li"))
+    expect stops.count(it => it.ends_with("dead end")) == 3
+    expect stops.count(it => it.ends_with("exit")) == 1
+  }
+
+  play(tab, "A")
+  wait(1s)
+  tab.hover("Advance B")
+  expect tab.count(css(".pin.unsound")) == 2 and tab.count(css(".pin")) == 2
+  play(tab, "BA")
+  wait(1s)
+  expect tab.count(css(".part.torn")) == 2 and text_of(tab, ".moves") == "2"
+  tab.click("Hint")
+  wait(1s)
+  expect text_of(tab, ".remark") == "The orders can't be filled from here. Undo 1 move."
+  tab.click("Restart")
+  play(tab, "AAAAABBBAABBBB")
+  wait(2s)
+  expect text_of(tab, ".result p") == "14 moves. It can't be done in fewer."
+}
+
+test "a floor can take a single move" {
+  loops = [rail((1, 1), (2, 2)), belt((2, 1), (3, 2))]
+  tab = open_draft(made(loops + [body(:van, 1, 1), engine(:battery, 2, 1), exit(2, 1)]))
+  save_as(tab, "Quick")
+  play(tab, "A")
+  wait(2s)
+  expect text_of(tab, ".result p") == "1 move. It can't be done in fewer."
+}
+
+test "a saved floor that's been tampered with isn't played, and doesn't take the others with it" {
+  tab = with_mine()
+  lost = code_of(made([exit(3, 3), :rename("Lost")], from: copy_of(levels[0])))
+  stored = tab.stored(:local, "body-meets-engine.floors") else panic("nothing was saved")
+  added = `[{"id":"1","code":"?"},{"id":"2","code":"` + lost + `"},`
+  tab.store(:local, "body-meets-engine.floors", stored.replace("[", added))
+  expect tiles_in(tab) == "Lost | This floor can't be finished. | Mine | Par 5"
+  tab.click("Levels")
+  tab.click(role(:button, "Lost"))
+  expect text_of(tab, ".problem") == "This floor can't be finished."
+  for button in ["OK", "Close"] { tab.click(button) }
+  expect shown_level(tab) == "Mine | 0 | 5"
+}
+
+test "two tabs keep each other's floors" {
+  set_time_limit(120s)
+  (first, second) = (open_workshop(), open_workshop())
+  for (tab, name) in [(first, "Convoy"), (second, "Spare Part")] {
+    copy_level(tab, name)
+    save_as(tab, name)
+  }
+
+  expect tiles_in(first) == "Convoy | Par 10 | Spare Part | Par 18"
+}
