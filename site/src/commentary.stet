@@ -9,6 +9,8 @@ pub type Tone = calm | helpful | good | bad
 
 pub data Remark { tone: Tone, text: Text }
 
+pub const seeking_remark = Remark { tone: :calm, text: "Looking for the best finish…" }
+
 // `refused` is the loop whose move has just been refused.
 pub fn remark(level: Level, factory: Factory, refused: Size?) -> Remark {
   if refused is some(line) and factory.torn_by(line).first() is some(car) {

@@ -1,5 +1,6 @@
 // The level that's being played, and what the player can do in it.
 import widgets/toasts
+import worker
 import ./art/tunes { cues_for }
 import ./calendar
 import ./motion
@@ -27,6 +28,7 @@ pub live level = @play.level.value
 pub live pointed_at = @pointing.shown
 pub live would_move = @pointed_at.map(line => @play.factory.driven_by(line)) else []
 pub live win = @play.win()
+pub live is_seeking_hint = seek_hint.running
 pub live is_won = @win is not none
 pub live can_undo = @timeline.can_undo()
 pub live can_redo = @timeline.can_redo()
@@ -49,7 +51,7 @@ pub fn point_at(device: Device, line: Size?) { @pointing.move_to(device, line) }
 
 pub fn advance(line: Size) {
   if @is_won { return }
-  @hint = none
+  drop_hint()
   before = copy @play
   if @timeline.advance(line) {
     settle(before)
@@ -75,7 +77,24 @@ pub fn start_over() {
   if @timeline.restart() { settle(before) }
 }
 
-pub fn ask_for_hint() { @hint = advise(@level, @play.moves) }
+pub fn ask_for_hint() {
+  if @is_won { return }
+  if @level.is_homemade() { seek_hint() } else { @hint = advise(@level, @play.moves) }
+}
+
+// A player's floor can take seconds to search, so that's done in a worker.
+action seek_hint() {
+  skip if running
+
+  (puzzle, moves) = (copy @level, copy @play.moves)
+  @hint = (await worker.run(() => advise(puzzle, moves))) else advise(puzzle, moves)
+}
+
+// A hint that's still being sought would be for a position that has gone.
+fn drop_hint() {
+  seek_hint.stop()
+  @hint = none
+}
 
 // Opens a level, and makes its saved moves again for as far as they make sense.
 pub fn take_up(next: Level) {
@@ -89,7 +108,7 @@ fn load(next: Level) {
   @timeline = Timeline(next)
   @pointing = Pointing()
   @refused = none
-  @hint = none
+  drop_hint()
   motion.stop()
 }
 
@@ -108,7 +127,7 @@ fn save() {
 // Saves and shows a change to the play.
 fn settle(before: Play) {
   @refused = none
-  @hint = none
+  drop_hint()
   save()
   if @play.follows(before) {
     motion.show_move(before.factory, @play.factory)

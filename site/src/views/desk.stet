@@ -1,6 +1,6 @@
 // The control desk: a button for each loop, and the ways to take a move back.
 import icons { Icon }
-import ../commentary { hint_remark, preview_in_words, remark }
+import ../commentary { hint_remark, preview_in_words, remark, seeking_remark }
 import ../rules/forecast { joinings }
 import ../rules/plan { Deck, line_name }
 import ../shift
@@ -8,6 +8,7 @@ import ../shift
 pub view Desk() {
   live status = match shift.hint {
     some(advice) => hint_remark(advice, shift.play.moves.size)
+    none if shift.is_seeking_hint => seeking_remark
     none => remark(shift.level, shift.play.factory, shift.refused)
   }
 

@@ -177,10 +177,27 @@ test "a floor has previews, jams, hints and dead ends in words, as any level has
   expect text_of(tab, ".result p") == "14 moves. It can't be done in fewer."
 }
 
+test "the game goes on while a hint is sought, and a hint that's been overtaken never shows" {
+  tab = with_mine()
+  play(tab, "A")
+  tab.press("h")
+  expect text_of(tab, ".remark") == "Looking for the best finish…"
+  tab.press(each("a", "z", "r"))
+  wait(1s)
+  expect tab.count(css(".advised")) == 0
+  expect text_of(tab, ".remark") == "Advance a loop to move everything on it by one stop."
+  tab.press("h")
+  wait(1s)
+  expect text_of(tab, ".remark").ends_with("The best finish from here is 5 moves in all.")
+}
+
 test "a floor can take a single move" {
   loops = [rail((1, 1), (2, 2)), belt((2, 1), (3, 2))]
   tab = open_draft(made(loops + [body(:van, 1, 1), engine(:battery, 2, 1), exit(2, 1)]))
   save_as(tab, "Quick")
+  tab.click("Hint")
+  wait(1s)
+  expect text_of(tab, ".remark") == "Advance A. The best finish from here is 1 move in all."
   play(tab, "A")
   wait(2s)
   expect text_of(tab, ".result p") == "1 move. It can't be done in fewer."
