@@ -15,6 +15,7 @@ import ./views/level_picker { LevelPicker }
 import ./views/opening { Opening }
 import ./views/order_sheet { OrderSheet }
 import ./views/result { Result }
+import ./views/share { SharedLink }
 import ./views/showroom { Showroom }
 import ./views/workshop { Workshop }
 
@@ -70,6 +71,7 @@ view Page() {
       some(:help) => <Help on.close={overlay.close()}/>
       none => {}
     }
+    <SharedLink/>
     <Opening/>
     <dialog.ConfirmDialog/>
     <toasts.ToastList/>

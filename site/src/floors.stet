@@ -1,13 +1,17 @@
-// Opening the player's floors. No par is saved, so a floor is checked before it's played.
+// Opening the player's floors, and links to others. Neither comes with a par, so a floor is checked
+// before it's played.
+import router
+import widgets/toasts
 import ./checks
 import ./overlay
 import ./rules/campaign { levels }
-import ./rules/design { Design }
+import ./rules/design { Design, Fault }
+import ./rules/link { Damaged, link_prefix, read_code }
 import ./rules/shelf { floor_for }
 import ./saved
 import ./shift
 
-pub type Source = choice | last_visit
+pub type Source = choice | last_visit | link
 
 pub data Request { design: Design, source: Source }
 
@@ -26,6 +30,28 @@ task resume {
   open(last.design, :last_visit)
 }
 
+// It comes after `resume`, so that a link that fails leaves the player where they were.
+task follow_link {
+  restart on router.url
+
+  fragment = router.fragment()
+  code = fragment.strip_prefix(link_prefix) else return
+
+  // A reload then comes back to whichever level is open, and not to the link's.
+  router.replace("/")
+  design = read_code(code) catch failure {
+    @problem = match failure {
+      Damaged(_) => "The link is damaged, or has been cut short."
+      Fault(fault) => fault.reason
+    }
+
+    return
+  }
+
+  @problem = none
+  open(design, :link)
+}
+
 pub action open(design: Design, source: Source) {
   queue if running
 
@@ -37,8 +63,12 @@ pub action open(design: Design, source: Source) {
   }
 
   if source == :last_visit { return shift.take_up(level) }
+  if source == :link { saved.receive_floor(design) }
   shift.begin(level)
   overlay.close()
+  if @open_floor is some(twin) and twin.design.name != design.name {
+    toasts.show("This puzzle is already in My Floors, as “{twin.design.name}”.")
+  }
 }
 
 pub fn give_up() {

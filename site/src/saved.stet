@@ -1,7 +1,9 @@
 // What the browser remembers between visits.
+import page
 import storage
 import ./rules/bookmark { Bookmark }
 import ./rules/collection { Collection }
+import ./rules/design { Design }
 import ./rules/parts { Model }
 import ./rules/play { Play, Win }
 import ./rules/scores { Scores }
@@ -24,5 +26,10 @@ pub fn collect(model: Model) { @collection_slot.change(it => it.add(model)) }
 pub fn record_moves(play: Play) { @bookmark_slot.change(it => it.record(play)) }
 
 pub fn keep_floor(entry: Entry) { @shelf_slot.change(it => it.put(entry)) }
+
+pub fn receive_floor(design: Design) {
+  id = page.uuid()
+  @shelf_slot.change(it => it.receive(id, design))
+}
 
 pub fn delete_floor(id: Str) { @shelf_slot.change(it => it.remove(id)) }

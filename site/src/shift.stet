@@ -1,6 +1,6 @@
 // The level that's being played, and what the player can do in it.
-import widgets/toasts
 import worker
+import widgets/toasts
 import ./art/tunes { cues_for }
 import ./calendar
 import ./motion

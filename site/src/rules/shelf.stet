@@ -2,7 +2,7 @@
 import json { Json }
 import ./design { Design }
 import ./level { floor_id }
-import ./link { puzzle_code, read_code }
+import ./link { code_of, puzzle_code, read_code }
 
 // A floor is kept as its link's code, so it's checked again whenever it's read. Its id lasts
 // through edits, and ties a draft to the saved floor that it could replace.
@@ -15,15 +15,14 @@ pub fn Entry.design(self) -> Design? {
 // `level_id` is what its moves and best score are saved under.
 pub data SavedFloor { key id: Text, design: Design, level_id: Text }
 
+fn level_id_of(design: Design) -> Text { floor_id(puzzle_code(design.blueprint)) }
+
 // Oldest first. An entry that can't be read isn't listed, but it isn't thrown away.
 pub data Shelf is Json { entries: List<Entry> = [] }
 
 pub fn Shelf.floors(self) -> List<SavedFloor> {
-  @entries.filter_map(entry => entry.design().map(design => SavedFloor {
-    id: entry.id,
-    design,
-    level_id: floor_id(puzzle_code(design.blueprint)),
-  }))
+  @entries.filter_map(entry => entry.design()
+    .map(design => SavedFloor { id: entry.id, design, level_id: level_id_of(design) }))
 }
 
 // It takes the place of the floor that has its id, if there is one.
@@ -37,6 +36,16 @@ pub fn Shelf.put(edit self, entry: Entry) {
     some(place) => @entries[place] = entry
     none => @entries.push(entry)
   }
+}
+
+// Adds a floor from a link, unless its puzzle is here already. No floor is replaced or renamed.
+pub fn Shelf.receive(edit self, id: Str, design: Design) {
+  spec is_known = (old self).floors().any(it => it.level_id == level_id_of(design))
+  claim @entries == old @entries + if is_known { [] } else { [Entry { id, code: code_of(design) }] }
+
+  level_id = level_id_of(design)
+  if @floors().any(it => it.level_id == level_id) { return }
+  @entries.push(Entry { id, code: code_of(design) })
 }
 
 pub fn Shelf.remove(edit self, id: Str) {

@@ -9,6 +9,7 @@ import ../rules/design { Design }
 import ../rules/shelf { SavedFloor }
 import ../saved
 import ./level_picker { Tile }
+import ./share
 
 pub view MyFloors() {
   <FloorTiles has_buttons={true} on.choose={floors.open(value, :choice)}/>
@@ -65,6 +66,15 @@ view Buttons(floor: SavedFloor) {
       }
     >
       <Icon name={icons.pencil}/>
+    </button>
+    <button
+      class="ghost icon"
+      aria-label="Share {@name}"
+      title="Share"
+      disabled={checks.reports.get(floor.design.blueprint)?.verdict is not some(:par(_))}
+      on.click={share.copy_link(floor.design)}
+    >
+      <Icon name={icons.share_2}/>
     </button>
     <button
       class="ghost icon"

@@ -41,13 +41,13 @@ test "a floor earns stars, but none of the 54, and sends no car to the showroom"
   expect text_of(tab, ".detail") == "0 of 25 built"
 }
 
-test "only a floor with a par and a name can be saved" {
+test "only a floor with a par and a name can be saved or shared" {
   tab = open_draft(copy_of(levels[0]))
   expect verdict_in(tab) == "Par 5" and tab.is_enabled("Save and play")
   if each(false, true) { tab.type("Name", "") } else { use_tool(tab, "Exit", [(3, 3)]) }
-  expect tab.is_disabled("Save and play")
+  expect tab.is_disabled("Save and play") and tab.is_disabled("Share")
   _ = verdict_in(tab)
-  expect tab.is_disabled("Save and play")
+  expect tab.is_disabled("Save and play") and tab.is_disabled("Share")
 }
 
 test "a floor shares nothing with the level whose name it has" {
@@ -211,6 +211,7 @@ test "a saved floor that's been tampered with isn't played, and doesn't take the
   tab.store(:local, "body-meets-engine.floors", stored.replace("[", added))
   expect tiles_in(tab) == "Lost | This floor can't be finished. | Mine | Par 5"
   tab.click("Levels")
+  expect tab.is_disabled("Share Lost") and tab.is_enabled("Share Mine")
   tab.click(role(:button, "Lost"))
   expect text_of(tab, ".problem") == "This floor can't be finished."
   for button in ["OK", "Close"] { tab.click(button) }

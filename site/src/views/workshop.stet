@@ -12,6 +12,7 @@ import ../rules/verdict { Verdict }
 import ./drawing_board { DrawingBoard }
 import ./level_picker { CopyPicker }
 import ./panel { Panel }
+import ./share
 import ./toolbox { Toolbox, instruction }
 
 type Step = back | forward
@@ -119,6 +120,7 @@ view Outcome() {
     <p class="verdict" class.good={@has_par} role="status">
       if @verdict is some(verdict) { {verdict.in_words()} } else { "Checking…" }
     </p>
+    <button disabled={not @is_ready} on.click={share.copy_link(draft.design)}>"Share"</button>
     if draft.original is some(original) {
       <button
         disabled={not @is_ready}

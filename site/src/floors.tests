@@ -1,0 +1,133 @@
+import test_tabs { BrowserTab, css, open_tab, role, wait }
+import ./helpers {
+  copy_level, open_draft, open_level, open_workshop, play, save_as, shown_level, text_of, tiles_in,
+  verdict_in,
+}
+import ./rules/designs { exit, made, tangle }
+import ./rules/design { copy_of }
+import ./rules/link { code_of }
+
+with test_tabs
+
+const fair = "Zoë's <b>fair</b> & 100% 🚜 #1?"
+
+// This was shared on the day that the Workshop opened, and must always work.
+const fair_link = "/#floor=Uq2ezSJab8OrJ3MgPGI-ZmFpcjwvYj4gJiAxMDAlIPCfmpwgIzE_AAAAAAAABgEIAgAAAAAUAAoBAAASAAwFAAAAAAAAAAAOABAAAwECBAADAAIDEAcAFCIXFg"
+
+fn link_to(design: Design) -> Text { "/#floor={code_of(design)}" }
+
+fn choose_convoy(tab: BrowserTab) {
+  tab.click("Levels")
+  tab.click(role(:button, "Convoy"))
+}
+
+test "Share copies a link and shows it, from the Workshop or from a tile" {
+  set_time_limit(120s)
+  tab = open_workshop()
+  copy_level(tab, "County Fair")
+  if each(false, true) {
+    save_as(tab, fair)
+    for button in ["Levels", "Share {fair}"] { tab.click(button) }
+  } else {
+    tab.type("Name", fair)
+    expect verdict_in(tab) == "Par 28"
+    tab.click("Share")
+  }
+
+  link = tab.value("Link")
+  expect link.starts_with("http") and link.ends_with(fair_link) and tab.copied() == link
+  expect text_of(tab, ".copied") == "The link has been copied."
+}
+
+test "a link plays its floor and adds it once, and doesn't come back at a reload" {
+  set_time_limit(120s)
+  tab = open_tab(fair_link)
+  expect shown_level(tab) == "{fair} | 0 | 28" and tab.address() == "/"
+  expect text_of(tab, ".order.special strong")
+    == "tractor-engined racer | rocket-powered ice-cream van | electric tractor"
+  play(tab, "A")
+  tab.visit(fair_link)
+  expect shown_level(tab) == "{fair} | 1 | 28" and tiles_in(tab) == "{fair} | Par 28"
+  choose_convoy(tab)
+  tab.reload()
+  expect shown_level(tab) == "Convoy | 0 | 10"
+}
+
+test "a link that fails says why, adds nothing, and leaves the player where they were" {
+  set_time_limit(120s)
+  (link, reason) = each(
+    (fair_link[..fair_link.size - 10], "The link is damaged, or has been cut short."),
+    ("/#floor=%ff<", "The link is damaged, or has been cut short."),
+    (link_to(made([exit(3, 3)], from: copy_of(levels[0]))), "This floor can't be finished."),
+    (link_to(made([])), "This floor has no body."),
+    (link_to(made(tangle())), "This floor is too tangled to check."),
+    (
+      "/#floor=vUjVbAF4AwAADAAAAAAAAAAAAAAAAAEAAAAAAAAAAAAAAAAAAAAAAAAAAQIDBAADAAIQEg",
+      "An exit goes only where a rail is above a belt.",
+    ),
+  )
+  first = open_level("Convoy")
+  play(first, "BBB")
+  tab = open_tab(link)
+  expect shown_level(tab) == "Convoy | 3 | 10" and text_of(tab, ".problem") == reason
+  tab.click("OK")
+  expect tiles_in(tab) == "" and tab.stored(:local, "body-meets-engine.floors") is none
+}
+
+test "so it does when they were on a floor of their own" {
+  tab = open_draft(copy_of(levels[2]))
+  save_as(tab, "Mine")
+  play(tab, "BB")
+  second = open_tab(each(fair_link[..20], link_to(made([]))))
+  expect shown_level(second) == "Mine | 2 | 10" and second.count(css(".problem")) == 1
+}
+
+test "a good link takes the place of the floor that was open, and of any dialog" {
+  set_time_limit(120s)
+  first = open_draft(copy_of(levels[2]))
+  save_as(first, "Mine")
+  first.click("Workshop")
+  if each(false, true) {
+    first.visit(fair_link)
+  } else {
+    first.visit("/?from=chat{fair_link[1..]}")
+  }
+
+  expect shown_level(first) == "{fair} | 0 | 28" and first.count(css("dialog")) == 0
+}
+
+test "a link to a known puzzle has its own name and the puzzle's moves, and renames nothing" {
+  tab = open_draft(copy_of(levels[0]))
+  save_as(tab, "Mine")
+  play(tab, "AA")
+  tab.visit(link_to(made([:rename("Convoy")], from: copy_of(levels[0]))))
+  expect shown_level(tab) == "Convoy | 2 | 5"
+  expect tab.is_visible("This puzzle is already in My Floors, as “Mine”.")
+  expect tiles_in(tab) == "Mine | Par 5"
+  tab.click("Levels")
+  tab.click(css(".tiles [aria-label='Convoy']"))
+  expect shown_level(tab) == "Convoy | 0 | 10"
+}
+
+test "a check that's canceled opens nothing and adds nothing" {
+  tab = open_tab(link_to(copy_of(levels[2])))
+  tab.press("a")
+  tab.press("escape")
+  wait(1s)
+  expect shown_level(tab) == "First Date | 0 | 5" and tiles_in(tab) == ""
+}
+
+test "the longest name makes a link of under 500 characters, which opens on a small phone" {
+  set_time_limit(120s)
+  name = each("🇳🇿", "W").repeat(30)
+  tab = open_tab(link_to(made([:rename(name)], from: copy_of(levels[17]))))
+  tab.resize(360, 740)
+  expect shown_level(tab) == "{name} | 0 | 26" and not tab.overflows_horizontally(css("html"))
+  expect tiles_in(tab) == "{name} | Par 26"
+  for button in ["Levels", "Edit {name}", "Share"] {
+    tab.click(button)
+    expect not tab.overflows_horizontally(css("dialog"))
+  }
+
+  expect tab.value("Link").size <= 500
+}
