@@ -8,6 +8,8 @@ import ./blueprint { Blueprint, Loop, Part, Square, body_kinds, square_count }
 import ./design { Design, Fault }
 import ./parts { Body, Engine, usual_engine }
 
+part proofs/link
+
 // The code goes in the address's fragment, which no server sees.
 pub const link_prefix = "floor="
 
@@ -36,13 +38,21 @@ pub fn read_code(code: Str) -> Design fails Damaged | Fault {
 
 // What a puzzle's moves and best score are saved under. An order for a kind of body that isn't on
 // the floor makes no difference to the puzzle.
-pub fn puzzle_code(blueprint: Blueprint) -> Text {
-  var puzzle = copy blueprint
-  for body in Body.all {
-    if not blueprint.parts.has(:body(body)) { puzzle.wanted[Int(body)] = usual_engine(body) }
+pub fn puzzle_code(blueprint: Blueprint) -> Text { codec.base64_url(pack(puzzle_of(blueprint))) }
+
+fn puzzle_of(blueprint: Blueprint) -> Blueprint {
+  claim result == Blueprint { ..blueprint, wanted: result.wanted }
+  claim every i, body in Body.all {
+    result.wanted[i]
+      == if blueprint.parts.has(:body(body)) { blueprint.wanted[i] } else { usual_engine(body) }
   }
 
-  codec.base64_url(pack(puzzle))
+  var puzzle = copy blueprint
+  for i, body in Body.all {
+    if not blueprint.parts.has(:body(body)) { puzzle.wanted[i] = usual_engine(body) }
+  }
+
+  puzzle
 }
 
 fn checksum_of(contents: [u8]) -> List<u8> {
@@ -63,6 +73,8 @@ fn read_contents(bytes: [u8]) -> (Text, Blueprint)? {
 
 // A byte for each square and each order, and then the loops' kinds, top lefts and bottom rights.
 fn pack(blueprint: Blueprint) -> List<u8> {
+  claim reads_as(result, blueprint)
+
   List.filled_by(square_count, i => square_byte(blueprint.parts[i], blueprint.exits[i]))
     + blueprint.wanted.map(engine => u8(Int(engine)))
     + blueprint.loops.map(kind_byte)
@@ -71,6 +83,11 @@ fn pack(blueprint: Blueprint) -> List<u8> {
 }
 
 fn unpack(bytes: [u8]) -> Blueprint? {
+  claim match result {
+    some(found) => reads_as(bytes, found)
+    none => every other: Blueprint { not reads_as(bytes, other) }
+  }
+
   if bytes.size < fixed_size or (bytes.size - fixed_size) % 3 != 0 { return none }
   var blueprint = Blueprint {}
   for square in 0..square_count {

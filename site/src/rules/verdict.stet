@@ -1,10 +1,12 @@
 // What the Workshop says of a floor. It's the only way for one to become a level.
+import time { Date }
 import ./blueprint { Blueprint }
-import ./daily { has_true_par }
-import ./design { Design }
+import ./campaign { levels }
+import ./daily { daily_name, has_true_par }
+import ./design { Design, is_legal }
 import ./factory { Factory }
 import ./level { Level }
-import ./link { puzzle_code }
+import ./link { are_one_puzzle, puzzle_code, puzzles_have_their_own_codes }
 import ./orders { Orders }
 import ./position { fingerprint }
 import ./solver { is_lost, solve }
@@ -27,6 +29,7 @@ pub fn Verdict.in_words(self) -> Text {
 
 // Only this file can make one, so no par is taken on trust, from a link or from storage.
 pub type Report { pub readonly blueprint: Blueprint, pub readonly verdict: Verdict, level: Level? }
+  claim is_legal(@blueprint)
   claim (@verdict is :par(_)) == (@level is not none)
   claim if @level is some(level) {
     @verdict == :par(level.par) and has_true_par(level) and is_made_from(level, @blueprint)
@@ -72,7 +75,28 @@ pub fn Report.level_named(self, name: Str) -> Level? {
 pub spec fn is_made_from(level: Level, blueprint: Blueprint) -> Bool {
   identical(level.plan, blueprint.plan())
     and level.orders == blueprint.orders()
+    and puzzle_code(blueprint) returns _
     and level.puzzle_code == puzzle_code(blueprint)
+}
+
+// Moves and scores are saved by id. Whatever a floor is called, it has the same one as another just
+// when they're one puzzle, and never that of a campaign or daily level.
+pub proof fn floors_keep_their_own_results(
+  one: Report,
+  other: Report,
+  a: Text,
+  b: Text,
+  day: Date,
+) {
+  claim if one.level_named(a) is some(level) {
+    every known in levels { known.id() != level.id() }
+      and daily_name(day) != level.id()
+      and if other.level_named(b) is some(second) {
+        (level.id() == second.id()) == are_one_puzzle(one.blueprint, other.blueprint)
+      }
+  }
+
+  puzzles_have_their_own_codes(one.blueprint, other.blueprint)
 }
 
 // Whether play can reach more than `limit` positions with no mishap. The solver stops at par, but a

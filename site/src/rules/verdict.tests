@@ -1,5 +1,4 @@
-import time { Date }
-import ./campaign { level_after, levels, mechanic }
+import ./campaign { level_after, mechanic }
 import ./daily { daily_level }
 import ./design { copy_of }
 import ./designs { at, belt, body, crossroads, engine, exit, made, rail, random_design, tangle }
