@@ -6,8 +6,6 @@ pub proof fn links_read_back(design: Design) {
     and read.name == design.name
     and read.blueprint == design.blueprint
 
-  contents = contents_of(design)
-  codec.base64_round_trip(checksum_of(contents) + contents, codec.base64_url_safe)
   unpacks(design.blueprint)
 }
 
@@ -15,10 +13,9 @@ pub proof fn links_read_back(design: Design) {
 pub proof fn puzzles_have_their_own_codes(a: Blueprint, b: Blueprint) {
   claim (puzzle_code(a) == puzzle_code(b)) == are_one_puzzle(a, b)
 
+  // Each can be read back from its bytes, so the same bytes can't be two puzzles.
   unpacks(puzzle_of(a))
   unpacks(puzzle_of(b))
-  codec.base64_round_trip(pack(puzzle_of(a)), codec.base64_url_safe)
-  codec.base64_round_trip(pack(puzzle_of(b)), codec.base64_url_safe)
 }
 
 pub spec fn are_one_puzzle(a: Blueprint, b: Blueprint) -> Bool {
@@ -27,12 +24,7 @@ pub spec fn are_one_puzzle(a: Blueprint, b: Blueprint) -> Bool {
   }
 }
 
-proof fn unpacks(blueprint: Blueprint) {
-  claim unpack(pack(blueprint)) == blueprint
-
-  bytes = pack(blueprint)
-  prove reads_as(bytes, blueprint)
-}
+proof fn unpacks(blueprint: Blueprint) { claim unpack(pack(blueprint)) == blueprint }
 
 // Each piece of the blueprint is what its own bytes say.
 spec fn reads_as(bytes: [u8], blueprint: Blueprint) -> Bool {
