@@ -53,6 +53,10 @@ main.in-words { grid-template: "stage sheet" minmax(0, 1fr) "words sheet" minmax
   .briefing { grid-area: briefing; place-self: start; max-width: none; text-align: left; }
 }
 
+@media (width < 860px) {
+  nav span { display: none; }
+}
+
 @media (width < 800px) {
   .app { height: auto; min-height: 100dvh; }
   .masthead { padding-inline: 0.75rem; }

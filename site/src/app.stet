@@ -81,6 +81,6 @@ view Page() {
 view NavButton(label: Str, icon: icons.Drawing, on.press) {
   <button class="ghost" aria-label={label} on.click={on.press()}>
     <Icon name={icon}/>
-    <span class="wide-only">{label}</span>
+    <span>{label}</span>
   </button>
 }

@@ -1,5 +1,5 @@
 import test_tabs { css, open_tab, wait }
-import ./helpers { open_level, play, text_of }
+import ./helpers { copy_level, open_level, open_workshop, play, text_of }
 import ./rules/helpers as rule_helpers
 
 with test_tabs
@@ -68,15 +68,31 @@ test "the busiest level and every dialog fit a small phone, with the desk in rea
   expect not tab.overflows_horizontally(css("html"))
   hint = tab.bounding_box("Hint")
   expect hint.y + hint.height <= 700.0
-  for dialog in ["Levels", "Showroom", "How to play"] {
+  for dialog in ["Levels", "Workshop", "Showroom", "How to play"] {
     tab.click(dialog)
     expect not tab.overflows_horizontally(css("dialog"))
     tab.click("Close")
   }
 }
 
+test "the masthead fits at any width" {
+  set_time_limit(120s)
+  tab = open_tab("/")
+  for width in [360, 641, 700, 800, 860] {
+    tab.resize(width, 700)
+    expect not tab.overflows_horizontally(css(".masthead"))
+  }
+}
+
 test "no run of clicks and keys breaks the page" {
   set_time_limit(180s)
   tab = open_level("The Middleman")
+  tab.run_random_steps(60)
+}
+
+test "nor does one that begins in the Workshop" {
+  set_time_limit(180s)
+  tab = open_workshop()
+  copy_level(tab, "First Date")
   tab.run_random_steps(60)
 }

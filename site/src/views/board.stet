@@ -11,6 +11,13 @@ import ./part { Part, PartShadow }
 
 live plan = shift.level.plan
 live posts = signposts(@plan)
+
+// The longest is painted first, since a belt that's inside it may have its letter's arm across it.
+live belts = List<Size>
+  .filled_by(@plan.lines.size, i => i)
+  .filter(i => @plan.lines[i].deck == :floor)
+  .sorted_by(i => -Int(@plan.lines[i].stops.size))
+
 live frame = motion.frame else at_rest(shift.play.factory)
 live sprites = @frame.sprites()
 live previewed = if motion.frame is none { shift.pointed_at } else { none }
@@ -22,10 +29,10 @@ pub view Board() {
     for i, line in @plan.lines if line.deck == :overhead key i {
       <g class="line-{i}"><RailShadow line={line}/></g>
     }
-    for i, line in @plan.lines if line.deck == :floor key i {
+    for i in @belts {
       <Handle line={i}>
         <SignArm post={@posts[i]}/>
-        <Belt line={line} travel={@frame.travel(i)} is_lit={shift.would_move.has(i)}/>
+        <Belt line={@plan.lines[i]} travel={@frame.travel(i)} is_lit={shift.would_move.has(i)}/>
       </Handle>
     }
     <Zones plan={@plan}/>

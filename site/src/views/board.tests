@@ -1,6 +1,7 @@
 import test_tabs { css, open_tab, wait }
 import ../art/camera { Point, standing_at }
-import ../helpers { is_drawn_at, open_level, play, text_of }
+import ../helpers { is_drawn_at, open_draft, open_level, play, save_as, text_of }
+import ../rules/designs { belt, body, engine, exit, made, rail }
 
 with test_tabs
 
@@ -221,4 +222,11 @@ test "in County Fair each letter has an arm in its loop's color, and C's and D's
   (c, d) = (tab.bounding_box(css(".line-2 .sign")), tab.bounding_box(css(".line-3 .sign")))
   expect (c.x - d.x).hypot(c.y - d.y) > 5.0 * c.width
   expect not d.overlaps(tab.bounding_box(css(".line-2 .rail")))
+}
+
+test "a belt that's inside another is painted after it, so that its letter's arm isn't hidden" {
+  loops = [belt((2, 2), (3, 3)), belt((1, 1), (4, 4)), rail((1, 1), (4, 4))]
+  tab = open_draft(made(loops + [body(:van, 1, 1), engine(:battery, 4, 4), exit(1, 3)]))
+  save_as(tab, "Nested")
+  expect tab.count(css(".handle.line-1:has(.belt) ~ .handle.line-0 .belt")) == 1
 }

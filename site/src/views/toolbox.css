@@ -28,8 +28,13 @@ small::first-letter { text-transform: uppercase; }
 .track.wide { stroke-width: 26; }
 .track.tread { stroke: #2f3642; stroke-width: 16; }
 
+/* The line under the plan names the part that's in hand. */
+@media (width < 1000px) {
+  .of-part { display: none; }
+}
+
 @media (width < 800px) {
   .toolbox { gap: 0.15rem; }
   .tool { padding: 0; border-radius: 9px; }
-  .tool:not(:has(.wide-only)) > :global(svg) { height: 1.5rem; }
+  .tool:not(:has(.of-part)) > :global(svg) { height: 1.5rem; }
 }

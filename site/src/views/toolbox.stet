@@ -45,7 +45,7 @@ pub view Toolbox() {
           on.change={bench.pick_up(tool)}
         />
         <Picture tool={tool}/>
-        <small class.wide-only={tool is :part(_)}>{name_of(tool)}</small>
+        <small class.of-part={tool is :part(_)}>{name_of(tool)}</small>
       </label>
     }
   </div>
