@@ -13,6 +13,11 @@
   --go: #35d68a;
 }
 
+dialog { background: #171e2e; }
+
+/* A floor's name may be one long word. */
+dialog.confirm { overflow-wrap: anywhere; }
+
 /* Each loop has a color, on the floor and wherever else it's named. */
 .line-0 { --line: #ff9a3d; --line-shade: #a8540f; }
 .line-1 { --line: #35c9bd; --line-shade: #14756f; }

@@ -1,4 +1,3 @@
-dialog { background: #171e2e; }
 h2 { margin: 0 0 0.5rem; }
 p { margin: 0; overflow-wrap: anywhere; }
 .spinner { margin-right: 0.6rem; vertical-align: middle; }
