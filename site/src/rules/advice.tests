@@ -1,7 +1,9 @@
 import random
 import ./campaign { levels }
+import ./designs { random_design }
 import ./helpers { solutions }
 import ./plain { opening }
+import ./verdict { check }
 
 test "following the advice finishes a level at par" {
   level = levels[each(0..7)]
@@ -52,8 +54,18 @@ test "a hint partway through any level agrees with the plain version of the game
   level = levels[index]
   solution = solutions[index].bytes.map(letter => Int(letter - 'A'))
   slips = List.filled_by(rng.below(6), _ => rng.below(level.plan.lines.size))
+  check_hint(level, solution[..rng.below(solution.size + 1)] + slips)
+}
+
+test "so does a hint on a floor from the Workshop" (seed: u32, choices: List<u8>) {
+  set_time_limit(120s)
+  level = check(random_design(seed, width: 4, height: 4, kinds: 2)).level_named("") else return
+  check_hint(level, choices.map(choice => Int(choice) % level.plan.lines.size))
+}
+
+fn check_hint(level: Level, tried: [Int]) {
   var factory = Factory(level.plan), moves = List<Size>()
-  for line in solution[..rng.below(solution.size + 1)] + slips {
+  for line in tried {
     if factory.advance(line) { moves.push(line) }
   }
 

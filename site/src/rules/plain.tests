@@ -3,6 +3,7 @@
 // car is a body and an engine on one square. So it needs a plan whose loops don't collide.
 import random
 import ./campaign { levels }
+import ./designs { random_design }
 import ./factory { Factory }
 import ./forecast { Joining, joinings }
 import ./helpers { solutions }
@@ -183,6 +184,51 @@ fn Floor.loads(self, level: Level) -> List<List<Load?>> {
   loads
 }
 
+// Whether a rail is above a belt at this stop, and a car that was bolted there could never leave.
+fn is_dead_end(level: Level, line: Size, stop: Size) -> Bool {
+  (own, cell) = (level.plan.lines[line], level.plan.lines[line].stops[stop])
+  for i, other in level.plan.lines {
+    if other.deck == own.deck { continue }
+    j = other.stops.find(cell) else continue
+    model = Model { body: :van, engine: :battery }
+    (body, engine) = if own.deck == :overhead {
+      ((line, stop), (i, j))
+    } else {
+      ((i, j), (line, stop))
+    }
+
+    return not gets_out(level, Pair { model, cell, body, engine })
+  }
+
+  false
+}
+
+fn compare(level: Level, moves: [Int]) {
+  var factory = Factory(level.plan), floor = opening(level)
+  for line in 0..level.plan.lines.size {
+    for i, stop in stops_of(factory, line) {
+      expect stop.is_dead_end == is_dead_end(level, line, i)
+    }
+  }
+
+  for line in moves {
+    // The factory lists cars by age, and this version by place.
+    blamed = factory.torn_by(line).map(car => factory.model_of(car).name())
+    expect blamed.sorted() == floor.torn(level, line).map(pair => pair.model.name()).sorted()
+
+    (shown, due) = (joinings(factory, level.orders, line), floor.foreseen(level, line))
+    expect shown.size == due.size and due.all(joining => shown.has(joining))
+
+    next = floor.moved(level, line)
+    expect factory.advance(line) == (next is not none)
+    floor = next else continue
+    expect picture_of(factory) == floor.stops
+    for i, loads in floor.loads(level) { expect stops_of(factory, i).map(it => it.load) == loads }
+    expect level.orders.are_filled(factory) == floor.is_won()
+    if floor.is_spoiled { expect level.orders.mishap(factory) is not none }
+  }
+}
+
 // Each run follows a level's solution for a while, so that some get as far as a win.
 test "every level plays as the plain version does" (seed: u32) {
   set_time_limit(120s)
@@ -190,21 +236,13 @@ test "every level plays as the plain version does" (seed: u32) {
   for index, level in levels {
     solution = solutions[index].bytes.map(letter => Int(letter - 'A'))
     wandering = List.filled_by(30, _ => rng.below(level.plan.lines.size))
-    var factory = Factory(level.plan), floor = opening(level)
-    for line in solution[..rng.below(solution.size + 1)] + wandering {
-      blamed = factory.torn_by(line).map(car => factory.model_of(car))
-      expect blamed == floor.torn(level, line).map(pair => pair.model)
-
-      (shown, due) = (joinings(factory, level.orders, line), floor.foreseen(level, line))
-      expect shown.size == due.size and due.all(joining => shown.has(joining))
-
-      next = floor.moved(level, line)
-      expect factory.advance(line) == (next is not none)
-      floor = next else continue
-      expect picture_of(factory) == floor.stops
-      for i, loads in floor.loads(level) { expect stops_of(factory, i).map(it => it.load) == loads }
-      expect level.orders.are_filled(factory) == floor.is_won()
-      if floor.is_spoiled { expect level.orders.mishap(factory) is not none }
-    }
+    compare(level, solution[..rng.below(solution.size + 1)] + wandering)
   }
+}
+
+test "so does any floor from the Workshop" (seed: u32, choices: [u8; 40]) {
+  set_time_limit(120s)
+  blueprint = random_design(seed, kinds: 2).blueprint
+  level = Level { name: "", note: "", par: 0, plan: blueprint.plan(), orders: blueprint.orders() }
+  compare(level, choices.map(choice => Int(choice) % blueprint.loops.size))
 }

@@ -113,6 +113,7 @@ test "a huge floor is too tangled, and an edit during its check gets a verdict o
   set_time_limit(180s)
   tab = open_draft(made(tangle() + [exit(2, 3)]))
   use_tool(tab, "Exit", [(2, 3)])
+  expect text_of(tab, ".verdict") == "Checking…"
   if each(false, true) {
     expect verdict_in(tab) == "This floor is too tangled to check."
   }
