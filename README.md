@@ -4,13 +4,16 @@ A puzzle of crossing conveyors. Car bodies hang from rails, engines ride on belt
 stops above an engine is bolted to it. Build every ordered car in few moves, without making a
 tractor-engined limousine.
 
-There are eighteen levels, a daily puzzle that's on offer for a week, and a showroom for all 25 cars,
-misfits included. Progress is saved in the browser, and an unfinished level goes on from where it
-was left.
+There are eighteen levels, a daily puzzle that's on offer for a week, a Workshop for making and sharing
+floors, and a showroom for all 25 cars, misfits included. Progress is saved in the browser, and an
+unfinished level goes on from where it was left.
 
 To advance a loop, press its button, click it, or press its letter. Pointing at it first, or tabbing
 to its button, shows which loops would move and what would be bolted. Z undoes, Y redoes, R restarts
 and H gives a hint. "Floor in words" lists every stop, for playing without the pictures.
+
+In the Workshop, pick a tool and then a square, or two opposite corners for a loop. On the plan the
+arrow keys move, Enter uses the tool and Delete erases. Z undoes and Y redoes there too.
 
     stet run --watch    # serves it at http://127.0.0.1:8080
     stet test           # runs the tests, some of them in Chromium
@@ -88,6 +91,24 @@ Where [the brief](SPEC.md) is silent, the game goes like this.
   and adds it to My Floors, unless that puzzle is there already. It gets the same checks as a draft,
   and one that fails says why, adds nothing, and leaves the player where they were.
 
+Where the Workshop's ticket was silent, it goes like this.
+
+- A new loop runs clockwise until it's reversed. Removing a loop moves the later letters up. A part
+  that's put on another of its own deck takes its place.
+- A name's characters are counted as a reader would count them, and spaces alone aren't a name. It
+  also has to fit in 240 bytes, which only piles of accents or long joined emoji exceed. That keeps a
+  link within 500 characters, so long as the site's own address has no more than 94.
+- There's one draft, which all tabs share. Starting another, or editing a saved floor, is a step that
+  can be undone. Undo goes back 1,000 steps, until a reload or an edit in another tab.
+- Saving a floor goes on to play it. One puzzle can be saved under several names, which share its
+  moves and score. Deleting a floor keeps those too, and if it was open the first level opens.
+- A puzzle is its loops with their letters, its parts and exits on their squares, and the orders for
+  the kinds of body that it has.
+- No par is saved. A floor is checked once on each visit, so its tile says "Checking…" for a moment.
+- A link to a puzzle that's already in My Floors plays under the link's name, and renames nothing.
+- Checks and a floor's hints run in a worker. If the browser can't load one, they hold the page up
+  while they run. The heaviest check takes about 2 seconds and 200 MB on a desktop.
+
 ## What's proved
 
 The proofs are about calls that return: it isn't proved that the code never panics, or that a search
@@ -126,7 +147,8 @@ same square, and no two parts share a carrier.
   screen reader is told has the same cars, each once and with its own body and engine.
 - A loop's list has each of its stops once, in the plan's order. A stop has just the body, engine or
   car that's on it, so a car is on both of its loops until it leaves. It has the stop that's above or
-  below it if there is one, and is called an exit exactly when it is one.
+  below it if there is one, and is called an exit exactly when it is one. It's called a dead end
+  exactly when it's above or below another, and the two loops don't lead from there to an exit.
 - The solver's moves fill the orders, and no fewer do. If it finds none, there are none.
 - A hint's move begins a shortest finish, of the length that it gives. If it says to undo, there's no
   finish from here. Undoing that many is then enough, and one fewer isn't, provided that the level
@@ -135,6 +157,22 @@ same square, and no two parts share a carrier.
   differs from every level of the campaign.
 - The days on offer are the given day and the six before it, newest first. Finding the player's own
   date is only tested.
+
+These hold for any floor from the Workshop, whether it's a draft, a saved floor or a link.
+
+- A floor is accepted exactly when it keeps the rules on loops, parts, exits and names. Which squares
+  a rectangle goes round, and how a name's characters are counted, are only tested.
+- Removing a loop removes its own parts and the exits on it, and nothing else.
+- The level that a verdict gives can be finished at its par and in no fewer moves, and a verdict that
+  isn't a par gives none. "Can't be finished" is true whenever it's said, and "no body" is said
+  exactly when there's none. Turning the Workshop's squares into the floor plan that's solved and
+  played is only tested, and so is when a floor is too tangled.
+- A link's code has at most 398 characters, and reads back as exactly the floor and name that it was
+  made from.
+- Whatever they're called, two floors' moves and scores are saved under the same id exactly when
+  they're the same puzzle, and never under a campaign or daily level's.
+- Saving or deleting a floor loses no other. Taking one in from a link adds it just when its puzzle
+  isn't there, and changes no other.
 
 ## What's checked at run time
 
@@ -150,17 +188,24 @@ same square, and no two parts share a carrier.
   previews, the loops' lists, hints and daily pars are compared with that version too.
 - That a name or a date always gets the same puzzle, which saved moves and scores rely on. The
   eighteen levels, every day of 2027 and three far dates are pinned.
+- That old links still work. One link and one puzzle's id are pinned, and that link is refused if it's
+  cut short or mistyped at any place.
+- That the limit on positions admits every level. Each campaign level is checked, and the most
+  positions that any deal of a daily floor could have is worked out, and is under it.
+- The Workshop's other edits, and its Undo. Verdicts, moves and hints on random floors are compared
+  with the plain version.
+- That a verdict or a hint is never shown for an earlier draft or position. The tests' workers are
+  simulated, so that the page keeps answering was measured by hand, in Chromium.
 - Redo, and undoing a restart. They're compared with a history that keeps a copy of every step.
 - Turning a level's sketch into a floor plan, and the colored squares.
 - The wording of the floor in words and of a button's preview. The tests read the page's markup, and
   no real screen reader has been tried.
-- Where the letters go. On each of the eighteen floors, which the daily levels borrow from, every
-  kind of part is tried at every stop. A new floor has no such guarantee until that test passes.
-- The phone's layout, at 360 by 740 for every level of the campaign.
+- Where the letters go. On each of the eighteen floors, which the daily levels borrow from, and on
+  random and crowded floors from the Workshop, every kind of part is tried at every stop.
+- The phone's layout, at 360 by 740 for every level of the campaign and for the Workshop.
 - Everything on the page: the drawing, animation, undo, keys, the showroom and saved progress. One
   test plays the whole campaign through the buttons. A best score that's read back is taken on trust.
-- Drawing the highlight. None of the eighteen levels can jam two cars at once, so the page is tested
-  with one jammed car and with two marks, and two jammed cars are tested only in the rules.
+- Drawing the highlight, with one jammed car and with two.
 - Which sounds go with which move. No test listens to them.
 
 ## The code
@@ -170,13 +215,19 @@ Its longer proofs are in rules/proofs/, and the plain version is rules/plain.tes
 the drawing and the tunes, views/ has the SVG and HTML, and shift.stet holds the level that's being
 played. calendar.stet has the player's date, and deals the week's levels in a worker.
 
-It uses Stet's look, icons, dialog, toasts and shortcuts. Five parts that might have fitted were
-left:
+For the Workshop, rules/blueprint.stet has a floor's shape, rules/design.stet its rules,
+rules/verdict.stet its check and rules/link.stet the links' format. draft.stet and bench.stet hold the
+draft and the tools, and floors.stet opens saved floors and links.
 
-- extra/undo, since it keeps a whole copy of the play for each step. So it has to forget old steps,
-  which a hint may ask to undo, or else take memory by the square of the moves.
+It uses Stet's look, icons, dialog, toasts and shortcuts, and extra/undo in the Workshop. These parts
+might have fitted, and were left:
+
+- extra/undo for a level's moves, since it keeps a whole copy of the play for each step. So it has to
+  forget old steps, which a hint may ask to undo, or else take memory by the square of the moves.
 - extra/zoomable, since the whole floor always fits the window, and a tap on it is a move.
 - tooltips, since a part needs only its name, which SVG's own `<title>` gives.
 - menus' Popover, since the orders' names on a phone and the floor in words both have to stay open
   while the game is played.
 - tabs, since the chapters are easier to browse as one list.
+- menus' Menu for choosing a level to copy, since the tiles show each floor.
+- list_keys, since it moves along one line and the Workshop's plan has rows and columns.
