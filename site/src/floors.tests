@@ -124,6 +124,10 @@ test "the longest name makes a link of under 500 characters, which opens on a sm
   tab.resize(360, 740)
   expect shown_level(tab) == "{name} | 0 | 26" and not tab.overflows_horizontally(css("html"))
   expect tiles_in(tab) == "{name} | Par 26"
+  tab.click("Levels")
+  expect tab.bounding_box(css(".floor strong")).width
+    <= tab.bounding_box(css(".floors > .floor")).width
+  tab.click("Close")
   for button in ["Levels", "Edit {name}", "Share"] {
     tab.click(button)
     expect not tab.overflows_horizontally(css("dialog"))

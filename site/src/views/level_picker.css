@@ -19,7 +19,6 @@ h3 { margin: 1rem 0 0.4rem; color: var(--faint); font-size: 0.8rem; letter-spaci
 
 .tile:hover { border-color: #56627c; }
 .tile[aria-current] { border-color: var(--caution); }
-strong { max-width: 100%; overflow-wrap: break-word; }
 small { color: var(--faint); }
 
 .sketch { width: 100%; height: 3.8rem; }

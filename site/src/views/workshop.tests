@@ -82,6 +82,8 @@ test "a draft starts empty or from a level, and Undo brings the last one back" {
   expect text_of(tab, ".wanted.special span") == "tractor | racer | ice-cream van"
   copy_level(tab, "Rush Order 2027-02-25")
   expect verdict_in(tab) == "Par 14"
+  tab.click("Copy a level")
+  tab.press("escape")
   tab.click("Empty floor")
   expect verdict_in(tab) == no_body and tab.count(css(".loops li")) == 0
   for _ in 0..2 { tab.click("Undo edit") }
