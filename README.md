@@ -36,6 +36,8 @@ It's written in Stet, whose pages are experimental.
   from. "Can't be finished" is said only when it's true.
 - A link gives back exactly the floor that was shared, and links made today must always work.
 - No floor, name or link changes another puzzle's moves or score.
+- Whoever opens a shared floor sees exactly the note that its maker wrote.
+- A note never changes a floor's par, moves or best score.
 
 Where [the brief](SPEC.md) is silent, the game goes like this.
 
@@ -71,7 +73,9 @@ Where [the brief](SPEC.md) is silent, the game goes like this.
   two belts.
 - Up to six bodies go on rails, and eight engines on belts, one to a stop. No body starts above an
   engine. An exit goes only where a rail is above a belt. Any kind of body can have a special order.
-- A name has 1 to 30 characters, in any script.
+- A name has 1 to 30 characters, in any script. A note is one line of up to 80, and spaces alone are no
+  note. An empty floor has none, and nor does a copy of a campaign or daily level. A copy of one of
+  My Floors keeps its own.
 - An edit that would break one of these is refused with its reason, and changes nothing. Removing a
   loop removes its parts, and any exit that needed it. Edits can be undone and redone, and the draft
   survives a reload.
@@ -85,27 +89,37 @@ Where [the brief](SPEC.md) is silent, the game goes like this.
 - Saved floors are in Levels, under My Floors, to play, edit, share or delete. An edit can replace
   its floor or be saved beside it. A floor plays as any level does, but its stars aren't among the
   54, and its cars don't go to the showroom.
+- While a floor is played, its note shows under its name as plain text, or else "Made in the
+  Workshop." does. Tiles don't show notes. At 360 by 740 the whole note shows, and the loops' buttons
+  stay in reach.
 - Moves and the best score belong to the puzzle, and not to its name. A changed puzzle starts afresh,
   and changing it back brings them back. A floor shares nothing with a campaign or daily level.
-- A link holds the whole floor and its name, in 500 characters at most. Opening it plays the floor
-  and adds it to My Floors, unless that puzzle is there already. It gets the same checks as a draft,
-  and one that fails says why, adds nothing, and leaves the player where they were.
+- A link holds the whole floor, its name and its note, in 500 characters at most. Opening it plays the
+  floor and adds it to My Floors, unless that puzzle is there already. It gets the same checks as a
+  draft, and one that fails says why, adds nothing, and leaves the player where they were.
 
-Where the Workshop's ticket was silent, it goes like this.
+Where the Workshop's tickets were silent, it goes like this.
 
 - A new loop runs clockwise until it's reversed. Removing a loop moves the later letters up. A part
   that's put on another of its own deck takes its place.
 - A name's characters are counted as a reader would count them, and spaces alone aren't a name. It
   also has to fit in 240 bytes, which only piles of accents or long joined emoji exceed. That keeps a
   link within 500 characters, so long as the site's own address has no more than 94.
+- **A name and a note that wouldn't fit in a link together are refused,** since links keep to their
+  500 characters. That takes dozens of assorted emoji or rare characters, or a great many accents.
+  Full-length ones fit in Chinese, Korean, Russian, Arabic or Hindi, for example.
+- A note is counted as a name is, and keeps its spaces as they were typed. Typing either is one step
+  for Undo. While a note is refused, the draft has the last one that was taken, and can't be saved or
+  shared.
 - There's one draft, which all tabs share. Starting another, or editing a saved floor, is a step that
   can be undone. Undo goes back 1,000 steps, until a reload or an edit in another tab.
-- Saving a floor goes on to play it. One puzzle can be saved under several names, which share its
-  moves and score. Deleting a floor keeps those too, and if it was open the first level opens.
+- Saving a floor goes on to play it. One puzzle can be saved under several names or notes, which
+  share its moves and score. Deleting a floor keeps those too, and if it was open the first level opens.
 - A puzzle is its loops with their letters, its parts and exits on their squares, and the orders for
   the kinds of body that it has.
 - No par is saved. A floor is checked once on each visit, so its tile says "Checking…" for a moment.
-- A link to a puzzle that's already in My Floors plays under the link's name, and renames nothing.
+- A link to a puzzle that's already in My Floors plays with the link's name and note, and changes
+  neither on the saved floor. A reload then opens the saved floor.
 - Checks and a floor's hints run in a worker. If the browser can't load one, they hold the page up
   while they run. The heaviest check takes about 2 seconds and 200 MB on a desktop.
 
