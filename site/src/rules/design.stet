@@ -3,14 +3,19 @@
 import unicode
 import ./blueprint { Blueprint, Loop, Square, blueprint_of, cell_of, deck_for, square_count }
 import ./level { Level }
+import ./shorthand { shorthand }
 
 pub const most_loops = 4
 const most_bodies = 6
 const most_engines = 8
-const most_characters = 30
+const most_name_characters = 30
+const most_note_characters = 80
 
 // One character can have any number of accents, and the name has to fit in a link.
 pub const most_name_bytes = 240
+
+// The room that a link has for a name and a note together, beside the fullest floor.
+const most_shorthand_bytes = 239
 
 pub table Fault    | reason: Str {
   too_many_loops   | "A floor has at most four loops."
@@ -25,25 +30,46 @@ pub table Fault    | reason: Str {
   misplaced_exit   | "An exit goes only where a rail is above a belt."
   name_length      | "A name has 1 to 30 characters."
   name_bulk        | "That name has too many accents or joined emoji to fit in a link."
+  note_length      | "A note has at most 80 characters."
+  note_lines       | "A note is just one line."
+  note_bulk        | "Together, the name and note have too many emoji, accents or rare characters to fit in a link."
 }
 
-pub type Design { pub readonly name: Text, pub readonly blueprint: Blueprint }
+// `note` is empty if the floor has none.
+pub type Design {
+  pub readonly name: Text,
+  pub readonly note: Text,
+  pub readonly blueprint: Blueprint,
+}
   claim is_name(@name) and is_legal(@blueprint)
+  claim @note.is_empty() or (is_note(@note) and fit_in_a_link(@name, @note))
 
-pub fn Design.new(take name: Text, take blueprint: Blueprint) -> Design fails Fault {
-  claim succeeds == (is_name(name) and is_legal(blueprint))
+pub fn Design.new(take name: Text, take blueprint: Blueprint, take note: Text = "") -> Design
+    fails Fault {
+  spec is_blank = unicode.trim(old note).is_empty()
+  claim succeeds
+    == (is_name(name)
+      and is_legal(blueprint)
+      and (is_blank or (is_note(note) and fit_in_a_link(name, note))))
   claim if succeeds { result.name == name and result.blueprint == blueprint }
+  claim if succeeds {
+    result.note == if is_blank { "" } else { note }
+  }
 
   check_loops(blueprint.loops)
   check_squares(blueprint)
   if blueprint.count_on(:overhead) > most_bodies { fail Fault.too_many_bodies }
   if blueprint.count_on(:floor) > most_engines { fail Fault.too_many_engines }
-  if unicode.trim(name).is_empty() or unicode.grapheme_count(name) > most_characters {
+  if unicode.trim(name).is_empty() or unicode.grapheme_count(name) > most_name_characters {
     fail Fault.name_length
   }
 
   if name.size > most_name_bytes { fail Fault.name_bulk }
-  Design { name, blueprint }
+  if unicode.trim(note).is_empty() { return Design { name, note: "", blueprint } }
+  if unicode.grapheme_count(note) > most_note_characters { fail Fault.note_length }
+  if note.char_list().any(is_line_break) { fail Fault.note_lines }
+  if shorthand(name).size + shorthand(note).size > most_shorthand_bytes { fail Fault.note_bulk }
+  Design { name, note, blueprint }
 }
 
 pub fn empty_design() -> Design {
@@ -85,8 +111,20 @@ fn check_squares(blueprint: Blueprint) fails Fault {
   }
 }
 
+fn is_line_break(char: Char) -> Bool { char is '\n'..='\r' | '\u{85}' | '\u{2028}' | '\u{2029}' }
+
 pub spec fn is_name(name: Str) -> Bool {
   not unicode.trim(name).is_empty() and unicode.grapheme_count(name) <= 30 and name.size <= 240
+}
+
+pub spec fn is_note(note: Str) -> Bool {
+  not unicode.trim(note).is_empty()
+    and unicode.grapheme_count(note) <= 80
+    and every char in note.char_list() { not is_line_break(char) }
+}
+
+pub spec fn fit_in_a_link(name: Str, note: Str) -> Bool {
+  shorthand(name).size + shorthand(note).size <= 239
 }
 
 pub spec fn is_legal(blueprint: Blueprint) -> Bool {

@@ -1,12 +1,15 @@
 // A floor as the code in a link, which is also how it's saved. Old links must always work, so this
-// format can't change, and nor can the order of Body and Engine. A new one needs a new prefix.
+// format can't change, and nor can the order of Body and Engine. A new one needs a mark of its own.
 //
-// The code is base64url of: a CRC-32 of the rest, the name's size, the name, and the blueprint.
+// The code is base64url of: a CRC-32 of the rest, the floor's words, and the blueprint. With no
+// note, the words are the name's size and the name. With one, they're `note_mark`, the sizes of the
+// name and the note in shorthand, and then those two.
 import codec
 import crc
 import ./blueprint { Blueprint, Loop, Part, Square, body_kinds, square_count }
 import ./design { Design, Fault }
 import ./parts { Body, Engine, usual_engine }
+import ./shorthand { read_shorthand, shorthand }
 
 part proofs/link
 
@@ -15,6 +18,9 @@ pub const link_prefix = "floor="
 
 const checksum_size = 4
 const fixed_size = square_count + body_kinds
+
+// No name has this size.
+const note_mark: u8 = 255
 
 pub data Damaged {}
 
@@ -32,8 +38,8 @@ pub fn read_code(code: Str) -> Design fails Damaged | Fault {
     fail Damaged {}
   }
 
-  (name, blueprint) = read_contents(bytes[checksum_size..]) else fail Damaged {}
-  Design(name, blueprint)
+  (name, note, blueprint) = read_contents(bytes[checksum_size..]) else fail Damaged {}
+  Design(name, blueprint, note: note)
 }
 
 // What a puzzle's moves and best score are saved under. An order for a kind of body that isn't on
@@ -62,13 +68,33 @@ fn checksum_of(contents: [u8]) -> List<u8> {
 }
 
 fn contents_of(design: Design) -> List<u8> {
-  [u8(design.name.size)] + design.name.bytes + pack(design.blueprint)
+  if design.note.is_empty() {
+    return [u8(design.name.size)] + design.name.bytes + pack(design.blueprint)
+  }
+
+  noted_contents(design.name, design.note, design.blueprint)
 }
 
-fn read_contents(bytes: [u8]) -> (Text, Blueprint)? {
+fn noted_contents(name: Str, note: Str, blueprint: Blueprint) -> List<u8> {
+  (short_name, short_note) = (shorthand(name), shorthand(note))
+  [note_mark, u8(short_name.size), u8(short_note.size)] + short_name + short_note + pack(blueprint)
+}
+
+// The name, the note and the blueprint.
+fn read_contents(bytes: [u8]) -> (Text, Text, Blueprint)? {
+  if bytes.first() == note_mark { return read_noted_contents(bytes) }
   name_end = 1 + Int(try bytes.first())
   if name_end > bytes.size { return none }
-  (try bytes[1..name_end].utf8(), try unpack(bytes[name_end..]))
+  (try bytes[1..name_end].utf8(), "", try unpack(bytes[name_end..]))
+}
+
+fn read_noted_contents(bytes: [u8]) -> (Text, Text, Blueprint)? {
+  name_end = 3 + Int(try bytes.get(1))
+  note_end = name_end + Int(try bytes.get(2))
+  if note_end > bytes.size { return none }
+  name = try read_shorthand(bytes[3..name_end])
+  note = try read_shorthand(bytes[name_end..note_end])
+  (name, note, try unpack(bytes[note_end..]))
 }
 
 // A byte for each square and each order, and then the loops' kinds, top lefts and bottom rights.

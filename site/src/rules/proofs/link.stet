@@ -4,6 +4,7 @@ part of link
 pub proof fn links_read_back(design: Design) {
   claim read_code(code_of(design)) returns read
     and read.name == design.name
+    and read.note == design.note
     and read.blueprint == design.blueprint
 
   unpacks(design.blueprint)
