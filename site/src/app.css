@@ -38,7 +38,7 @@ main.in-words { grid-template: "stage sheet" minmax(0, 1fr) "words sheet" minmax
 /* The floor is a diamond, which leaves the stage's top right corner free. */
 .briefing { grid-area: stage; place-self: start end; z-index: 1; max-width: 19rem; text-align: right; pointer-events: none; }
 .briefing h2 { margin: 0; font-size: 1.6rem; font-weight: 800; overflow-wrap: anywhere; }
-.briefing p { margin: 0.2rem 0 0; color: var(--faint); }
+.briefing p { margin: 0.2rem 0 0; color: var(--faint); white-space: pre-wrap; overflow-wrap: anywhere; }
 
 .stage { grid-area: stage; position: relative; min-height: 0; }
 

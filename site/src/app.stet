@@ -52,7 +52,7 @@ view Page() {
     >
       <hgroup class="briefing">
         <h2><bdi>{shift.level.name}</bdi></h2>
-        <p>{shift.level.note}</p>
+        <p><bdi>{shift.level.note}</bdi></p>
       </hgroup>
       <div class="stage">
         <Board key={shift.level.id()}/>

@@ -23,10 +23,11 @@ pub var problem: Text? = none
 pub live being_checked = if open.running { @latest } else { none }
 
 // The saved floor that's being played.
-pub live open_floor = floor_for(saved.floors, shift.level.id(), shift.level.name)
+pub live open_floor = floor_for(saved.floors, shift.level.id(), shift.level.name, shift.level.note)
 
 task resume {
-  last = floor_for(saved.floors, saved.bookmark.level, saved.bookmark.name) else return
+  bookmark = saved.bookmark
+  last = floor_for(saved.floors, bookmark.level, bookmark.name, bookmark.note) else return
   open(last.design, :last_visit)
 }
 
@@ -57,7 +58,7 @@ pub action open(design: Design, source: Source) {
 
   @latest = Request { design, source }
   report = await checks.report_on(design)
-  level = report.level_named(design.name) else {
+  level = report.level_named(design.name, design.note) else {
     @problem = report.verdict.in_words()
     return
   }

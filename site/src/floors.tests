@@ -1,7 +1,7 @@
 import test_tabs { BrowserTab, css, open_tab, role, wait }
 import ./helpers {
-  copy_level, open_draft, open_level, open_workshop, play, save_as, shown_level, text_of, tiles_in,
-  verdict_in,
+  copy_level, open_draft, open_level, open_workshop, play, save_as, shown_level, shown_line,
+  text_of, tiles_in, verdict_in,
 }
 import ./rules/designs { exit, made, tangle }
 import ./rules/design { copy_of }
@@ -13,6 +13,11 @@ const fair = "Zoë's <b>fair</b> & 100% 🚜 #1?"
 
 // This was shared on the day that the Workshop opened, and must always work.
 const fair_link = "/#floor=Uq2ezSJab8OrJ3MgPGI-ZmFpcjwvYj4gJiAxMDAlIPCfmpwgIzE_AAAAAAAABgEIAgAAAAAUAAoBAAASAAwFAAAAAAAAAAAOABAAAwECBAADAAIDEAcAFCIXFg"
+
+const fair_note = "Zoë says: <i>no</i> hints & 100% 🚜 #1?"
+
+// So must this, which has that note.
+const noted_link = "/#floor=T67KEP8jKwBabwAA6ydzIDxiPmZhaXI8L2I-ICYgMTAwJSAB9pwgIzE_AFpvAADrIHNheXM6IDxpPm5vPC9pPiBoaW50cyAmIDEwMCUgAfacICMxPwAAAAAAAAYBCAIAAAAAFAAKAQAAEgAMBQAAAAAAAAAADgAQAAMBAgQAAwACAxAHABQiFxY"
 
 fn link_to(design: Design) -> Text { "/#floor={code_of(design)}" }
 
@@ -43,6 +48,7 @@ test "a link plays its floor and adds it once, and doesn't come back at a reload
   set_time_limit(120s)
   tab = open_tab(fair_link)
   expect shown_level(tab) == "{fair} | 0 | 28" and tab.address() == "/"
+  expect shown_line(tab) == "Made in the Workshop."
   expect text_of(tab, ".order.special strong")
     == "tractor-engined racer | rocket-powered ice-cream van | electric tractor"
   play(tab, "A")
@@ -64,6 +70,10 @@ test "a link that fails says why, adds nothing, and leaves the player where they
     (
       "/#floor=vUjVbAF4AwAADAAAAAAAAAAAAAAAAAEAAAAAAAAAAAAAAAAAAAAAAAAAAQIDBAADAAIQEg",
       "An exit goes only where a rail is above a belt.",
+    ),
+    (
+      "/#floor=jBS3CP8CUgB4AHh4eHh4eHh4eHh4eHh4eHh4eHh4eHh4eHh4eHh4eHh4eHh4eHh4eHh4eHh4eHh4eHh4eHh4eHh4eHh4eHh4eHh4eHh4eHh4eHh4eHh4eHh4eAIAAAwAAAAAAAAAAAAAAAABAAAAAAAAAAAAAAAAAAAAAAAAAAECAwQAAwACEBI",
+      "A note has at most 80 characters.",
     ),
   )
   first = open_level("Convoy")
@@ -107,6 +117,21 @@ test "a link to a known puzzle has its own name and the puzzle's moves, and rena
   tab.click("Levels")
   tab.click(css(".tiles [aria-label='Convoy']"))
   expect shown_level(tab) == "Convoy | 0 | 10"
+}
+
+test "a link to a known puzzle has its own note, or none, and leaves the saved floor's alone" {
+  set_time_limit(120s)
+  (note, line) = each(("Second try", "Second try"), ("", "Made in the Workshop."))
+  tab = open_tab(noted_link)
+  expect shown_level(tab) == "{fair} | 0 | 28" and shown_line(tab) == fair_note
+  play(tab, "A")
+  tab.visit(link_to(made([:rename(fair), :write_note(note)], from: copy_of(levels[16]))))
+  expect shown_level(tab) == "{fair} | 1 | 28" and shown_line(tab) == line
+  expect tiles_in(tab) == "{fair} | Par 28"
+  tab.click("Levels")
+  expect not tab.has_text(css(".floors"), "hints") and tab.count(css(".floors .tile")) == 1
+  tab.click(css(".floors .tile"))
+  expect shown_level(tab) == "{fair} | 1 | 28" and shown_line(tab) == fair_note
 }
 
 test "a check that's canceled opens nothing and adds nothing" {

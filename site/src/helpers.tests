@@ -88,6 +88,12 @@ pub fn shown_level(tab: BrowserTab) -> Text {
   text_of(tab, ".briefing h2, .moves, .par, .best")
 }
 
+// The line under the open level's name, once no floor is being checked.
+pub fn shown_line(tab: BrowserTab) -> Text {
+  _ = shown_level(tab)
+  text_of(tab, ".briefing p")
+}
+
 // What the tiles in My Floors say.
 pub fn tiles_in(tab: BrowserTab) -> Text {
   tab.click("Levels")

@@ -39,7 +39,8 @@ task resume { take_up(level_named(saved.bookmark.level) else levels[0]) }
 
 // A level goes on from where it was left, unless it was won.
 pub fn begin(next: Level) {
-  if next.id() == @level.id() and next.name == @level.name and not @is_won { return }
+  is_open = next.id() == @level.id() and next.name == @level.name and next.note == @level.note
+  if is_open and not @is_won { return }
   take_up(next)
   if @is_won { load(next) }
   save()

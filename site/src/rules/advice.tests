@@ -59,7 +59,7 @@ test "a hint partway through any level agrees with the plain version of the game
 
 test "so does a hint on a floor from the Workshop" (seed: u32, choices: List<u8>) {
   set_time_limit(120s)
-  level = check(random_design(seed, width: 4, height: 4, kinds: 2)).level_named("") else return
+  level = check(random_design(seed, width: 4, height: 4, kinds: 2)).level_named("", "") else return
   check_hint(level, choices.map(choice => Int(choice) % level.plan.lines.size))
 }
 

@@ -6,8 +6,9 @@ pub type Bookmark {
   // The id of the level that was last open, and the moves that had been made in it.
   pub readonly level: Text = "",
   moves: List<Size> = [],
-  // That level's name, since one puzzle may be among the player's floors under several.
+  // That level's name and note, since one puzzle may be among the player's floors with several.
   pub readonly name: Text = "",
+  pub readonly note: Text = "",
   // The moves in each level as they were when it was left, by its id.
   left: Map<Text, List<Size>> = Map(),
 }
@@ -33,5 +34,6 @@ pub fn Bookmark.record(edit self, play: Play) {
   if @level != play.level.id() and @moves != (@left.get(@level) else []) { @left[@level] = @moves }
   @level = play.level.id()
   @name = play.level.name
+  @note = play.level.note
   @moves = play.moves
 }

@@ -1,6 +1,6 @@
 // The player's floors, as the browser keeps them.
 import json { Json }
-import ./design { Design }
+import ./design { Design, shown_note }
 import ./level { floor_id }
 import ./link { code_of, puzzle_code, read_code }
 
@@ -54,16 +54,16 @@ pub fn Shelf.remove(edit self, id: Str) {
   @entries.retain(entry => entry.id != id)
 }
 
-// One puzzle may be saved under several names, and this prefers the one that's given.
-pub fn floor_for(floors: [SavedFloor], level_id: Str, name: Str) -> SavedFloor? {
+// One puzzle may be saved with several names and notes. This prefers the name that's given, and
+// then the note that was shown with it.
+pub fn floor_for(floors: [SavedFloor], level_id: Str, name: Str, note: Str) -> SavedFloor? {
   claim match result {
     some(found) => floors.has(found) and found.level_id == level_id
     none => floors.all(it => it.level_id != level_id)
   }
 
-  if floors.first_where(it => it.level_id == level_id and it.design.name == name) is some(named) {
-    return named
-  }
-
+  named = floors.filter(it => it.level_id == level_id and it.design.name == name)
+  if named.first_where(it => shown_note(it.design.note) == note) is some(noted) { return noted }
+  if named.first() is some(first) { return first }
   floors.first_where(it => it.level_id == level_id)
 }

@@ -3,7 +3,7 @@ import time { Date }
 import ./blueprint { Blueprint }
 import ./campaign { levels }
 import ./daily { daily_name, has_true_par }
-import ./design { Design, is_legal }
+import ./design { Design, is_legal, shown_note }
 import ./factory { Factory }
 import ./level { Level }
 import ./link { are_one_puzzle, puzzle_code, puzzles_have_their_own_codes }
@@ -13,8 +13,6 @@ import ./solver { is_lost, solve }
 
 // It may rise but never fall, or links that were made under it would stop working.
 pub const most_positions = 200_000
-
-const note = "Made in the Workshop."
 
 pub type Verdict = par(Size) | no_body | unfinishable | too_tangled
 
@@ -52,7 +50,7 @@ pub fn check(design: Design) -> Report {
   moves = solve(start, orders) else return Report { blueprint, verdict: :unfinishable, level: none }
   level = Level {
     name: "",
-    note,
+    note: "",
     par: moves.size,
     plan,
     orders,
@@ -62,14 +60,18 @@ pub fn check(design: Design) -> Report {
   Report { blueprint, verdict: :par(level.par), level }
 }
 
-// The floor to play, if it has a par.
-pub fn Report.level_named(self, name: Str) -> Level? {
+// The floor to play, if it has a par. Floors with different names and notes can share a report.
+pub fn Report.level_named(self, name: Str, note: Str) -> Level? {
   claim (result is not none) == (@verdict is :par(_))
   claim if result is some(level) {
     has_true_par(level) and is_made_from(level, @blueprint) and level.name == name
   }
 
-  Level { ..try @level, name }
+  claim if result is some(level) {
+    level.note == if note.is_empty() { "Made in the Workshop." } else { note }
+  }
+
+  Level { ..try @level, name, note: shown_note(note) }
 }
 
 pub spec fn is_made_from(level: Level, blueprint: Blueprint) -> Bool {
@@ -79,19 +81,21 @@ pub spec fn is_made_from(level: Level, blueprint: Blueprint) -> Bool {
     and level.puzzle_code == puzzle_code(blueprint)
 }
 
-// Moves and scores are saved by id. Whatever a floor is called, it has the same one as another just
-// when they're one puzzle, and never that of a campaign or daily level.
+// Moves and scores are saved by id. Whatever a floor's name and note, it has the same one as
+// another just when they're one puzzle, and never that of a campaign or daily level.
 pub proof fn floors_keep_their_own_results(
   one: Report,
   other: Report,
   a: Text,
   b: Text,
+  a_note: Text,
+  b_note: Text,
   day: Date,
 ) {
-  claim if one.level_named(a) is some(level) {
+  claim if one.level_named(a, a_note) is some(level) {
     every known in levels { known.id() != level.id() }
       and daily_name(day) != level.id()
-      and if other.level_named(b) is some(second) {
+      and if other.level_named(b, b_note) is some(second) {
         (level.id() == second.id()) == are_one_puzzle(one.blueprint, other.blueprint)
       }
   }

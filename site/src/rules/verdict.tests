@@ -23,13 +23,13 @@ test "the verdict follows a floor as it's made" {
     design = made([change], from: design)
     report = check(design)
     expect report.verdict == verdict
-    expect (report.level_named("x") is not none) == (verdict is :par(_))
+    expect (report.level_named("x", "") is not none) == (verdict is :par(_))
   }
 }
 
 test "a copy of each level has that level's par, and nothing else of it" {
   level = levels[each(0..levels.size)]
-  twin = check(copy_of(level)).level_named(level.name) else panic("it has no par")
+  twin = check(copy_of(level)).level_named(level.name, "") else panic("it has no par")
   expect twin.par == level.par and level_after(twin) is none
   expect level.id() == level.name and not level.name.starts_with("floor:")
   expect twin.id().starts_with("floor:")

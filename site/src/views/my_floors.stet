@@ -45,7 +45,7 @@ view FloorTile(floor: SavedFloor, on.choose) {
   <Tile
     name={floor.design.name}
     caption={floor.design.name}
-    level={@report?.level_named(floor.design.name)}
+    level={@report?.level_named(floor.design.name, floor.design.note)}
     status={@report?.verdict.in_words() else "Checking…"}
     is_open={floors.open_floor?.id == floor.id}
     on.choose={on.choose()}
