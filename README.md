@@ -109,8 +109,8 @@ Where the Workshop's tickets were silent, it goes like this.
   500 characters. That takes dozens of assorted emoji or rare characters, or a great many accents.
   Full-length ones fit in Chinese, Korean, Russian, Arabic or Hindi, for example.
 - A note is counted as a name is, and keeps its spaces as they were typed. Typing either is one step
-  for Undo. While a note is refused, the draft has the last one that was taken, and can't be saved or
-  shared.
+  for Undo, which ends at Enter or on leaving the field. While the text is refused, the draft is as it
+  was before that step, and can't be saved or shared.
 - There's one draft, which all tabs share. Starting another, or editing a saved floor, is a step that
   can be undone. Undo goes back 1,000 steps, until a reload or an edit in another tab.
 - Saving a floor goes on to play it. One puzzle can be saved under several names or notes, which

@@ -8,8 +8,10 @@ import ./rules/link { code_of }
 import ./rules/shelf { Entry, SavedFloor }
 import ./saved
 
-// A name that's being typed, which makes one step however many keys it takes.
-data Typing { text: Text, before: Entry, fault: Fault? }
+pub type Field = name | note
+
+// A field that's being typed in, which makes one step however many keys it takes.
+data Typing { field: Field, text: Text, before: Entry, fault: Fault? }
 
 // Undo mustn't erase another tab's work.
 live slot = storage.slot("body-meets-engine.draft", Entry {}, on.outside_change: forget_steps())
@@ -18,14 +20,13 @@ var history = undo.History<Entry>.new()
 var typing: Typing? = none
 
 live entry = @slot.value
-live is_renamed = @typing is some(typing) and typing.before != @entry
+live is_retyped = @typing is some(typing) and typing.before != @entry
 
 pub live design = @entry.design() else empty_design()
 pub live original = saved.floors.first_where(floor => floor.id == @entry.id)
-pub live typed_name = @typing?.text else @design.name
-pub live name_fault = @typing?.fault
-pub live can_undo = @history.can_undo() or @is_renamed
-pub live can_redo = @history.can_redo() and not @is_renamed
+pub live typing_fault = @typing?.fault
+pub live can_undo = @history.can_undo() or @is_retyped
+pub live can_redo = @history.can_redo() and not @is_retyped
 
 pub fn apply(change: Edit) fails Fault { step_to(holding(edited(@design, change))) }
 
@@ -49,21 +50,32 @@ pub fn save_beside() {
   saved.keep_floor(@entry)
 }
 
-// While the text isn't a name, the floor has the one that it had before the typing began.
-pub fn type_name(text: Str) {
+pub fn text_in(field: Field) -> Text {
+  if @typing is some(typing) and typing.field == field { return typing.text }
+  if field == :name { @design.name } else { @design.note }
+}
+
+pub fn fault_in(field: Field) -> Fault? {
+  if @typing?.field == field { @typing_fault } else { none }
+}
+
+// While the text is refused, the floor is as it was before the typing began.
+pub fn type_in(field: Field, text: Str) {
+  if @typing?.field != field { finish_typing() }
   before = @typing?.before else @entry
-  renamed = edited(@design, :rename(text)) catch fault {
-    @typing = Typing { text, before, fault }
+  change = if field == :name { Edit.rename(text) } else { Edit.write_note(text) }
+  retyped = edited(@design, change) catch fault {
+    @typing = Typing { field, text, before, fault }
     @slot.set(before)
     return
   }
 
-  @typing = Typing { text, before, fault: none }
-  @slot.set(holding(renamed))
+  @typing = Typing { field, text, before, fault: none }
+  @slot.set(holding(retyped))
 }
 
 pub fn finish_typing() {
-  if @is_renamed and @typing is some(typing) { @history.record(typing.before) }
+  if @is_retyped and @typing is some(typing) { @history.record(typing.before) }
   @typing = none
 }
 

@@ -119,6 +119,23 @@ test "a link to a known puzzle has its own name and the puzzle's moves, and rena
   expect shown_level(tab) == "Convoy | 0 | 10"
 }
 
+test "a friend sees just the note that was written, and so does a copy of that floor" {
+  set_time_limit(120s)
+  maker = open_workshop()
+  copy_level(maker, "County Fair")
+  maker.type("Note", fair_note)
+  expect verdict_in(maker) == "Par 28"
+  maker.click("Share")
+  link = maker.value("Link")
+  friend = open_tab("/{link[link.find('#') else panic("it has no fragment")..]}", browser: "friend")
+  expect shown_level(friend) == "County Fair | 0 | 28" and shown_line(friend) == fair_note
+  expect friend.count(css(".briefing i")) == 0
+  friend.click("Workshop")
+  friend.click("Copy a level")
+  friend.click(css(".floors .tile"))
+  expect friend.value("Note") == fair_note
+}
+
 test "a link to a known puzzle has its own note, or none, and leaves the saved floor's alone" {
   set_time_limit(120s)
   (note, line) = each(("Second try", "Second try"), ("", "Made in the Workshop."))

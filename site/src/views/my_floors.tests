@@ -1,7 +1,7 @@
 import test_tabs { BrowserTab, css, open_tab, role, wait }
 import ../helpers {
-  copy_level, make_crossroads, open_draft, open_workshop, play, save_as, shown_level, text_of,
-  tiles_in, use_tool, verdict_in,
+  copy_level, make_crossroads, open_draft, open_workshop, play, save_as, shown_level, shown_line,
+  text_of, tiles_in, use_tool, verdict_in,
 }
 import ../rules/campaign { levels }
 import ../rules/design { copy_of }
@@ -124,6 +124,58 @@ test "an edit can be saved beside its floor, and a reload knows which of two nam
   tab.click("Workshop")
   copy_level(tab, "Mine")
   expect verdict_in(tab) == "Par 5" and tab.is_enabled("Save and play")
+}
+
+test "a floor with no note, or with just spaces, was made in the Workshop" {
+  set_time_limit(120s)
+  tab = open_workshop()
+  copy_level(tab, "First Date")
+  expect tab.value("Note") == ""
+  save_as(tab, "Mine")
+  expect shown_line(tab) == "Made in the Workshop."
+  edit_floor(tab, "Mine")
+  tab.type("Note", "   ")
+  tab.click("Replace “Mine”")
+  expect shown_line(tab) == "Made in the Workshop." and tab.count(css("dialog")) == 0
+}
+
+test "a new note shows at once, and changes no par, moves or best score" {
+  set_time_limit(120s)
+  tab = with_mine()
+  play(tab, "AABAA")
+  wait(2s)
+  tab.click("Play again")
+  play(tab, "AA")
+  edit_floor(tab, "Mine")
+  tab.type("Note", "Bring the V12 round first.")
+  tab.click("Replace “Mine”")
+  for _ in 0..2 {
+    expect shown_level(tab) == "Mine | 2 | 5 | 5"
+    expect shown_line(tab) == "Bring the V12 round first."
+    tab.reload()
+  }
+
+  expect shown_level(tab) == "Mine | 2 | 5 | 5"
+  tab.click("Levels")
+  tab.click(role(:button, "First Date"))
+  expect shown_line(tab).starts_with("Advance A and B until the limousine")
+}
+
+test "a reload knows which was open of two floors that differ only in their notes" {
+  set_time_limit(120s)
+  tab = open_draft(made([:write_note("The first")], from: copy_of(levels[0])))
+  save_as(tab, "Mine")
+  edit_floor(tab, "Mine")
+  (note, line) = each(("The second", "The second"), ("", "Made in the Workshop."))
+  tab.type("Note", note)
+  tab.click("Save beside")
+  tab.reload()
+  expect shown_line(tab) == line
+  tab.click("Levels")
+  expect tab.count(css(".floor:last-child [aria-current]")) == 1
+  tab.click(css(".floor:first-child .tile"))
+  tab.reload()
+  expect shown_line(tab) == "The first"
 }
 
 test "a floor is deleted only after a question, and that costs no level its moves" {

@@ -13,7 +13,7 @@ dialog.workshop { width: 66rem; max-height: calc(100dvh - 1rem); padding-block: 
 
 .details { grid-area: details; }
 .details p { margin: 0; }
-h3, .name span { margin: 0.7rem 0 0.3rem; color: var(--faint); font-size: 0.8rem; font-weight: 600; letter-spacing: 0.1em; text-transform: uppercase; }
+h3, .text-field span { margin: 0.7rem 0 0.3rem; color: var(--faint); font-size: 0.8rem; font-weight: 600; letter-spacing: 0.1em; text-transform: uppercase; }
 
 .loops { display: grid; gap: 0.25rem; margin: 0; padding: 0; list-style: none; outline: none; }
 .loops li { display: flex; align-items: center; gap: 0.4rem; margin: 0; padding-left: 0.4rem; border-radius: 10px; background: var(--raised); }
@@ -24,7 +24,7 @@ h3, .name span { margin: 0.7rem 0 0.3rem; color: var(--faint); font-size: 0.8rem
 .wanted > * { grid-column: auto; }
 .wanted span::first-letter { text-transform: uppercase; }
 .special span { color: #d3a8ff; }
-.name { gap: 0; margin: 0; }
+.text-field { gap: 0; margin: 0; }
 
 .outcome { grid-area: outcome; position: sticky; bottom: 0; display: flex; flex-wrap: wrap; align-items: center; justify-content: end; gap: 0.4rem; padding: 0.7rem 0; border-top: 1px solid #39466a; background: #171e2e; }
 .verdict { flex: 1 0 auto; margin: 0; color: var(--caution); font-size: 1.15rem; font-weight: 800; }

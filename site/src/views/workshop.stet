@@ -3,7 +3,7 @@ import icons { Icon }
 import widgets/shortcuts { Command }
 import ../bench
 import ../checks
-import ../draft
+import ../draft { Field }
 import ../floors
 import ../rules/design { Design, empty_design }
 import ../rules/parts { Body, Engine, Model, usual_engine }
@@ -64,7 +64,8 @@ pub view Workshop(on.close) {
         <Toolbox/>
       </div>
       <div class="details">
-        <NameField/>
+        <TextField field={:name} label="Name" fault_id="name-fault"/>
+        <TextField field={:note} label="Note" fault_id="note-fault"/>
         <Loops/>
         <SpecialOrders/>
       </div>
@@ -109,7 +110,7 @@ view Toolbar() {
 // The verdict, and what can be done with a floor that has a par.
 view Outcome() {
   live has_par = @verdict is some(:par(_))
-  live is_ready = @has_par and draft.name_fault is none
+  live is_ready = @has_par and draft.typing_fault is none
 
   fn play() {
     bench.reset()
@@ -208,18 +209,20 @@ view SpecialOrders() {
   }
 }
 
-view NameField() {
-  <label class="name">
-    <span>"Name"</span>
+view TextField(field: Field, label: Str, fault_id: Literal) {
+  live fault = draft.fault_in(field)
+
+  <label class="text-field">
+    <span>{label}</span>
     <input
       dir="auto"
       autocomplete="off"
-      aria-invalid={draft.name_fault is not none}
-      aria-describedby="name-fault"
-      value={draft.typed_name}
-      on.input={draft.type_name(value)}
-      on.change={if draft.name_fault is none { draft.finish_typing() }}
+      aria-invalid={@fault is not none}
+      aria-describedby={fault_id}
+      value={draft.text_in(field)}
+      on.input={draft.type_in(field, value)}
+      on.change={if draft.typing_fault is none { draft.finish_typing() }}
     />
   </label>
-  <p id="name-fault" class="refused" role="status">{draft.name_fault?.reason else ""}</p>
+  <p id={fault_id} class="refused" role="status">{@fault?.reason else ""}</p>
 }

@@ -3,6 +3,8 @@ import ../helpers {
   copy_level, make_crossroads, open_draft, open_workshop, play, square, text_of, use_tool,
   verdict_in,
 }
+import ../rules/campaign { levels }
+import ../rules/design { Fault, copy_of }
 import ../rules/designs { exit, made, tangle }
 
 with test_tabs
@@ -13,7 +15,12 @@ const unfinishable = "This floor can't be finished."
 // All that a screen reader is told of the draft.
 fn described(tab: BrowserTab) -> List<Text> {
   List.filled_by(35, i => tab.name_of(square(i % 7 + 1, i / 7 + 1)))
-    + [text_of(tab, ".loops span"), tab.value("Name"), tab.value("Engine for the limousine")]
+    + [text_of(tab, ".loops span"), tab.value("Engine for the limousine")]
+    + [tab.value("Name"), tab.value("Note")]
+}
+
+fn press_all(tab: BrowserTab, keys: Str) {
+  for key in keys.words() { tab.press(key) }
 }
 
 test "the verdict follows each edit, and the draft survives a reload" {
@@ -111,6 +118,73 @@ test "a name that's refused changes nothing, and typing one is a single step" {
   expect tab.value("Name") == "Half typed"
 }
 
+test "typing a note is one step, which survives a reload, and an empty floor has none" {
+  set_time_limit(120s)
+  note = "Lazy days, crazy yard"
+  tab = open_workshop()
+  copy_level(tab, "Spare Part")
+
+  // In a field, Z and Y are just letters.
+  tab.focus("Note")
+  for key in note.chars {
+    tab.press(if key == ' ' { "space" } else { "{key}" })
+  }
+
+  expect tab.value("Note") == note
+  tab.click("Undo edit")
+  expect tab.value("Note") == "" and tab.value("Name") == "Spare Part"
+  tab.click("Redo edit")
+  expect tab.value("Note") == note
+  tab.reload()
+  tab.click("Workshop")
+  expect tab.value("Note") == note and verdict_in(tab) == "Par 18"
+  tab.click("Empty floor")
+  expect tab.value("Note") == ""
+  tab.click("Undo edit")
+  expect tab.value("Note") == note
+  copy_level(tab, each("Convoy", "Rush Order 2027-02-25"))
+  expect tab.value("Note") == ""
+}
+
+test "a note that's refused says why, and the draft keeps the one that it had" {
+  set_time_limit(120s)
+  (refused, reason) = each(
+    ("x".repeat(81), "A note has at most 80 characters."),
+    ("y".repeat(81), "A note has at most 80 characters."),
+    ("🚜🍦".repeat(40), Fault.note_bulk.reason),
+  )
+  tab = open_draft(copy_of(levels[0]))
+  tab.type("Note", "x".repeat(80))
+  tab.press("enter")
+  expect verdict_in(tab) == "Par 5"
+    and text_of(tab, "#note-fault") == ""
+    and tab.is_enabled("Share")
+  tab.type("Note", refused)
+  expect text_of(tab, "#note-fault") == reason and text_of(tab, "#name-fault") == ""
+  expect tab.is_disabled("Save and play") and tab.is_disabled("Share")
+  tab.reload()
+  tab.click("Workshop")
+  expect tab.value("Note") == "x".repeat(80) and text_of(tab, "#note-fault") == ""
+}
+
+test "a name and a note are a step each, and a refused one doesn't take the other with it" {
+  tab = open_workshop()
+  tab.type("Note", "Mind the gap")
+  tab.press("enter")
+  tab.type("Note", "x".repeat(81))
+  tab.type("Name", "Zany")
+  tab.type("Name", "")
+  expect tab.value("Note") == "Mind the gap"
+  tab.type("Name", "Zany")
+  tab.type("Note", "Go")
+  for (name, note) in [("Zany", "Mind the gap"), ("My Floor", "Mind the gap"), ("My Floor", "")] {
+    tab.click("Undo edit")
+    expect tab.value("Name") == name and tab.value("Note") == note
+  }
+
+  expect tab.attribute("Undo edit", "aria-disabled") == "true"
+}
+
 test "a huge floor is too tangled, and an edit during its check gets a verdict of its own" {
   set_time_limit(180s)
   tab = open_draft(made(tangle() + [exit(2, 3)]))
@@ -126,10 +200,6 @@ test "a huge floor is too tangled, and an edit during its check gets a verdict o
   expect verdict_in(tab) == "Par 53"
   wait(1m)
   expect text_of(tab, ".verdict") == "Par 53"
-}
-
-fn press_all(tab: BrowserTab, keys: Str) {
-  for key in keys.words() { tab.press(key) }
 }
 
 test "a floor can be made by the keyboard alone" {
@@ -162,7 +232,7 @@ test "no key moves the level behind the Workshop, wherever the focus has gone" {
   play(tab, "AA")
   tab.click("Workshop")
   use_tool(tab, "Rail", [(1, 1), (2, 2)])
-  tab.press_in(each("Remove A", "Undo edit", "Name", square(4, 4)), "enter")
+  tab.press_in(each("Remove A", "Undo edit", "Name", "Note", square(4, 4)), "enter")
   press_all(tab, "a b h z z r")
   tab.click("Close")
   expect text_of(tab, ".moves") == "2" and tab.count(css(".advised")) == 0
