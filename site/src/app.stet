@@ -48,6 +48,7 @@ view Page() {
     </header>
     <main
       class.in-words={@is_in_words}
+      class.keeps-desk={shift.level.is_homemade() and not shift.is_won}
       class.standing-in={floors.being_checked?.source == :last_visit}
     >
       <hgroup class="briefing">

@@ -5,6 +5,7 @@ import ./helpers {
 }
 import ./rules/designs { exit, made, tangle }
 import ./rules/design { copy_of }
+import ./rules/edits { Edit }
 import ./rules/link { code_of }
 
 with test_tabs
@@ -176,4 +177,42 @@ test "the longest name makes a link of under 500 characters, which opens on a sm
   }
 
   expect tab.value("Link").size <= 500
+}
+
+test "on a small phone the whole of the longest note shows, and the loops' buttons are in reach" {
+  set_time_limit(120s)
+  (name, character) = each(("County Fair", "W"), ("W".repeat(30), "🚜"))
+  note = character.repeat(80)
+  tab = open_tab(link_to(made([:rename(name), :write_note(note)], from: copy_of(levels[16]))))
+  tab.resize(360, 740)
+  expect shown_line(tab) == note and not tab.overflows_horizontally(css("html, .briefing p"))
+  words = tab.bounding_box(css(".briefing p bdi"))
+  expect words.x >= 0.0 and words.x + words.width <= 360.0
+  expect words.y >= 0.0 and words.y + words.height <= tab.bounding_box(css(".sheet")).y
+  expect not words.overlaps(tab.bounding_box(css(".desk")))
+  expect tab.count(css(".lever")) == 4
+  expect tab.bounding_boxes(css(".desk button")).all(it => it.y + it.height <= 740.0)
+}
+
+test "the desk doesn't then cover the result's buttons" {
+  set_time_limit(120s)
+  changes = [Edit.rename("W".repeat(30)), Edit.write_note("🚜".repeat(80))]
+  tab = open_tab(link_to(made(changes, from: copy_of(levels[0]))))
+  tab.resize(360, 740)
+  _ = shown_level(tab)
+  play(tab, "AABAA")
+  wait(4s)
+  expect not tab.bounding_box("Play again").overlaps(tab.bounding_box(css(".desk")))
+}
+
+test "a note's spaces are drawn as they were written" {
+  set_time_limit(120s)
+  tab = open_tab("/")
+  widths = ["a b", "a    b"].map(note => {
+    tab.visit(link_to(made([:write_note(note)], from: copy_of(levels[0]))))
+    _ = shown_level(tab)
+    tab.bounding_box(css(".briefing p bdi")).width
+  })
+
+  expect widths[1] > widths[0] + 6.0
 }

@@ -32,7 +32,7 @@ pub table Fault    | reason: Str {
   name_bulk        | "That name has too many accents or joined emoji to fit in a link."
   note_length      | "A note has at most 80 characters."
   note_lines       | "A note is just one line."
-  note_bulk        | "Together, the name and note have too many emoji, accents or rare characters to fit in a link."
+  note_bulk        | "The name and note won't both fit in a link."
 }
 
 // `note` is empty if the floor has none.
