@@ -9,7 +9,7 @@ import crc
 import ./blueprint { Blueprint, Loop, Part, Square, body_kinds, square_count }
 import ./design { Design, Fault }
 import ./parts { Body, Engine, usual_engine }
-import ./shorthand { read_shorthand, shorthand }
+import ./shorthand { read_shorthand, shorthand, shorthand_reads_back }
 
 part proofs/link
 

@@ -1,5 +1,8 @@
 // Text in few bytes, whatever its script. In UTF-8, 80 characters of Chinese or Hindi would fill a
 // link by themselves. This is part of the links' format, so it can't change.
+import unicode
+
+part proofs/shorthand
 
 // The first byte says how the rest is written.
 const narrow_form: u8 = 0
@@ -22,8 +25,12 @@ pub fn read_shorthand(bytes: [u8]) -> Text? {
 // For an alphabet. ASCII takes one byte, from 32 to 127. Any other character is spelled out in
 // three, of which the first is under 32. Its page's characters then take one each, from 128 up.
 fn to_narrow(chars: [Char]) -> List<u8> {
+  claim result == narrow_from(chars, 0)
+
   var bytes = List<u8>(), page: u32 = 0
-  for char in chars {
+  for i, char in chars {
+    invariant bytes + narrow_from(chars[i..], page) == narrow_from(chars, 0)
+
     code = u32(char)
     if 32 <= code < 128 {
       bytes.push(u8(code))
@@ -39,8 +46,19 @@ fn to_narrow(chars: [Char]) -> List<u8> {
 }
 
 fn from_narrow(bytes: [u8]) -> List<Char>? {
+  claim every written: List<Char> {
+    if bytes == narrow_from(written, 0) { result == written }
+  }
+
   var chars = List<Char>(), page: u32 = 0, at = 0
   while at < bytes.size {
+    invariant 0 <= at <= bytes.size
+    invariant every written: List<Char> {
+      if bytes == narrow_from(written, 0) {
+        chars.is_prefix_of(written) and bytes[at..] == narrow_from(written[chars.size..], page)
+      }
+    }
+
     var code = u32(bytes[at])
     if code < 32 {
       code = code * 65536 + u32(try bytes.get(at + 1)) * 256 + try bytes.get(at + 2)

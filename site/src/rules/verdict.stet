@@ -103,6 +103,14 @@ pub proof fn floors_keep_their_own_results(
   puzzles_have_their_own_codes(one.blueprint, other.blueprint)
 }
 
+// A floor with any note has the par that it has with any other, and the same moves and best score.
+pub proof fn notes_change_no_results(one: Report, other: Report, name: Text, a: Text, b: Text) {
+  require one.blueprint == other.blueprint
+  claim if one.level_named(name, a) is some(first) and other.level_named(name, b) is some(second) {
+    first.par == second.par and first.id() == second.id()
+  }
+}
+
 // Whether play can reach more than `limit` positions with no mishap. The solver stops at par, but a
 // hint can be asked for anywhere and may have to search all that's left, so this counts them all.
 fn is_tangled(start: Factory, orders: Orders, limit: Int) -> Bool {

@@ -8,6 +8,8 @@ pub proof fn links_read_back(design: Design) {
     and read.blueprint == design.blueprint
 
   unpacks(design.blueprint)
+  shorthand_reads_back(design.name)
+  shorthand_reads_back(design.note)
 }
 
 // Two floors have the same code exactly when they're the same puzzle.
