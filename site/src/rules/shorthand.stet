@@ -52,7 +52,6 @@ fn from_narrow(bytes: [u8]) -> List<Char>? {
 
   var chars = List<Char>(), page: u32 = 0, at = 0
   while at < bytes.size {
-    invariant 0 <= at <= bytes.size
     invariant every written: List<Char> {
       if bytes == narrow_from(written, 0) {
         chars.is_prefix_of(written) and bytes[at..] == narrow_from(written[chars.size..], page)

@@ -3,26 +3,19 @@ part of shorthand
 pub proof fn shorthand_reads_back(text: Str) {
   claim read_shorthand(shorthand(text)) == text
 
-  narrow_reads_back(text.char_list())
   same_chars(text)
   wide_reads_back(text)
 }
-
-proof fn narrow_reads_back(chars: [Char]) { claim from_narrow(to_narrow(chars)) == chars }
 
 proof fn same_chars(text: Str) {
   claim Text.from_chars(text.char_list()) == text
 
   unicode.utf8_round_trips_text(text)
-  unicode.utf8_round_trips_text(Text.from_chars(text.char_list()))
 }
 
 proof fn wide_reads_back(text: Str) {
   claim from_wide(to_wide(text)) == text
 
-  spec units = text.to_utf16()
-  spec bytes = to_wide(text)
-  prove List.filled_by(units.size, i => u16(bytes[i]) * 256 + bytes[units.size + i]) == units
   utf16_round_trip(text)
 }
 
