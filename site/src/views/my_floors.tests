@@ -178,6 +178,18 @@ test "a reload knows which was open of two floors that differ only in their note
   expect shown_line(tab) == "The first"
 }
 
+test "a floor and a bookmark from before there were notes still open" {
+  set_time_limit(120s)
+  tab = with_mine()
+  edit_floor(tab, "Mine")
+  save_as(tab, "Twin", by: "Save beside")
+  id = "floor:AgAADAAAAAAAAAAAAAAAAAEAAAAAAAAAAAAAAAAAAAAAAAAAAQIDBAADAAIQEg"
+  bookmark = `{"level":"` + id + `","moves":[0,0],"name":"Twin","left":{}}`
+  tab.store(:local, "body-meets-engine.bookmark", bookmark)
+  tab.reload()
+  expect shown_level(tab) == "Twin | 2 | 5" and shown_line(tab) == "Made in the Workshop."
+}
+
 test "a floor is deleted only after a question, and that costs no level its moves" {
   set_time_limit(120s)
   tab = open_tab("/")
