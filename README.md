@@ -106,8 +106,8 @@ Where the Workshop's tickets were silent, it goes like this.
   also has to fit in 240 bytes, which only piles of accents or long joined emoji exceed. That keeps a
   link within 500 characters, so long as the site's own address has no more than 94.
 - **A name and a note that wouldn't fit in a link together are refused,** since links keep to their
-  500 characters. That takes dozens of assorted emoji or rare characters, or a great many accents.
-  Full-length ones fit in Chinese, Korean, Russian, Arabic or Hindi, for example.
+  500 characters. Full-length ones fit in Chinese, Korean, Russian, Arabic or Hindi, for example, but
+  80 assorted emoji may not, and nor may a great many accents.
 - A note is counted as a name is, and keeps its spaces as they were typed. Typing either is one step
   for Undo, which ends at Enter or on leaving the field. While the text is refused, the draft is as it
   was before that step, and can't be saved or shared.
@@ -174,15 +174,21 @@ same square, and no two parts share a carrier.
 
 These hold for any floor from the Workshop, whether it's a draft, a saved floor or a link.
 
-- A floor is accepted exactly when it keeps the rules on loops, parts, exits and names. Which squares
-  a rectangle goes round, and how a name's characters are counted, are only tested.
+- A floor is accepted exactly when it keeps the rules on loops, parts, exits, names and notes. Which
+  squares a rectangle goes round, how characters are counted, which of them end a line, and which
+  names and notes fit in a link together, are only tested.
+- A note is kept just as it was written, unless it's only spaces. Writing one changes nothing else of
+  the floor, and no other edit changes the note.
+- The level that a verdict gives has the note that it's given, or "Made in the Workshop." for none.
+  Whatever the note, it has the same par, and its moves and score are saved under the same id. Giving
+  it the right note, from the link or the saved floor that was opened, is only tested.
 - Removing a loop removes its own parts and the exits on it, and nothing else.
 - The level that a verdict gives can be finished at its par and in no fewer moves, and a verdict that
   isn't a par gives none. "Can't be finished" is true whenever it's said, and "no body" is said
   exactly when there's none. Turning the Workshop's squares into the floor plan that's solved and
   played is only tested, and so is when a floor is too tangled.
-- A link's code has at most 398 characters, and reads back as exactly the floor and name that it was
-  made from.
+- A link's code has at most 398 characters, and reads back as exactly the floor, name and note that
+  it was made from.
 - Whatever they're called, two floors' moves and scores are saved under the same id exactly when
   they're the same puzzle, and never under a campaign or daily level's.
 - Saving or deleting a floor loses no other. Taking one in from a link adds it just when its puzzle
@@ -202,8 +208,8 @@ These hold for any floor from the Workshop, whether it's a draft, a saved floor 
   previews, the loops' lists, hints and daily pars are compared with that version too.
 - That a name or a date always gets the same puzzle, which saved moves and scores rely on. The
   eighteen levels, every day of 2027 and three far dates are pinned.
-- That old links still work. One link and one puzzle's id are pinned, and that link is refused if it's
-  cut short or mistyped at any place.
+- That old links still work. A link with a note, one without and one puzzle's id are pinned, and those
+  links are refused if they're cut short or mistyped at any place.
 - That the limit on positions admits every level. Each campaign level is checked, and the most
   positions that any deal of a daily floor could have is worked out, and is under it.
 - The Workshop's other edits, and its Undo. Verdicts, moves and hints on random floors are compared
@@ -216,7 +222,8 @@ These hold for any floor from the Workshop, whether it's a draft, a saved floor 
   no real screen reader has been tried.
 - Where the letters go. On each of the eighteen floors, which the daily levels borrow from, and on
   random and crowded floors from the Workshop, every kind of part is tried at every stop.
-- The phone's layout, at 360 by 740 for every level of the campaign and for the Workshop.
+- The phone's layout, at 360 by 740 for every level of the campaign, for the Workshop and for the
+  longest notes.
 - Everything on the page: the drawing, animation, undo, keys, the showroom and saved progress. One
   test plays the whole campaign through the buttons. A best score that's read back is taken on trust.
 - Drawing the highlight, with one jammed car and with two.
@@ -230,8 +237,9 @@ the drawing and the tunes, views/ has the SVG and HTML, and shift.stet holds the
 played. calendar.stet has the player's date, and deals the week's levels in a worker.
 
 For the Workshop, rules/blueprint.stet has a floor's shape, rules/design.stet its rules,
-rules/verdict.stet its check and rules/link.stet the links' format. draft.stet and bench.stet hold the
-draft and the tools, and floors.stet opens saved floors and links.
+rules/verdict.stet its check and rules/link.stet the links' format, in which rules/shorthand.stet packs
+a name and a note. draft.stet and bench.stet hold the draft and the tools, and floors.stet opens saved
+floors and links.
 
 It uses Stet's look, icons, dialog, toasts and shortcuts, and extra/undo in the Workshop. These parts
 might have fitted, and were left:
