@@ -142,20 +142,20 @@ These hold for any floor plan and any run of moves, from the opening position on
   order if it has one, and otherwise its usual engine.
 - The showroom is offered exactly the cars that have left and that it lacks, and adds none twice.
 
-These hold for any level, and any other floor that's *tidy*: no two stops of one deck are on the
-same square, and no two parts share a carrier.
+These hold for any level. They rely on its floor being *tidy*: no square has two rail stops or two
+belt stops, and no stop has two parts.
 
-- A play's factory is its level's own, after just the moves that are counted.
-- If a play has any moves, however many, Undo takes back just the last. It never changes the level.
-- A play is a win exactly when its orders are filled. The result card and recording a score both
+- The parts are always where the counted moves have taken them from the level's start.
+- However many moves have been made, Undo takes back just the last. It never changes the level.
+- A level is won exactly when its orders are filled. The result card and recording a score both
   need a win, so neither can be had with a misfit or an undelivered car.
 - Recording a win keeps the lower of its moves and that level's best, and changes no other score.
-- Saving a play's moves keeps just those for its level, and changes no other level's.
+- Saving a level's moves keeps just the ones that were made, and changes no other level's.
 - Three stars take par or fewer, and two take half as many again, rounded up. A level has the stars
   of its best score, or none if it has no score.
 - An order is called spoiled exactly when it got the wrong engine. Any other is called stuck exactly
   when its car's loops don't carry it to an exit, and that car then never leaves.
-- A mishap is reported exactly when there's a misfit or a stuck car, and it blames such a car.
+- A mistake is reported exactly when there's a misfit or a stuck car, and it blames such a car.
 - The preview has a mark for each car that the move would bolt, whichever loops it's on, and for no
   other. It calls a car good exactly when that car is wanted and can reach an exit. The list that a
   screen reader is told has the same cars, each once and with its own body and engine.
@@ -174,25 +174,26 @@ same square, and no two parts share a carrier.
 
 These hold for any floor from the Workshop, whether it's a draft, a saved floor or a link.
 
-- A floor is accepted exactly when it keeps the rules on loops, parts, exits, names and notes. Which
-  squares a rectangle goes round, how characters are counted, which of them end a line, and which
-  names and notes fit in a link together, are only tested.
-- A note is kept just as it was written, unless it's only spaces. Writing one changes nothing else of
-  the floor, and no other edit changes the note.
-- The level that a verdict gives has the note that it's given, or "Made in the Workshop." for none.
-  Whatever the note, it has the same par, and its moves and score are saved under the same id. Giving
-  it the right note, from the link or the saved floor that was opened, is only tested.
+- A floor is accepted exactly when it keeps the rules on loops, parts, exits, names and notes. The
+  measuring is only tested: which squares a loop goes round, how parts and characters are counted,
+  what ends a line, and which names and notes fit in a link together.
+- A note that's accepted is kept just as it was written, unless it's only spaces. Writing one changes
+  nothing else of the floor, and no other edit changes the note. Typing it is only tested.
+- A floor is played with the note that it's opened with, or "Made in the Workshop." for none. Picking
+  that note, from the link or the saved floor, is only tested.
 - Removing a loop removes its own parts and the exits on it, and nothing else.
-- The level that a verdict gives can be finished at its par and in no fewer moves, and a verdict that
-  isn't a par gives none. "Can't be finished" is true whenever it's said, and "no body" is said
-  exactly when there's none. Turning the Workshop's squares into the floor plan that's solved and
-  played is only tested, and so is when a floor is too tangled.
-- A link's code has at most 398 characters, and reads back as exactly the floor, name and note that
-  it was made from.
-- Whatever they're called, two floors' moves and scores are saved under the same id exactly when
-  they're the same puzzle, and never under a campaign or daily level's.
-- Saving or deleting a floor loses no other. Taking one in from a link adds it just when its puzzle
-  isn't there, and changes no other.
+- Only a floor with a par can be played, and it can be finished at that par and in no fewer moves.
+  "Can't be finished" is true whenever it's said, and "no body" is said exactly when there's none.
+  That the puzzle which is solved and played has the Workshop's loops, parts, exits and special orders
+  is only tested, and so is when a floor is too tangled.
+- The part of a link that holds the floor has at most 398 characters, and reads back as exactly the
+  floor, name and note that it was made from.
+- Two floors share their moves and best score exactly when they're the same puzzle, whatever their
+  names and notes, and none shares them with a campaign or daily level. No note changes a par.
+- Saving a floor loses none but the one that it replaces, and deleting one loses no other. Which floor
+  a draft replaces, and that My Floors lists all that are kept, are only tested.
+- A link changes no saved floor, and adds its own unless that puzzle is found in My Floors. Finding it
+  there is only tested.
 
 ## What's checked at run time
 
