@@ -60,3 +60,52 @@ README.md allows each of these, and each could hurt a user.
    characters and a note of 80, cut from "പ്രത്യേകിച്ച് ശ്രദ്ധിക്കുക, ട്രാക്ടറിന്റെ യന്ത്രം ആദ്യം കൊണ്ടുവരരുത്. "
    repeated), and with full-length Japanese that has an emoji every seven characters or so. README.md
    warns only of emoji and accents. Should a link with a note be allowed more than 500 characters?
+
+## 2027-01-09, a second review, at afa7ac6
+
+I drove the released page in Chromium, by mouse, keys and emulated touch, and looked where the review
+above didn't. Its findings aren't repeated. No real phone, screen reader or other browser was tried.
+
+These showed nothing wrong:
+
+- 600 random steps in the Workshop, by click, drag and Enter, with Undo and Redo. The draft and the
+  refusals agreed with a model of my own.
+- About 7,800 random clicks, taps, keys, links and reloads, in two tabs that shared storage. There was
+  no panic, and no best score was lost.
+- 200 daily levels, whose pars in the browser were those of the native code. Also five time zones, a
+  leap day, the year 2126, and a change of date with Levels open.
+- Going Back to a cached page after playing on in a newer one, blocked storage, going offline, and
+  links with a query, `index.html` or `%3D` in them.
+- Japanese input by composition, Ctrl+Z in a field, Caps Lock, a Russian keyboard, a double click on
+  each campaign tile, and keys in "Copy a level".
+- All 25 of the showroom's cars can be built in the campaign, by my model.
+
+### Bugs, worst first
+
+1. **After "Save beside", one Undo makes Replace overwrite the floor that was meant to be kept.**
+   - Input: save a copy of First Date as "Mine" (par 5). In the Workshop, add an exit at (3, 2), for
+     par 4, and another at (3, 1), for par 3. Press "Save beside". Open the Workshop again, press Undo
+     once, and press "Replace “Mine”". Reload, and open Levels.
+   - Right: My Floors has pars 5 and 4, as it does if the second exit is taken away with the Exit tool
+     and not by Undo. The player chose to keep the first floor, and has since been working on the second.
+     Failing that, the page should show that Replace now means the other floor.
+   - Seen: My Floors has pars 4 and 3. The first floor is gone, and after the reload Undo can't bring it
+     back. The button reads "Replace “Mine”" for either floor, and asks nothing.
+2. **On a phone, the orders' names cover the top of the result card.** This is only a matter of looks.
+   - Input: at 360 by 740, open Grand Opening, tap the orders to show their names, and win.
+   - Right: the whole card can be read.
+   - Seen: the names hide the card's cars and the top half of "Flawless shift!". Its stars and buttons
+     are clear.
+
+### For the owner to decide
+
+1. **A tab that was left open can wipe out a longer play.** Open Convoy in one tab, make nine moves of it
+   in a second, and close the second. The first still shows 0 moves, even after choosing Convoy again in
+   Levels. One move there replaces the nine, with no warning. README.md allows it ("the last to move is
+   saved"), but links tend to open new tabs, so old ones will be common. Should a tab catch up when the
+   player comes back to it?
+2. **Cancelling the check of the last floor also drops a friend's link.** Play a floor "Old", close the
+   tab, and open a link to another floor, "New", on a slow connection (I delayed the worker's script by
+   3 seconds). The dialog says "Checking Old", which isn't the floor that was asked for. Cancel opens
+   First Date. "New" isn't added or mentioned, and its link has gone from the address bar, so it has to
+   be followed again. Should Cancel go on to the link?
