@@ -1,8 +1,11 @@
+import json
+import random
 import test_tabs { BrowserTab, css }
 import ./helpers {
   copy_level, make_crossroads, open_workshop, save_as, square, text_of, tiles_in, use_tool,
   verdict_in,
 }
+import ./rules/shelf { Shelf }
 
 with test_tabs
 
@@ -62,4 +65,112 @@ test "the very first draft keeps its floor too, when all of its edits are undone
   for _ in 0..8 { tab.click("Undo edit") }
   expect tab.attribute("Undo edit", "aria-disabled") == "true"
   expect summary_of(tab) == "My Floor | This floor has no body. | Replace “Mine”"
+}
+
+// The plain model below has only copies of First Date, whose belt may have been reversed.
+data PlainFloor { name: Text, is_reversed: Bool = false }
+
+// `steps` has every state that Undo and Redo can reach, each with the number of its draft. For each
+// draft, `replaces` has a place in `floors`.
+data PlainWorkshop {
+  steps: List<(Int, PlainFloor)>,
+  now: Int,
+  replaces: List<Int?>,
+  floors: List<PlainFloor>,
+}
+
+fn PlainWorkshop.draft(self) -> Int { @steps[@now].0 }
+
+fn PlainWorkshop.shown(self) -> PlainFloor { @steps[@now].1 }
+
+fn PlainWorkshop.step_to(edit self, draft: Int, floor: PlainFloor) {
+  @steps.truncate(@now + 1)
+  @steps.push((draft, floor))
+  @now += 1
+}
+
+fn PlainWorkshop.change_to(edit self, floor: PlainFloor) {
+  if floor != @shown() { @step_to(@draft(), floor) }
+}
+
+fn PlainWorkshop.start(edit self, floor: PlainFloor, replaces: Int?) {
+  @replaces.push(replaces)
+  @step_to(@replaces.size - 1, floor)
+}
+
+fn PlainWorkshop.save_as_new(edit self) {
+  @replaces[@draft()] = @floors.size
+  @floors.push(@shown())
+}
+
+fn stored_floors(tab: BrowserTab) -> List<PlainFloor> {
+  stored = tab.stored(:local, "body-meets-engine.floors") else panic("nothing was saved")
+  json.decode<Shelf>(stored).floors().map(it => PlainFloor {
+    name: it.design.name,
+    is_reversed: it.design.blueprint.loops[1].is_clockwise,
+  })
+}
+
+type Deed = rename | reverse | undo | redo | save | save_beside | copy_level | edit_floor
+
+test "whatever is undone or redone, a save changes just the floor that its draft is for" {
+  set_time_limit(120s)
+  tab = with_mine()
+  mine = PlainFloor { name: "Mine" }
+  var plain = PlainWorkshop { steps: [(0, mine)], now: 0, replaces: [0], floors: [mine] }
+  var rng = random.new(each(0..4))
+  deeds = Deed.all[..] + [Deed.undo, Deed.undo, Deed.redo]
+  for turn in 0..60 {
+    (shown, replaced) = (plain.shown(), copy plain.replaces[plain.draft()])
+    match deeds[rng.below(deeds.size)] {
+      :rename => {
+        tab.type("Name", "N{turn}")
+        tab.press("enter")
+        plain.change_to(PlainFloor { ..shown, name: "N{turn}" })
+      }
+      :reverse => {
+        tab.click("Reverse B")
+        plain.change_to(PlainFloor { ..shown, is_reversed: not shown.is_reversed })
+      }
+      :undo => if plain.now > 0 {
+        tab.click("Undo edit")
+        plain.now -= 1
+      }
+      :redo => {
+        tab.click("Redo edit")
+        plain.now = min(plain.now + 1, plain.steps.size - 1)
+      }
+      :save => {
+        for button in [css(".outcome .primary"), "Workshop"] { tab.click(button) }
+        if replaced is some(place) { plain.floors[place] = shown } else { plain.save_as_new() }
+      }
+      :save_beside => if replaced is not none {
+        for button in ["Save beside", "Workshop"] { tab.click(button) }
+        plain.save_as_new()
+      }
+      :copy_level => {
+        tab.click("Copy a level")
+        tab.click(css(".tiles [aria-label='First Date']"))
+        plain.start(PlainFloor { name: "First Date" }, none)
+      }
+      :edit_floor => {
+        place = rng.below(plain.floors.size)
+        for button in ["Close", "Levels", css(".floor:nth-child({place + 1}) [title='Edit']")] {
+          tab.click(button)
+        }
+
+        floor = copy plain.floors[place]
+        if replaced != place or shown != floor { plain.start(floor, place) }
+      }
+    }
+
+    par = if plain.shown().is_reversed { 9 } else { 5 }
+    button = match plain.replaces[plain.draft()] {
+      some(place) => "Replace “{plain.floors[place].name}”"
+      none => "Save and play"
+    }
+
+    expect summary_of(tab) == "{plain.shown().name} | Par {par} | {button}"
+    expect stored_floors(tab) == plain.floors
+  }
 }
