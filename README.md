@@ -38,6 +38,7 @@ It's written in Stet, whose pages are experimental.
 - No floor, name or link changes another puzzle's moves or score.
 - Whoever opens a shared floor sees exactly the note that its maker wrote.
 - A note never changes a floor's par, moves or best score.
+- Within one draft, Undo and Redo never change which floor Replace overwrites.
 
 Where [the brief](SPEC.md) is silent, the game goes like this.
 
@@ -89,6 +90,8 @@ Where [the brief](SPEC.md) is silent, the game goes like this.
 - Saved floors are in Levels, under My Floors, to play, edit, share or delete. An edit can replace
   its floor or be saved beside it. A floor plays as any level does, but its stars aren't among the
   54, and its cars don't go to the showroom.
+- Once a draft is saved beside, Replace means the new floor, however its edits are undone or redone.
+  Undoing the start of another draft brings back the earlier one, with the floor that it replaces.
 - While a floor is played, its note shows under its name as plain text, or else "Made in the
   Workshop." does. Tiles don't show notes. At 360 by 740 the whole note shows, and the loops' buttons
   stay in reach.

@@ -2,52 +2,53 @@
 import page
 import storage
 import extra/undo
-import ./rules/design { Design, Fault, empty_design }
-import ./rules/edits { Edit, edited }
-import ./rules/link { code_of }
+import ./rules/design { Design, Fault }
+import ./rules/edits { Edit }
 import ./rules/shelf { Entry, SavedFloor }
+import ./rules/worksheet { Worksheet }
 import ./saved
 
 pub type Field = name | note
 
 // A field that's being typed in, which makes one step however many keys it takes.
-data Typing { field: Field, text: Text, before: Entry, fault: Fault? }
+data Typing { field: Field, text: Text, before: Worksheet, fault: Fault? }
 
-// Undo mustn't erase another tab's work.
-live slot = storage.slot("body-meets-engine.draft", Entry {}, on.outside_change: forget_steps())
+live slot = storage.slot("body-meets-engine.draft", Entry {}, on.outside_change: follow_other_tab())
 
-var history = undo.History<Entry>.new()
+var sheet = Worksheet(@slot.value)
+var history = undo.History<Worksheet>.new()
 var typing: Typing? = none
 
-live entry = @slot.value
-live is_retyped = @typing is some(typing) and typing.before != @entry
+live is_retyped = @typing is some(typing) and typing.before != @sheet
 
-pub live design = @entry.design() else empty_design()
-pub live original = saved.floors.first_where(floor => floor.id == @entry.id)
+pub live design = @sheet.design
+pub live original = saved.floors.first_where(floor => floor.id == @sheet.floor_id)
 pub live typing_fault = @typing?.fault
 pub live can_undo = @history.can_undo() or @is_retyped
 pub live can_redo = @history.can_redo() and not @is_retyped
 
-pub fn apply(change: Edit) fails Fault { step_to(holding(edited(@design, change))) }
+pub fn apply(change: Edit) fails Fault { step_to(@sheet.after(change)) }
 
 // It's a step like any other, so that Undo brings the last draft back.
-pub fn start_from(design: Design) { step_to(Entry { id: page.uuid(), code: code_of(design) }) }
+pub fn start_from(design: Design) { step_to(@sheet.next_draft(page.uuid(), design)) }
 
 // The draft is then tied to that floor, and can replace it.
 pub fn start_editing(floor: SavedFloor) {
-  step_to(Entry { id: floor.id, code: code_of(floor.design) })
+  if @sheet.floor_id == floor.id and @design == floor.design { return }
+  step_to(@sheet.next_draft(floor.id, floor.design))
 }
 
 // This replaces the floor that the draft is tied to, if there is one.
 pub fn save() {
+  if @sheet.floor_id.is_empty() { return save_beside() }
   finish_typing()
-  saved.keep_floor(@entry)
+  saved.keep_floor(@sheet.entry())
 }
 
 pub fn save_beside() {
   finish_typing()
-  @slot.set(Entry { ..@entry, id: page.uuid() })
-  saved.keep_floor(@entry)
+  show(@sheet.tied_to(page.uuid()))
+  saved.keep_floor(@sheet.entry())
 }
 
 pub fn text_in(field: Field) -> Text {
@@ -62,16 +63,16 @@ pub fn fault_in(field: Field) -> Fault? {
 // While the text is refused, the floor is as it was before the typing began.
 pub fn type_in(field: Field, text: Str) {
   if @typing?.field != field { finish_typing() }
-  before = @typing?.before else @entry
+  before = @typing?.before else @sheet
   change = if field == :name { Edit.rename(text) } else { Edit.write_note(text) }
-  retyped = edited(@design, change) catch fault {
+  retyped = @sheet.after(change) catch fault {
     @typing = Typing { field, text, before, fault }
-    @slot.set(before)
+    show(before)
     return
   }
 
   @typing = Typing { field, text, before, fault: none }
-  @slot.set(holding(retyped))
+  show(retyped)
 }
 
 pub fn finish_typing() {
@@ -81,28 +82,31 @@ pub fn finish_typing() {
 
 pub fn step_back() {
   finish_typing()
-  var earlier = copy @entry
-  if @history.undo(edit earlier) { @slot.set(earlier) }
+  var earlier = copy @sheet
+  if @history.undo(edit earlier) { show(@sheet.moved_to(earlier)) }
 }
 
 pub fn step_forward() {
   finish_typing()
-  var later = copy @entry
-  if @history.redo(edit later) { @slot.set(later) }
+  var later = copy @sheet
+  if @history.redo(edit later) { show(@sheet.moved_to(later)) }
 }
 
-fn holding(design: Design) -> Entry {
-  Entry { id: if @entry.id.is_empty() { page.uuid() } else { @entry.id }, code: code_of(design) }
-}
-
-fn step_to(next: Entry) {
+fn step_to(next: Worksheet) {
   finish_typing()
-  if next == @entry { return }
-  @history.record(@entry)
-  @slot.set(next)
+  if next == @sheet { return }
+  @history.record(@sheet)
+  show(next)
 }
 
-fn forget_steps() {
+fn show(next: Worksheet) {
+  @sheet = next
+  @slot.set(next.entry())
+}
+
+// Undo mustn't erase another tab's work.
+fn follow_other_tab() {
+  @sheet = Worksheet(@slot.value)
   @history.clear()
   @typing = none
 }
