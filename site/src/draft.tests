@@ -2,8 +2,8 @@ import json
 import random
 import test_tabs { BrowserTab, css }
 import ./helpers {
-  copy_level, make_crossroads, open_workshop, save_as, square, text_of, tiles_in, use_tool,
-  verdict_in,
+  copy_level, make_crossroads, open_workshop, save_as, shown_level, shown_line, square, text_of,
+  tiles_in, use_tool, verdict_in,
 }
 import ./rules/shelf { Shelf }
 
@@ -12,6 +12,18 @@ with test_tabs
 // The draft's name and verdict, and what its main button would do.
 fn summary_of(tab: BrowserTab) -> Text {
   "{tab.value("Name")} | {verdict_in(tab)} | {text_of(tab, ".outcome .primary")}"
+}
+
+const bad_name = "A name has 1 to 30 characters."
+const bad_note = "A note has at most 80 characters."
+
+// The reasons under the two fields. The draft can be saved and shared just when there are none.
+fn refusals_in(tab: BrowserTab) -> Text {
+  expect verdict_in(tab).starts_with("Par ")
+  reasons = tab.texts(css("#name-fault, #note-fault")).join("")
+  expect tab.count(css(".outcome button{if reasons == "" { ":disabled" } else { ":enabled" }}"))
+    == 0
+  reasons
 }
 
 // Saves a copy of First Date as "Mine", and comes back to the Workshop.
@@ -65,6 +77,58 @@ test "the very first draft keeps its floor too, when all of its edits are undone
   for _ in 0..8 { tab.click("Undo edit") }
   expect tab.attribute("Undo edit", "aria-disabled") == "true"
   expect summary_of(tab) == "My Floor | This floor has no body. | Replace “Mine”"
+}
+
+test "a refused note stays through other edits and through closing, until it's mended" {
+  set_time_limit(120s)
+  note = "Bring the V12 round first, and then wait for the racer to come back past the old exit"
+  tab = open_workshop()
+  copy_level(tab, "Spare Part")
+  tab.type("Note", note)
+  for par in ["Par 19", "Par 18"] {
+    tab.click("Reverse A")
+    expect verdict_in(tab) == par and tab.value("Note") == note and refusals_in(tab) == bad_note
+  }
+
+  tab.type("Name", "Yard")
+  expect tab.value("Note") == note and refusals_in(tab) == bad_note
+  for button in ["Close", "Workshop"] { tab.click(button) }
+  expect tab.value("Note") == note and refusals_in(tab) == bad_note
+  mended = note.replace("and then ", "")
+  tab.type("Note", mended)
+  tab.click("Save and play")
+  expect shown_level(tab) == "Yard | 0 | 18" and shown_line(tab) == mended
+}
+
+test "typing a refused name is one step for Undo and Redo" {
+  set_time_limit(120s)
+  name = "x".repeat(31)
+  tab = open_workshop()
+  copy_level(tab, "First Date")
+  tab.type("Name", name)
+  use_tool(tab, "Exit", [(3, 2)])
+  expect summary_of(tab) == "{name} | Par 4 | Save and play" and refusals_in(tab) == bad_name
+  for (button, shown, refusal) in [
+    ("Undo edit", name[..], bad_name),
+    ("Undo edit", "First Date", ""),
+    ("Redo edit", name[..], bad_name),
+  ] {
+    tab.click(button)
+    expect summary_of(tab) == "{shown} | Par 5 | Save and play" and refusals_in(tab) == refusal
+  }
+}
+
+test "a refused note outlasts another tab's edits, but not its draft" {
+  set_time_limit(120s)
+  note = "x".repeat(81)
+  (first, second) = (with_mine(), open_workshop())
+  first.type("Note", note)
+  second.click("Reverse B")
+  save_as(second, "Ours", by: "Save beside")
+  expect summary_of(first) == "Ours | Par 9 | Replace “Ours”"
+  expect first.value("Note") == note and refusals_in(first) == bad_note
+  for button in ["Workshop", "Empty floor"] { second.click(button) }
+  expect first.value("Note") == "" and text_of(first, "#note-fault") == ""
 }
 
 // The plain model below has only copies of First Date, whose belt may have been reversed.
