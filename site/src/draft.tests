@@ -132,7 +132,12 @@ test "a refused note outlasts another tab's edits, but not its draft" {
 }
 
 // The plain model below has only copies of First Date, whose belt may have been reversed.
-data PlainFloor { name: Text, is_reversed: Bool = false }
+data PlainFloor { name: Text, note: Text = "", is_reversed: Bool = false }
+
+fn PlainFloor.refusals(self) -> Text {
+  (if 1 <= @name.size <= 30 { "" } else { bad_name })
+    + (if @note.size <= 80 { "" } else { bad_note })
+}
 
 // `steps` has every state that Undo and Redo can reach, each with the number of its draft. For each
 // draft, `replaces` has a place in `floors`.
@@ -171,26 +176,44 @@ fn stored_floors(tab: BrowserTab) -> List<PlainFloor> {
   stored = tab.stored(:local, "body-meets-engine.floors") else panic("nothing was saved")
   json.decode<Shelf>(stored).floors().map(it => PlainFloor {
     name: it.design.name,
+    note: it.design.note,
     is_reversed: it.design.blueprint.loops[1].is_clockwise,
   })
 }
 
-type Deed = rename | reverse | undo | redo | save | save_beside | copy_level | edit_floor
+type Deed =
+  | rename
+  | write_note
+  | reverse
+  | undo
+  | redo
+  | reopen
+  | save
+  | save_beside
+  | copy_level
+  | edit_floor
 
-test "whatever is undone or redone, a save changes just the floor that its draft is for" {
+test "whatever is done, no typing is lost, and a save changes just its own draft's floor" {
   set_time_limit(120s)
   tab = with_mine()
   mine = PlainFloor { name: "Mine" }
   var plain = PlainWorkshop { steps: [(0, mine)], now: 0, replaces: [0], floors: [mine] }
   var rng = random.new(each(0..4))
-  deeds = Deed.all[..] + [Deed.undo, Deed.undo, Deed.redo]
-  for turn in 0..60 {
+  deeds = Deed.all[..] + [Deed.undo, Deed.undo, Deed.redo, Deed.save_beside]
+  for turn in 0..80 {
     (shown, replaced) = (plain.shown(), copy plain.replaces[plain.draft()])
     match deeds[rng.below(deeds.size)] {
       :rename => {
-        tab.type("Name", "N{turn}")
+        name = "N{turn}".pad_end([4, 30, 31][rng.below(3)], fill: 'x')
+        tab.type("Name", name)
         tab.press("enter")
-        plain.change_to(PlainFloor { ..shown, name: "N{turn}" })
+        plain.change_to(PlainFloor { ..shown, name })
+      }
+      :write_note => {
+        note = "Note {turn}".pad_end([8, 80, 81][rng.below(3)], fill: 'x')
+        tab.type("Note", note)
+        tab.press("enter")
+        plain.change_to(PlainFloor { ..shown, note })
       }
       :reverse => {
         tab.click("Reverse B")
@@ -204,11 +227,12 @@ test "whatever is undone or redone, a save changes just the floor that its draft
         tab.click("Redo edit")
         plain.now = min(plain.now + 1, plain.steps.size - 1)
       }
-      :save => {
+      :reopen => for button in ["Close", "Workshop"] { tab.click(button) }
+      :save => if shown.refusals() == "" {
         for button in [css(".outcome .primary"), "Workshop"] { tab.click(button) }
         if replaced is some(place) { plain.floors[place] = shown } else { plain.save_as_new() }
       }
-      :save_beside => if replaced is not none {
+      :save_beside => if shown.refusals() == "" and replaced is not none {
         for button in ["Save beside", "Workshop"] { tab.click(button) }
         plain.save_as_new()
       }
@@ -235,6 +259,7 @@ test "whatever is undone or redone, a save changes just the floor that its draft
     }
 
     expect summary_of(tab) == "{plain.shown().name} | Par {par} | {button}"
+    expect tab.value("Note") == plain.shown().note and refusals_in(tab) == plain.shown().refusals()
     expect stored_floors(tab) == plain.floors
   }
 }
