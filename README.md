@@ -39,6 +39,7 @@ It's written in Stet, whose pages are experimental.
 - Whoever opens a shared floor sees exactly the note that its maker wrote.
 - A note never changes a floor's par, moves or best score.
 - Within one draft, Undo and Redo never change which floor Replace overwrites.
+- Editing one part of a floor never wipes what's typed in another.
 
 Where [the brief](SPEC.md) is silent, the game goes like this.
 
@@ -80,6 +81,9 @@ Where [the brief](SPEC.md) is silent, the game goes like this.
 - An edit that would break one of these is refused with its reason, and changes nothing. Removing a
   loop removes its parts, and any exit that needed it. Edits can be undone and redone, and the draft
   survives a reload.
+- A name or note that's refused stays in its field, with its reason, through other edits and through
+  closing the Workshop. Until it's mended, the draft can't be saved or shared. **A reload drops refused
+  text,** and brings back what the field had before.
 - After each edit the verdict is the par, or that the floor has no body, can't be finished, or is too
   tangled to check. It's never an earlier draft's. Only a floor with a par can be saved, played or
   shared.
@@ -112,8 +116,10 @@ Where the Workshop's tickets were silent, it goes like this.
   500 characters. Full-length ones fit in Chinese, Korean, Russian, Arabic or Hindi, for example, but
   80 assorted emoji may not, and nor may a great many accents.
 - A note is counted as a name is, and keeps its spaces as they were typed. Typing either is one step
-  for Undo, which ends at Enter or on leaving the field. While the text is refused, the draft is as it
-  was before that step, and can't be saved or shared.
+  for Undo and Redo, refused or not, which ends at Enter or on leaving the field. Text that's refused
+  for want of room in the link is taken as soon as the other field leaves enough.
+- Refused text shows only in the tab where it was typed. It stays there through another tab's edits,
+  until that tab starts another draft.
 - There's one draft, which all tabs share. Starting another, or editing a saved floor, is a step that
   can be undone. Undo goes back 1,000 steps, until a reload or an edit in another tab.
 - Saving a floor goes on to play it. One puzzle can be saved under several names or notes, which

@@ -5,13 +5,11 @@ import extra/undo
 import ./rules/design { Design, Fault }
 import ./rules/edits { Edit }
 import ./rules/shelf { Entry, SavedFloor }
-import ./rules/worksheet { Worksheet }
+import ./rules/worksheet { Field, Worksheet }
 import ./saved
 
-pub type Field = name | note
-
 // A field that's being typed in, which makes one step however many keys it takes.
-data Typing { field: Field, text: Text, before: Worksheet, fault: Fault? }
+data Typing { field: Field, before: Worksheet }
 
 live slot = storage.slot("body-meets-engine.draft", Entry {}, on.outside_change: follow_other_tab())
 
@@ -23,7 +21,7 @@ live is_retyped = @typing is some(typing) and typing.before != @sheet
 
 pub live design = @sheet.design
 pub live original = saved.floors.first_where(floor => floor.id == @sheet.floor_id)
-pub live typing_fault = @typing?.fault
+pub live has_refused_text = @sheet.has_refused_text()
 pub live can_undo = @history.can_undo() or @is_retyped
 pub live can_redo = @history.can_redo() and not @is_retyped
 
@@ -34,7 +32,7 @@ pub fn start_from(design: Design) { step_to(@sheet.next_draft(page.uuid(), desig
 
 // The draft is then tied to that floor, and can replace it.
 pub fn start_editing(floor: SavedFloor) {
-  if @sheet.floor_id == floor.id and @design == floor.design { return }
+  if @sheet.floor_id == floor.id and @design == floor.design and not @has_refused_text { return }
   step_to(@sheet.next_draft(floor.id, floor.design))
 }
 
@@ -51,28 +49,16 @@ pub fn save_beside() {
   saved.keep_floor(@sheet.entry())
 }
 
-pub fn text_in(field: Field) -> Text {
-  if @typing is some(typing) and typing.field == field { return typing.text }
-  if field == :name { @design.name } else { @design.note }
-}
+pub fn text_in(field: Field) -> Text { @sheet.text_in(field) }
 
-pub fn fault_in(field: Field) -> Fault? {
-  if @typing?.field == field { @typing_fault } else { none }
-}
+pub fn fault_in(field: Field) -> Fault? { @sheet.fault_in(field) }
 
 // While the text is refused, the floor is as it was before the typing began.
 pub fn type_in(field: Field, text: Str) {
   if @typing?.field != field { finish_typing() }
   before = @typing?.before else @sheet
-  change = if field == :name { Edit.rename(text) } else { Edit.write_note(text) }
-  retyped = @sheet.after(change) catch fault {
-    @typing = Typing { field, text, before, fault }
-    show(before)
-    return
-  }
-
-  @typing = Typing { field, text, before, fault: none }
-  show(retyped)
+  @typing = Typing { field, before }
+  show(before.typed(field, text))
 }
 
 pub fn finish_typing() {
@@ -104,9 +90,14 @@ fn show(next: Worksheet) {
   @slot.set(next.entry())
 }
 
-// Undo mustn't erase another tab's work.
 fn follow_other_tab() {
-  @sheet = Worksheet(@slot.value)
+  theirs = Worksheet(@slot.value)
+  merged = @sheet.carried_over_to(theirs)
+
+  // If their edit has made room for text that was refused, they need to have it too.
+  if merged.design == theirs.design { @sheet = merged } else { show(merged) }
+
+  // Undo mustn't erase their work.
   @history.clear()
   @typing = none
 }

@@ -131,6 +131,22 @@ test "a refused note outlasts another tab's edits, but not its draft" {
   expect first.value("Note") == "" and text_of(first, "#note-fault") == ""
 }
 
+test "a name that's refused for want of room is taken once the note is shorter, in either tab" {
+  set_time_limit(120s)
+  name = "🚜🍦".repeat(15)
+  (first, second) = (with_mine(), open_workshop())
+  first.type("Note", "🚜🍦".repeat(30))
+  first.type("Name", name)
+  expect refusals_in(first) == "The name and note won't both fit in a link."
+  [first, second][each(0, 1)].type("Note", "Go on")
+  for tab in [first, second] {
+    expect tab.value("Name") == name and tab.value("Note") == "Go on" and refusals_in(tab) == ""
+  }
+
+  first.click("Replace “Mine”")
+  expect shown_level(first) == "{name} | 0 | 5" and shown_line(first) == "Go on"
+}
+
 // The plain model below has only copies of First Date, whose belt may have been reversed.
 data PlainFloor { name: Text, note: Text = "", is_reversed: Bool = false }
 

@@ -3,12 +3,13 @@ import icons { Icon }
 import widgets/shortcuts { Command }
 import ../bench
 import ../checks
-import ../draft { Field }
+import ../draft
 import ../floors
 import ../rules/design { Design, empty_design }
 import ../rules/parts { Body, Engine, Model, usual_engine }
 import ../rules/plan { line_name }
 import ../rules/verdict { Verdict }
+import ../rules/worksheet { Field }
 import ./drawing_board { DrawingBoard }
 import ./level_picker { CopyPicker }
 import ./panel { Panel }
@@ -110,7 +111,7 @@ view Toolbar() {
 // The verdict, and what can be done with a floor that has a par.
 view Outcome() {
   live has_par = @verdict is some(:par(_))
-  live is_ready = @has_par and draft.typing_fault is none
+  live is_ready = @has_par and not draft.has_refused_text
 
   fn play() {
     bench.reset()
@@ -221,7 +222,7 @@ view TextField(field: Field, label: Str, fault_id: Literal) {
       aria-describedby={fault_id}
       value={draft.text_in(field)}
       on.input={draft.type_in(field, value)}
-      on.change={if draft.typing_fault is none { draft.finish_typing() }}
+      on.change={draft.finish_typing()}
     />
   </label>
   <p id={fault_id} class="refused" role="status">{@fault?.reason else ""}</p>

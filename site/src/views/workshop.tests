@@ -99,14 +99,18 @@ test "a draft starts empty or from a level, and Undo brings the last one back" {
   expect text_of(tab, ".briefing h2") == "First Date"
 }
 
-test "a name that's refused changes nothing, and typing one is a single step" {
+test "typing a name is a single step, whether or not it's refused" {
   tab = open_workshop()
   tab.type("Name", "Zany")
   tab.press("enter")
-  tab.type("Name", each("", "x".repeat(31)))
+  refused = each("", "x".repeat(31))
+  tab.type("Name", refused)
   expect text_of(tab, "#name-fault") == "A name has 1 to 30 characters."
   tab.click("Close")
   tab.click("Workshop")
+  expect tab.value("Name") == refused
+  expect text_of(tab, "#name-fault") == "A name has 1 to 30 characters."
+  tab.click("Undo edit")
   expect tab.value("Name") == "Zany" and text_of(tab, "#name-fault") == ""
   tab.click("Undo edit")
   expect tab.value("Name") == "My Floor" and tab.attribute("Undo edit", "aria-disabled") == "true"
@@ -174,10 +178,15 @@ test "a name and a note are a step each, and a refused one doesn't take the othe
   tab.type("Note", "x".repeat(81))
   tab.type("Name", "Zany")
   tab.type("Name", "")
-  expect tab.value("Note") == "Mind the gap"
+  expect tab.value("Note") == "x".repeat(81)
   tab.type("Name", "Zany")
   tab.type("Note", "Go")
-  for (name, note) in [("Zany", "Mind the gap"), ("My Floor", "Mind the gap"), ("My Floor", "")] {
+  for (name, note) in [
+    ("Zany", "x".repeat(81)),
+    ("My Floor", "x".repeat(81)),
+    ("My Floor", "Mind the gap"),
+    ("My Floor", ""),
+  ] {
     tab.click("Undo edit")
     expect tab.value("Name") == name and tab.value("Note") == note
   }
