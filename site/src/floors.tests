@@ -205,6 +205,35 @@ test "the desk doesn't then cover the result's buttons" {
   expect not tab.bounding_box("Play again").overlaps(tab.bounding_box(css(".desk")))
 }
 
+// Scrolls the highest of the floor's parts to the top of the window, if the page goes that far.
+// They then have to be in the window, and clear of all the covers.
+fn expect_whole_in_view(tab: BrowserTab, window: (Int, Int), parts: Str, covers: Str) {
+  top = tab.bounding_boxes(css(parts)).map(it => it.y).min() else panic("there's no floor")
+  tab.scroll_by(css("main"), 0.0, top.floor() - 1.0)
+  wait(1s)
+  panels = tab.bounding_boxes(css(covers))
+  for box in tab.bounding_boxes(css(parts)) {
+    expect box.x >= 0.0 and box.x + box.width <= F64(window.0)
+    expect box.y >= 0.0 and box.y + box.height <= F64(window.1)
+    expect not panels.any(it => it.overlaps(box))
+  }
+}
+
+test "on a phone that's turned sideways, a floor can be scrolled into clear view, and played" {
+  set_time_limit(120s)
+  (level, note) = each((0, ""), (16, "W".repeat(80)))
+  window = each((740, 360), (667, 375))
+  tab = open_tab(link_to(made([:write_note(note)], from: copy_of(levels[level]))))
+  tab.resize(window.0, window.1)
+  _ = shown_level(tab)
+  expect_whole_in_view(tab, window, ".board .handle, .zone", "button, .desk, .sheet, .briefing")
+  for line in 0..levels[level].plan.lines.size {
+    tab.tap(css(".lever.line-{line}"))
+    expect text_of(tab, ".moves") == "1"
+    tab.tap("Undo")
+  }
+}
+
 test "a note's spaces are drawn as they were written" {
   set_time_limit(120s)
   tab = open_tab("/")
