@@ -205,11 +205,13 @@ test "the desk doesn't then cover the result's buttons" {
   expect not tab.bounding_box("Play again").overlaps(tab.bounding_box(css(".desk")))
 }
 
-// Scrolls the highest of the floor's parts to the top of the window, if the page goes that far.
+const floor_parts = ".board .handle, .board .zone"
+
+// Scrolls the highest of a floor's parts to near the top of the window, if the page goes that far.
 // They then have to be in the window, and clear of all the covers.
 fn expect_whole_in_view(tab: BrowserTab, window: (Int, Int), parts: Str, covers: Str) {
   top = tab.bounding_boxes(css(parts)).map(it => it.y).min() else panic("there's no floor")
-  tab.scroll_by(css("main"), 0.0, top.floor() - 1.0)
+  tab.scroll_by(css(if tab.count(css("dialog")) > 0 { "dialog" } else { "main" }), 0.0, top - 10.0)
   wait(1s)
   panels = tab.bounding_boxes(css(covers))
   for box in tab.bounding_boxes(css(parts)) {
@@ -226,11 +228,33 @@ test "on a phone that's turned sideways, a floor can be scrolled into clear view
   tab = open_tab(link_to(made([:write_note(note)], from: copy_of(levels[level]))))
   tab.resize(window.0, window.1)
   _ = shown_level(tab)
-  expect_whole_in_view(tab, window, ".board .handle, .zone", "button, .desk, .sheet, .briefing")
+  expect_whole_in_view(tab, window, floor_parts, "button, .desk, .sheet, .briefing")
   for line in 0..levels[level].plan.lines.size {
     tab.tap(css(".lever.line-{line}"))
     expect text_of(tab, ".moves") == "1"
     tab.tap("Undo")
+  }
+}
+
+type Sight = floor | floor_with_lists | campaign_with_lists | workshop_plan
+
+test "in a small window of any shape, nothing keeps a floor from being seen whole" {
+  set_time_limit(120s)
+  sight = each(Sight.all)
+  tab = open_tab(link_to(made([:write_note("W".repeat(80))], from: copy_of(levels[16]))))
+  _ = shown_level(tab)
+  if sight == :campaign_with_lists { choose_convoy(tab) }
+  if sight is :floor_with_lists | :campaign_with_lists { tab.click("Floor in words") }
+  if sight == :workshop_plan { tab.click("Workshop") }
+  for width in [360, 568, 799, 932] {
+    for height in [320, 375, 430, 480, 543, 544, 740] {
+      tab.resize(width, height)
+      if sight == :workshop_plan {
+        expect_whole_in_view(tab, (width, height), ".squares", ".outcome, .toolbar, .toolbox")
+      } else {
+        expect_whole_in_view(tab, (width, height), floor_parts, ".desk, .sheet, .briefing, .lists")
+      }
+    }
   }
 }
 

@@ -60,7 +60,9 @@ pub fn Worksheet.after(self, change: Edit) -> Worksheet fails Fault {
 pub fn Worksheet.typed(self, field: Field, text: Str) -> Worksheet {
   claim result.is_same_draft(self) and result.floor_id == @floor_id
   claim result.design.blueprint == @design.blueprint
-  claim every it: Field { result.text_in(it) == if it == field { text } else { @text_in(it) } }
+  claim every it: Field {
+    result.text_in(it) == if it == field { text } else { @text_in(it) }
+  }
 
   name: Text = if field == :name { text } else { @name }
   note: Text = if field == :note { text } else { @note }
@@ -88,7 +90,11 @@ pub fn Worksheet.carried_over_to(self, theirs: Worksheet) -> Worksheet {
   claim result.floor_id == theirs.floor_id and result.design.blueprint == theirs.design.blueprint
   claim every field: Field {
     result.text_in(field)
-      == if is_continued and @fault_in(field) is not none { @text_in(field) } else { theirs.text_in(field) }
+      == if is_continued and @fault_in(field) is not none {
+        @text_in(field)
+      } else {
+        theirs.text_in(field)
+      }
   }
 
   if theirs.floor_id != @floor_id and theirs.design != @design { return theirs }
