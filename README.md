@@ -63,6 +63,8 @@ Where [the brief](SPEC.md) is silent, the game goes like this.
 - A loop's button tells a screen reader which cars its move would bolt, each as good or bad.
 - Below 800 pixels a special order is marked by more than color, and one tap shows every order's
   name and state. The floor gets no smaller, and the loops' buttons stay in reach.
+- On a phone that's turned sideways, any floor can be scrolled wholly into clear view, and so can the
+  Workshop's plan. In a window under 544 pixels high, the loops' buttons scroll with the page.
 - No part at rest covers a loop's letter, and the drawing alone shows which loop a letter names.
 - Sound is off until it's switched on.
 
@@ -233,7 +235,7 @@ These hold for any floor from the Workshop, whether it's a draft, a saved floor 
 - Where the letters go. On each of the eighteen floors, which the daily levels borrow from, and on
   random and crowded floors from the Workshop, every kind of part is tried at every stop.
 - The phone's layout, at 360 by 740 for every level of the campaign, for the Workshop and for the
-  longest notes.
+  longest notes. That a floor can be seen whole is tried in windows down to 320 pixels high.
 - Everything on the page: the drawing, animation, undo, keys, the showroom and saved progress. One
   test plays the whole campaign through the buttons. A best score that's read back is taken on trust.
 - Drawing the highlight, with one jammed car and with two.

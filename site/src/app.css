@@ -66,12 +66,15 @@ main.in-words { grid-template: "stage sheet" minmax(0, 1fr) "words sheet" minmax
   main { grid-template: "briefing" auto "sheet" auto "stage" minmax(17rem, 1fr) "desk" auto / minmax(0, 1fr); gap: 0.5rem; padding: 0.75rem; }
   main.in-words { grid-template: "briefing" auto "sheet" auto "stage" minmax(18rem, 1fr) "words" auto "desk" auto / minmax(0, 1fr); }
 
-  /* The lists, or a maker's long note, would push the desk off the screen. After a win it makes way for the result. */
-  .in-words :global(.desk), .keeps-desk :global(.desk) { position: sticky; bottom: 0; z-index: 3; margin: 0 -0.75rem -0.75rem; padding: 0 0.75rem 0.75rem; background: #121826; }
-
   .briefing h2 { font-size: 1.25rem; }
   .stage { margin-inline: -0.7rem; }
 
   /* The floor slides to the foot of the stage, to leave its spare room to the orders' names. */
   main:has(:global(.names)) :global(.board) { bottom: 0; height: auto; max-height: 100%; }
+}
+
+/* The lists, or a maker's long note, would push the desk off the screen. It stays only where the whole
+   stage fits above it, and after a win it makes way for the result. */
+@media (width < 800px) and (height >= 34rem) {
+  .in-words :global(.desk), .keeps-desk :global(.desk) { position: sticky; bottom: 0; z-index: 3; margin: 0 -0.75rem -0.75rem; padding: 0 0.75rem 0.75rem; background: #121826; }
 }

@@ -1,5 +1,13 @@
-/* The margin has the numbers of the columns and rows. */
-.drawing-board { position: relative; margin: 4.5% 0 0.5rem 4%; box-shadow: 0 0.5rem 0 #928d83; user-select: none; }
+/* The margin has the numbers of the columns and rows. In a low window, the plan still fits above the verdict. */
+.drawing-board {
+  --widest: calc((100dvh - 7.5rem) * 1.4);
+  position: relative;
+  max-width: var(--widest);
+  margin: 4.5% 0 0.5rem max(4%, (100% - var(--widest)) / 2);
+  box-shadow: 0 0.5rem 0 #928d83;
+  user-select: none;
+}
+
 svg { display: block; width: 100%; overflow: visible; }
 
 text { fill: var(--faint); font-size: 20px; font-weight: 700; text-anchor: middle; }
