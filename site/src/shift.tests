@@ -1,3 +1,4 @@
+import random
 import test_tabs { BrowserTab, css, open_tab, role, wait }
 import ./helpers { open_level, play, shown_level, text_of }
 
@@ -65,4 +66,53 @@ test "nor does opening a level overwrite moves that the tab hasn't heard of" {
   play_unheard(tab)
   choose(tab, "Convoy")
   expect shown_level(tab) == "Convoy | 8 | 10"
+}
+
+// `counts` has the number of moves at each step that Undo and Redo can reach.
+data PlainTab { level: Int, counts: List<Int>, now: Int }
+
+fn taken_up(level: Int, moves: Int) -> PlainTab {
+  PlainTab { level, counts: List.filled_by(moves + 1, i => Int(i)), now: moves }
+}
+
+fn PlainTab.moves(self) -> Int { @counts[@now] }
+
+fn PlainTab.step_to(edit self, moves: Int) {
+  @counts.truncate(@now + 1)
+  @counts.push(moves)
+  @now += 1
+}
+
+// Neither level can jam, or be won by loop A alone.
+test "whatever three tabs do, each shows its level's one set of moves" {
+  set_time_limit(120s)
+  names = ["Spare Part", "Two-Way Street"]
+  tabs = List.filled_by(3, _ => open_level(names[0]))
+  var plain = List.filled(3, taken_up(0, 0)), moves = [0, 0]
+  var rng = random.new(each(0..4))
+  for _ in 0..80 {
+    who = rng.below(3)
+    (tab, key) = (tabs[who], ["a", "a", "a", "z", "z", "y", "y", "r", "choose"][rng.below(9)])
+    edit it = plain[who]
+    if key != "choose" { tab.press(key) }
+    match key {
+      "a" => it.step_to(it.moves() + 1)
+      "z" => it.now = max(it.now - 1, 0)
+      "y" => it.now = min(it.now + 1, it.counts.size - 1)
+      "r" => if it.moves() > 0 { it.step_to(0) }
+      else => {
+        chosen = rng.below(2)
+        choose(tab, names[chosen])
+        if chosen != it.level { it = taken_up(chosen, moves[chosen]) }
+      }
+    }
+
+    moves[it.level] = it.moves()
+    for i, edit other in plain {
+      count = moves[other.level]
+      if other.moves() != count { other = taken_up(other.level, count) }
+      expect text_of(tabs[i], ".briefing h2, .moves") == "{names[other.level]} | {count}"
+      expect tabs[i].is_enabled("Redo") == (other.now < other.counts.size - 1)
+    }
+  }
 }
