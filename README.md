@@ -40,6 +40,7 @@ It's written in Stet, whose pages are experimental.
 - A note never changes a floor's par, moves or best score.
 - Within one draft, Undo and Redo never change which floor Replace overwrites.
 - Editing one part of a floor never wipes what's typed in another.
+- A move never overwrites saved moves that its tab hasn't shown.
 
 Where [the brief](SPEC.md) is silent, the game goes like this.
 
@@ -54,8 +55,11 @@ Where [the brief](SPEC.md) is silent, the game goes like this.
   counts only the campaign's 54.
 - Saved scores are trusted, since nobody else sees them. A warning says when storage is too full to
   save one.
-- Each level keeps one set of moves. If two tabs play the same level, the last to move is saved.
-  Redo, and undoing a restart, last only until the page is reloaded or the level is left.
+- Each level keeps one set of moves. When another tab changes the open level's, this tab catches up.
+  It stays on its own level, and play on other levels changes nothing in it. A move, Undo, Redo or
+  restart that comes before the news isn't made, and the tab catches up instead.
+- Redo, and undoing a restart, last only until the page is reloaded, the level is left or the tab
+  catches up with another.
 - "Floor in words" shows a list for each loop, and the keys still play. A list has the loop's stops
   in the direction of travel, with numbers that never change. Each says what's on it, which stop
   it's above or below, and whether it's an exit or a dead end. A car is in both of its loops' lists
@@ -161,7 +165,9 @@ belt stops, and no stop has two parts.
 - A level is won exactly when its orders are filled. The result card and recording a score both
   need a win, so neither can be had with a misfit or an undelivered car.
 - Recording a win keeps the lower of its moves and that level's best, and changes no other score.
-- Saving a level's moves keeps just the ones that were made, and changes no other level's.
+- Saving a level's moves keeps just the ones that were made, and changes no other level's. It's
+  refused, and changes no moves, exactly when the saved ones aren't those that the tab says it has
+  seen. That the tab has shown those, and that it catches up, are only tested.
 - Three stars take par or fewer, and two take half as many again, rounded up. A level has the stars
   of its best score, or none if it has no score.
 - An order is called spoiled exactly when it got the wrong engine. Any other is called stuck exactly

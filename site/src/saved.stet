@@ -19,11 +19,21 @@ pub live scores = @scores_slot.value
 pub live bookmark = @bookmark_slot.value
 pub live floors = @shelf_slot.value.floors()
 
+// A tab that's frozen, or in the back/forward cache, doesn't hear of other tabs' moves.
+task read_moves_on_return {
+  loop {
+    await Window.wait_for(["visibilitychange"])
+    @bookmark_slot.read_again()
+  }
+}
+
 pub fn record_score(win: Win) { @scores_slot.change(it => it.record(win)) }
 
 pub fn collect(model: Model) { @collection_slot.change(it => it.add(model)) }
 
-pub fn record_moves(play: Play) { @bookmark_slot.change(it => it.record(play)) }
+pub fn record_moves(play: Play, seen: [Size]) -> Bool {
+  @bookmark_slot.change(it => it.record(play, seen))
+}
 
 pub fn keep_floor(entry: Entry) { @shelf_slot.change(it => it.put(entry)) }
 

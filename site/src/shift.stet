@@ -16,6 +16,9 @@ import ./sound
 
 var timeline = Timeline(levels[0])
 
+// The open level's saved moves, as this tab last read or wrote them.
+var seen: List<Size> = []
+
 // The loop whose move has just been refused.
 pub var refused: Size? = none
 
@@ -33,9 +36,17 @@ pub live is_won = @win is not none
 pub live can_undo = @timeline.can_undo()
 pub live can_redo = @timeline.can_redo()
 
+live saved_moves = saved.bookmark.moves_in(@level.id())
+
 // Goes back to where the last visit left off. If that was one of the player's floors, the first
 // level stands in until it has been checked.
 task resume { take_up(level_named(saved.bookmark.level) else levels[0]) }
+
+task follow_other_tabs {
+  restart on @saved_moves
+
+  if @saved_moves != @seen { take_up(@level) }
+}
 
 // A level goes on from where it was left, unless it was won.
 pub fn begin(next: Level) {
@@ -100,7 +111,8 @@ fn drop_hint() {
 // Opens a level, and makes its saved moves again for as far as they make sense.
 pub fn take_up(next: Level) {
   load(next)
-  for line in saved.bookmark.moves_in(next.id()) {
+  @seen = @saved_moves
+  for line in @seen {
     if line >= next.plan.lines.size or not @timeline.advance(line) { break }
   }
 }
@@ -113,23 +125,31 @@ fn load(next: Level) {
   motion.stop()
 }
 
-fn save() {
-  saved.record_moves(@play)
+// If another tab got there first, this shows that tab's moves instead, and returns false.
+fn save() -> ignorable Bool {
+  if not saved.record_moves(@play, @seen) {
+    take_up(@level)
+    return false
+  }
+
+  @seen = @play.moves
   if @win is some(win) { saved.record_score(win) }
 
   // It would be too easy to fill the showroom from the Workshop.
-  if @level.is_homemade() { return }
+  if @level.is_homemade() { return true }
   for model in saved.collection.missing_from(@play.factory) {
     saved.collect(model)
     toasts.show("New in the showroom: {model.name()}", duration: 3s)
   }
+
+  true
 }
 
 // Saves and shows a change to the play.
 fn settle(before: Play) {
   @refused = none
   drop_hint()
-  save()
+  if not save() { return }
   if @play.follows(before) {
     motion.show_move(before.factory, @play.factory)
     for cue in cues_for(before.factory, @play.factory, @level.orders) { sound.play(cue) }
