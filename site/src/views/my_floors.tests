@@ -212,6 +212,42 @@ test "a floor is deleted only after a question, and that costs no level its move
   expect shown_level(tab) == "Mine again | 1 | 10"
 }
 
+// Levels has to be open.
+fn delete_floor(tab: BrowserTab, button: Str) {
+  tab.click(button)
+  tab.click(css(".confirm-buttons .danger"))
+}
+
+fn with_mine_and_ours() -> BrowserTab {
+  tab = with_mine()
+  play(tab, "AA")
+  tab.click("Workshop")
+  save_as(tab, "Ours", by: "Save beside")
+  tab
+}
+
+test "deleting the open floor opens the first level, though its puzzle has another name too" {
+  set_time_limit(120s)
+  tab = with_mine_and_ours()
+  tab.click("Levels")
+  delete_floor(tab, "Delete Ours")
+  tab.click("Close")
+  if each(false, true) { tab.reload() }
+  expect shown_level(tab) == "First Date | 0 | 5"
+  for button in ["Levels", role(:button, "Mine")] { tab.click(button) }
+  expect shown_level(tab) == "Mine | 2 | 5"
+}
+
+test "deleting its twin leaves the play alone" {
+  set_time_limit(120s)
+  tab = with_mine_and_ours()
+  play(tab, "B")
+  for button in ["Undo", "Levels"] { tab.click(button) }
+  delete_floor(tab, "Delete Mine")
+  tab.click("Close")
+  expect shown_level(tab) == "Ours | 2 | 5" and tab.is_enabled("Redo")
+}
+
 test "a floor has previews, jams, hints and dead ends in words, as any level has" {
   set_time_limit(120s)
   tab = open_workshop()
