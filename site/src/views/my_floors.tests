@@ -1,3 +1,5 @@
+import json
+import random
 import test_tabs { BrowserTab, css, open_tab, role, wait }
 import ../helpers {
   copy_level, make_crossroads, open_draft, open_workshop, play, save_as, shown_level, shown_line,
@@ -8,6 +10,7 @@ import ../rules/design { copy_of }
 import ../rules/designs { belt, body, engine, exit, made, rail }
 import ../rules/link { code_of }
 import ../rules/parts { Model }
+import ../rules/shelf { Entry, Shelf }
 
 with test_tabs
 
@@ -246,6 +249,44 @@ test "deleting its twin leaves the play alone" {
   delete_floor(tab, "Delete Mine")
   tab.click("Close")
   expect shown_level(tab) == "Ours | 2 | 5" and tab.is_enabled("Redo")
+}
+
+// The floors have two puzzles and two names between them, so some are alike in every way.
+test "whichever floor is deleted, in whichever tab, the play ends just if that one was open" {
+  set_time_limit(120s)
+  var rng = random.new(each(0..4))
+  var shelf = List.filled_by(7, i => (i, ["Mine", "Ours"][rng.below(2)], [0, 2][rng.below(2)]))
+  entries = shelf.map(((id, name, level)) => Entry {
+    id: "{id}",
+    code: code_of(made([:rename(name)], from: copy_of(levels[level]))),
+  })
+
+  (tab, other) = (open_tab("/"), open_tab("/"))
+  tab.store(:local, "body-meets-engine.floors", json.encode(Shelf { entries }))
+  other.reload()
+  other.click("Levels")
+  while not shelf.is_empty() {
+    opened = rng.below(shelf.size)
+    for button in ["Levels", css(".floor:nth-child({opened + 1}) .tile")] { tab.click(button) }
+    (id, name, level) = copy shelf[opened]
+    expect shown_level(tab) == "{name} | 0 | {levels[level].par}"
+    tab.click("Levels")
+    deleted = if rng.below(3) == 0 { opened } else { rng.below(shelf.size) }
+    delete_floor(
+      [tab, other][rng.below(2)],
+      css(".floor:nth-child({deleted + 1}) [title='Delete']"),
+    )
+    shelf.remove(deleted)
+    if shelf.find_where(it => it.0 == id) is some(place) {
+      expect shown_level(tab) == "{name} | 0 | {levels[level].par}"
+      expect tab.count(css(".floor:nth-child({place + 1}) [aria-current]")) == 1
+    } else {
+      expect shown_level(tab) == "First Date | 0 | 5"
+      expect tab.count(css(".floor [aria-current]")) == 0
+    }
+
+    tab.click("Close")
+  }
 }
 
 test "a floor has previews, jams, hints and dead ends in words, as any level has" {
