@@ -129,7 +129,10 @@ Where the Workshop's tickets were silent, it goes like this.
 - There's one draft, which all tabs share. Starting another, or editing a saved floor, is a step that
   can be undone. Undo goes back 1,000 steps, until a reload or an edit in another tab.
 - Saving a floor goes on to play it. One puzzle can be saved under several names or notes, which
-  share its moves and score. Deleting a floor keeps those too, and if it was open the first level opens.
+  share its moves and score. Deleting a floor keeps those too.
+- Deleting the open floor opens the first level, in every tab where it was open. Deleting any other
+  leaves the play alone. The open floor is the one that Levels marks. Of floors that are alike in
+  puzzle, name and note, a reload or a link opens the oldest.
 - A puzzle is its loops with their letters, its parts and exits on their squares, and the orders for
   the kinds of body that it has.
 - No par is saved. A floor is checked once on each visit, so its tile says "Checking…" for a moment.

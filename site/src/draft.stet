@@ -20,7 +20,8 @@ var typing: Typing? = none
 live is_retyped = @typing is some(typing) and typing.before != @sheet
 
 pub live design = @sheet.design
-pub live original = saved.floors.first_where(floor => floor.id == @sheet.floor_id)
+pub live floor_id = @sheet.floor_id
+pub live original = saved.floors.first_where(floor => floor.id == @floor_id)
 pub live has_refused_text = @sheet.has_refused_text()
 pub live can_undo = @history.can_undo() or @is_retyped
 pub live can_redo = @history.can_redo() and not @is_retyped
@@ -32,13 +33,13 @@ pub fn start_from(design: Design) { step_to(@sheet.next_draft(page.uuid(), desig
 
 // The draft is then tied to that floor, and can replace it.
 pub fn start_editing(floor: SavedFloor) {
-  if @sheet.floor_id == floor.id and @design == floor.design and not @has_refused_text { return }
+  if @floor_id == floor.id and @design == floor.design and not @has_refused_text { return }
   step_to(@sheet.next_draft(floor.id, floor.design))
 }
 
 // This replaces the floor that the draft is tied to, if there is one.
 pub fn save() {
-  if @sheet.floor_id.is_empty() { return save_beside() }
+  if @floor_id.is_empty() { return save_beside() }
   finish_typing()
   saved.keep_floor(@sheet.entry())
 }

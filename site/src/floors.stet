@@ -4,18 +4,20 @@ import router
 import widgets/toasts
 import ./checks
 import ./overlay
-import ./rules/campaign { levels }
 import ./rules/design { Design, Fault }
 import ./rules/link { Damaged, link_prefix, read_code }
 import ./rules/shelf { floor_for }
 import ./saved
 import ./shift
 
-pub type Source = choice | last_visit | link
+pub type Source = choice(floor_id: Text) | last_visit(floor_id: Text) | link
 
 pub data Request { design: Design, source: Source }
 
 var latest: Request? = none
+
+// The saved floor that was last opened. Its puzzle and name wouldn't tell it from a twin.
+var opened_id: Text? = none
 
 // Why a floor couldn't be opened.
 pub var problem: Text? = none
@@ -23,12 +25,20 @@ pub var problem: Text? = none
 pub live being_checked = if open.running { @latest } else { none }
 
 // The saved floor that's being played.
-pub live open_floor = floor_for(saved.floors, shift.level.id(), shift.level.name, shift.level.note)
+pub live open_floor =
+  saved.floors.first_where(floor => shift.level.is_homemade() and floor.id == @opened_id)
+
+// It may have been deleted in another tab. Its moves and best score belong to the puzzle, and stay.
+task leave_deleted_floor {
+  run while shift.level.is_homemade() and @open_floor is none
+
+  shift.fall_back()
+}
 
 task resume {
   bookmark = saved.bookmark
   last = floor_for(saved.floors, bookmark.level, bookmark.name, bookmark.note) else return
-  open(last.design, :last_visit)
+  open(last.design, :last_visit(last.id))
 }
 
 // It comes after `resume`, so that a link that fails leaves the player where they were.
@@ -63,8 +73,15 @@ pub action open(design: Design, source: Source) {
     return
   }
 
-  if source == :last_visit { return shift.take_up(level) }
-  if source == :link { saved.receive_floor(design) }
+  @opened_id = match source {
+    :choice(id) | :last_visit(id) => id
+    :link => {
+      saved.receive_floor(design)
+      floor_for(saved.floors, level.id(), level.name, level.note)?.id
+    }
+  }
+
+  if source is :last_visit(_) { return shift.take_up(level) }
   shift.begin(level)
   overlay.close()
   if @open_floor is some(twin) and twin.design.name != design.name {
@@ -75,10 +92,4 @@ pub action open(design: Design, source: Source) {
 pub fn give_up() {
   open.stop()
   @problem = none
-}
-
-// Its moves and best score belong to the puzzle, so they stay.
-pub fn delete(id: Str) {
-  saved.delete_floor(id)
-  if shift.level.is_homemade() and @open_floor is none { shift.take_up(levels[0]) }
 }

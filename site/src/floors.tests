@@ -3,6 +3,7 @@ import ./helpers {
   copy_level, open_draft, open_level, open_workshop, play, save_as, shown_level, shown_line,
   text_of, tiles_in, verdict_in,
 }
+import ./rules/campaign { levels }
 import ./rules/designs { exit, made, tangle }
 import ./rules/design { copy_of }
 import ./rules/edits { Edit }

@@ -59,6 +59,12 @@ pub fn begin(next: Level) {
 
 pub fn begin_daily() { begin(daily_level(calendar.today())) }
 
+// Leaves a floor that has gone for the first level. It's saved, or a reload might find a twin.
+pub fn fall_back() {
+  take_up(levels[0])
+  save()
+}
+
 pub fn point_at(device: Device, line: Size?) { @pointing.move_to(device, line) }
 
 pub fn advance(line: Size) {

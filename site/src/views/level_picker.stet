@@ -33,7 +33,7 @@ pub view CopyPicker(on.choose: Design, on.close) {
     <LevelTiles on.choose={on.choose(copy_of(value))}/>
     if not saved.floors.is_empty() {
       <h3>"My Floors"</h3>
-      <FloorTiles on.choose={on.choose(value)}/>
+      <FloorTiles on.choose={on.choose(value.design)}/>
     }
   </Panel>
 }

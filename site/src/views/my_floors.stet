@@ -5,14 +5,13 @@ import ../bench
 import ../checks
 import ../floors
 import ../overlay
-import ../rules/design { Design }
 import ../rules/shelf { SavedFloor }
 import ../saved
 import ./level_picker { Tile }
 import ./share
 
 pub view MyFloors() {
-  <FloorTiles has_buttons={true} on.choose={floors.open(value, :choice)}/>
+  <FloorTiles has_buttons={true} on.choose={floors.open(value.design, :choice(value.id))}/>
   if saved.floors.is_empty() {
     <p class="none-yet">
       "The floors that you make, and those that friends send you, are kept here."
@@ -21,7 +20,7 @@ pub view MyFloors() {
   }
 }
 
-pub view FloorTiles(has_buttons: Bool = false, on.choose: Design) {
+pub view FloorTiles(has_buttons: Bool = false, on.choose: SavedFloor) {
   task check {
     restart on saved.floors
 
@@ -32,7 +31,7 @@ pub view FloorTiles(has_buttons: Bool = false, on.choose: Design) {
   <div class="floors" tabindex="-1">
     for floor in saved.floors {
       <div class="floor">
-        <FloorTile floor={floor} on.choose={on.choose(floor.design)}/>
+        <FloorTile floor={floor} on.choose={on.choose(floor)}/>
         if has_buttons { <Buttons floor={floor}/> }
       </div>
     }
@@ -82,7 +81,7 @@ view Buttons(floor: SavedFloor) {
       title="Delete"
       on.click={
         if await dialog.confirm("Delete “{@name}”?", accept: "Delete", is_destructive: true) {
-          floors.delete(floor.id)
+          saved.delete_floor(floor.id)
         }
       }
     >

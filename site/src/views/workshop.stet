@@ -115,7 +115,7 @@ view Outcome() {
 
   fn play() {
     bench.reset()
-    floors.open(draft.design, :choice)
+    floors.open(draft.design, :choice(draft.floor_id))
   }
 
   <div class="outcome">
