@@ -84,9 +84,9 @@ Where [the brief](SPEC.md) is silent, the game goes like this.
 - A name has 1 to 30 characters, in any script. A note is one line of up to 80, and spaces alone are no
   note. An empty floor has none, and nor does a copy of a campaign or daily level. A copy of one of
   My Floors keeps its own.
-- An edit that would break one of these is refused with its reason, and changes nothing. Removing a
-  loop removes its parts, and any exit that needed it. Edits can be undone and redone, and the draft
-  survives a reload.
+- An edit that would break one of these is refused with its reason, and changes nothing of the floor.
+  Removing a loop removes its parts, and any exit that needed it. Edits can be undone and redone, and
+  the draft survives a reload.
 - A name or note that's refused stays in its field, with its reason, through other edits and through
   closing the Workshop. Until it's mended, the draft can't be saved or shared. **A reload drops refused
   text,** and brings back what the field had before.
@@ -119,15 +119,17 @@ Where the Workshop's tickets were silent, it goes like this.
   also has to fit in 240 bytes, which only piles of accents or long joined emoji exceed. That keeps a
   link within 500 characters, so long as the site's own address has no more than 94.
 - **A name and a note that wouldn't fit in a link together are refused,** since links keep to their
-  500 characters. Full-length ones fit in Chinese, Korean, Russian, Arabic or Hindi, for example, but
-  80 assorted emoji may not, and nor may a great many accents.
+  500 characters. Full-length ones fit in Chinese, Korean, Russian, Arabic or Hindi, for example. But
+  plain text in some scripts, such as Malayalam, may not fit at full length, and nor may 80 assorted
+  emoji or a great many accents.
 - A note is counted as a name is, and keeps its spaces as they were typed. Typing either is one step
   for Undo and Redo, refused or not, which ends at Enter or on leaving the field. Text that's refused
   for want of room in the link is taken as soon as the other field leaves enough.
 - Refused text shows only in the tab where it was typed. It stays there through another tab's edits,
   until that tab starts another draft.
 - There's one draft, which all tabs share. Starting another, or editing a saved floor, is a step that
-  can be undone. Undo goes back 1,000 steps, until a reload or an edit in another tab.
+  can be undone, and takes the draft's place without asking. Undo goes back 1,000 steps, until a
+  reload or an edit in another tab.
 - Saving a floor goes on to play it. One puzzle can be saved under several names or notes, which
   share its moves and score. Deleting a floor keeps those too.
 - Deleting the open floor opens the first level, in every tab where it was open. Deleting any other
@@ -137,7 +139,8 @@ Where the Workshop's tickets were silent, it goes like this.
   the kinds of body that it has.
 - No par is saved. A floor is checked once on each visit, so its tile says "Checking…" for a moment.
 - A link to a puzzle that's already in My Floors plays with the link's name and note, and changes
-  neither on the saved floor. A reload then opens the saved floor.
+  neither on the saved floor. They last until a reload, which opens the saved floor.
+- Canceling a check also drops any link that's waiting, which then has to be followed again.
 - Checks and a floor's hints run in a worker. If the browser can't load one, they hold the page up
   while they run. The heaviest check takes about 2 seconds and 200 MB on a desktop.
 
@@ -198,7 +201,13 @@ These hold for any floor from the Workshop, whether it's a draft, a saved floor 
   measuring is only tested: which squares a loop goes round, how parts and characters are counted,
   what ends a line, and which names and notes fit in a link together.
 - A note that's accepted is kept just as it was written, unless it's only spaces. Writing one changes
-  nothing else of the floor, and no other edit changes the note. Typing it is only tested.
+  nothing else of the floor, and no other edit changes the note.
+- A field holds just what was typed in it, refused or not. Typing in the other field doesn't change
+  that, and nor does an edit of the plan. Text that shows no refusal is the floor's own, spaces alone aside.
+  That a refusal stops saving and sharing, and outlasts closing the Workshop, is only tested.
+- No edit, and no move to another step of the same draft, changes which floor the draft would
+  replace. A move to a step of another draft brings that step's floor. Which step Undo or Redo
+  picks, and that Replace then overwrites that floor, are only tested.
 - A floor is played with the note that it's opened with, or "Made in the Workshop." for none. Picking
   that note, from the link or the saved floor, is only tested.
 - Removing a loop removes its own parts and the exits on it, and nothing else.
@@ -210,8 +219,8 @@ These hold for any floor from the Workshop, whether it's a draft, a saved floor 
   floor, name and note that it was made from.
 - Two floors share their moves and best score exactly when they're the same puzzle, whatever their
   names and notes, and none shares them with a campaign or daily level. No note changes a par.
-- Saving a floor loses none but the one that it replaces, and deleting one loses no other. Which floor
-  a draft replaces, and that My Floors lists all that are kept, are only tested.
+- Saving a floor loses none but the one that it replaces, and deleting one loses no other. That My
+  Floors lists all that are kept, and which one is open, are only tested.
 - A link changes no saved floor, and adds its own unless that puzzle is found in My Floors. Finding it
   there is only tested.
 
@@ -234,10 +243,12 @@ These hold for any floor from the Workshop, whether it's a draft, a saved floor 
 - That the limit on positions admits every level. Each campaign level is checked, and the most
   positions that any deal of a daily floor could have is worked out, and is under it.
 - The Workshop's other edits, and its Undo. Verdicts, moves and hints on random floors are compared
-  with the plain version.
+  with the plain version. Typing, Undo, Redo and saving are compared with a plain model of drafts.
 - That a verdict or a hint is never shown for an earlier draft or position. The tests' workers are
   simulated, so that the page keeps answering was measured by hand, in Chromium.
 - Redo, and undoing a restart. They're compared with a history that keeps a copy of every step.
+- Catching up with other tabs. Three that play at once are compared with a plain model. If two save
+  within a few milliseconds of each other, the browser may keep only one's move.
 - Turning a level's sketch into a floor plan, and the colored squares.
 - The wording of the floor in words and of a button's preview. The tests read the page's markup, and
   no real screen reader has been tried.
@@ -259,8 +270,8 @@ played. calendar.stet has the player's date, and deals the week's levels in a wo
 
 For the Workshop, rules/blueprint.stet has a floor's shape, rules/design.stet its rules,
 rules/verdict.stet its check and rules/link.stet the links' format, in which rules/shorthand.stet packs
-a name and a note. draft.stet and bench.stet hold the draft and the tools, and floors.stet opens saved
-floors and links.
+a name and a note. rules/worksheet.stet has one step of a draft, with what's typed in its fields.
+draft.stet and bench.stet hold the draft and the tools, and floors.stet opens saved floors and links.
 
 It uses Stet's look, icons, dialog, toasts and shortcuts, and extra/undo in the Workshop. These parts
 might have fitted, and were left:

@@ -149,7 +149,7 @@ test "a link to a known puzzle has its own note, or none, and leaves the saved f
   expect tiles_in(tab) == "{fair} | Par 28"
   tab.click("Levels")
   expect not tab.has_text(css(".floors"), "hints") and tab.count(css(".floors .tile")) == 1
-  tab.click(css(".floors .tile"))
+  if each(false, true) { tab.reload() } else { tab.click(css(".floors .tile")) }
   expect shown_level(tab) == "{fair} | 1 | 28" and shown_line(tab) == fair_note
 }
 
@@ -159,6 +159,16 @@ test "a check that's canceled opens nothing and adds nothing" {
   tab.press("escape")
   wait(1s)
   expect shown_level(tab) == "First Date | 0 | 5" and tiles_in(tab) == ""
+}
+
+test "canceling the check of the last visit's floor drops a link that's waiting" {
+  first = open_draft(copy_of(levels[2]))
+  save_as(first, "Old")
+  tab = open_tab(fair_link)
+  expect text_of(tab, ".checking p") == "Checking Old"
+  tab.click("Cancel")
+  wait(1s)
+  expect shown_level(tab) == "First Date | 0 | 5" and tiles_in(tab) == "Old | Par 10"
 }
 
 test "the longest name makes a link of under 500 characters, which opens on a small phone" {
