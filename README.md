@@ -203,8 +203,9 @@ These hold for any floor from the Workshop, whether it's a draft, a saved floor 
 - A note that's accepted is kept just as it was written, unless it's only spaces. Writing one changes
   nothing else of the floor, and no other edit changes the note.
 - A field holds just what was typed in it, refused or not. Typing in the other field doesn't change
-  that, and nor does an edit of the plan. Text that shows no refusal is the floor's own, spaces alone aside.
-  That a refusal stops saving and sharing, and outlasts closing the Workshop, is only tested.
+  that, and nor does an edit of the plan. There's a refusal exactly when the two fields break the
+  rules on names and notes. Text that shows none is the floor's own, unless it's only spaces. That a
+  refusal stops saving and sharing, and outlasts closing the Workshop, is only tested.
 - No edit, and no move to another step of the same draft, changes which floor the draft would
   replace. A move to a step of another draft brings that step's floor. Which step Undo or Redo
   picks, and that Replace then overwrites that floor, are only tested.

@@ -1,6 +1,6 @@
 // A draft as it stands after some step in the Workshop, which is what Undo and Redo keep.
 import unicode
-import ./design { Design, Fault, empty_design }
+import ./design { Design, Fault, empty_design, fit_in_a_link, is_name, is_note }
 import ./edits { Edit, edited }
 import ./link { code_of }
 import ./shelf { Entry }
@@ -20,8 +20,9 @@ pub type Worksheet {
 }
   // Text that shows no refusal is the floor's own, so a save can't leave it behind.
   claim refusal_of(@design, :name, @name) is not none or @design.name == @name
-  claim refusal_of(@design, :note, @note) is not none
-    or @design.note == if unicode.trim(@note).is_empty() { "" } else { @note }
+  claim refusal_of(@design, :note, @note) is not none or keeps_note(@design, @note)
+  // Nothing stays refused once both fields keep the rules.
+  claim if keep_the_rules(@name, @note) { @design.name == @name and keeps_note(@design, @note) }
 
 pub fn Worksheet.new(entry: Entry) -> Worksheet {
   first_step(0, entry.id, entry.design() else empty_design())
@@ -38,6 +39,8 @@ pub fn Worksheet.fault_in(self, field: Field) -> Fault? {
 }
 
 pub fn Worksheet.has_refused_text(self) -> Bool {
+  claim result == not keep_the_rules(@name, @note)
+
   @fault_in(:name) is not none or @fault_in(:note) is not none
 }
 
@@ -115,4 +118,12 @@ fn retyping(field: Field, text: Str) -> Edit {
 fn refusal_of(design: Design, field: Field, text: Str) -> Fault? {
   _ = edited(design, retyping(field, text)) catch fault { return fault }
   none
+}
+
+spec fn keeps_note(design: Design, note: Str) -> Bool {
+  design.note == if unicode.trim(note).is_empty() { "" } else { note }
+}
+
+spec fn keep_the_rules(name: Str, note: Str) -> Bool {
+  is_name(name) and (unicode.trim(note).is_empty() or (is_note(note) and fit_in_a_link(name, note)))
 }
