@@ -19,7 +19,7 @@ pub live scores = @scores_slot.value
 pub live bookmark = @bookmark_slot.value
 pub live floors = @shelf_slot.value.floors()
 
-// A tab that's frozen, or in the back/forward cache, doesn't hear of other tabs' moves.
+// A tab that was out of sight may have missed the news of another's moves.
 task read_moves_on_return {
   loop {
     await Window.wait_for(["visibilitychange"])
