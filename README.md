@@ -24,6 +24,10 @@ It's written in Stet, whose pages are experimental.
 
 ## The rules
 
+These fill in [the brief](SPEC.md), and say what the program has to do.
+
+### Rules that must always hold
+
 - Parts keep their order around each loop.
 - A body that stops above an engine is bolted to it, and each body joins exactly one engine.
 - A move advances every loop that's connected through joined cars, until those cars reach an exit.
@@ -32,117 +36,134 @@ It's written in Stet, whose pages are experimental.
   wanted and can reach an exit.
 - The floor in words always agrees with the floor that's being played.
 - No puzzle changes, and no saved move or score is lost.
+- A move never overwrites saved moves that its tab hasn't shown.
+- No floor, name or link changes another puzzle's moves or score, and no note changes any par, moves
+  or score.
 - Every floor that can be played can be finished at its par and in no fewer moves, wherever it came
   from. "Can't be finished" is said only when it's true.
-- A link gives back exactly the floor that was shared, and links made today must always work.
-- No floor, name or link changes another puzzle's moves or score.
-- Whoever opens a shared floor sees exactly the note that its maker wrote.
-- A note never changes a floor's par, moves or best score.
+- A link gives back exactly the floor that was shared, with exactly its maker's note. Links made
+  today must always work.
 - Within one draft, Undo and Redo never change which floor Replace overwrites.
 - Editing one part of a floor never wipes what's typed in another.
-- A move never overwrites saved moves that its tab hasn't shown.
 
-Where [the brief](SPEC.md) is silent, the game goes like this.
+### Winning and scores
 
-- Loops only go forward, so a misfit or a stuck car stays that way until it's undone.
-- Every body is on order, but an engine may be spare. A level is won when every body has left with
-  the engine that was ordered for it.
-- Parts that meet on an exit are bolted, and leave at once.
-- Par is the fewest moves possible, and earns three stars. Half as many again earns two.
-- A refused move, an undone move and a hint all cost nothing, and no level is locked.
+- Loops only go forward, so a misfit or a stuck car stays that way until it's undone. Parts that meet
+  on an exit are bolted, and leave at once.
+- A level is won when every body has left with the engine that was ordered for it. An engine may be
+  spare.
+- Par is the fewest moves possible, and earns three stars. Half as many again earns two. A refused
+  move, an undone move and a hint all cost nothing, and no level is locked.
+- The total of stars counts only the campaign's 54. A floor from the Workshop plays as any level
+  does, but its cars don't go to the showroom.
 - The daily level goes by the player's own date. Levels offers today and the six days before as Rush
-  Orders, newest first, and no later day. An older day that's open stays open. The total of stars
-  counts only the campaign's 54.
-- Saved scores are trusted, since nobody else sees them. A warning says when storage is too full to
-  save one.
-- Each level keeps one set of moves. When another tab changes the open level's, this tab catches up.
-  It stays on its own level, and play on other levels changes nothing in it. A move, Undo, Redo or
-  restart that comes before the news isn't made, and the tab catches up instead.
-- Redo, and undoing a restart, last only until the page is reloaded, the level is left or the tab
-  catches up with another.
-- "Floor in words" shows a list for each loop, and the keys still play. A list has the loop's stops
-  in the direction of travel, with numbers that never change. Each says what's on it, which stop
-  it's above or below, and whether it's an exit or a dead end. A car is in both of its loops' lists
-  until it leaves. Whether the lists show isn't saved.
-- A loop's button tells a screen reader which cars its move would bolt, each as good or bad.
-- Below 800 pixels a special order is marked by more than color, and one tap shows every order's
-  name and state. The floor gets no smaller, and the loops' buttons stay in reach.
-- On a phone that's turned sideways, any floor can be scrolled wholly into clear view, and so can the
-  Workshop's plan. In a window under 544 pixels high, the loops' buttons scroll with the page.
-- No part at rest covers a loop's letter, and the drawing alone shows which loop a letter names.
-- Sound is off until it's switched on.
+  Orders, newest first. An older day that's open stays open.
 
-### The Workshop
+### Saved progress
+
+- Each level keeps one set of moves and a best score. Saved scores are trusted, and a warning says
+  when storage is too full to save one.
+- Redo, and undoing a restart, last until the page is reloaded or the level is left.
+- A floor's moves and score belong to its *puzzle*: its loops with their letters, its parts and exits
+  on their squares, and the orders for the kinds of body that it has. So a changed puzzle starts
+  afresh, and changing it back brings them back. Renaming or deleting a floor keeps them, and they're
+  never shared with a campaign or daily level.
+
+### Making a floor
 
 - A floor is made on a plan of 7 columns by 5 rows, from nothing or from a copy of any level. No key
   moves the level behind the Workshop.
 - It has up to four loops, lettered in the order they're made. Each is a rail or a belt, round a
-  rectangle of at least 2 by 2 squares, and runs either way. Two rails never share a square, nor do
-  two belts.
-- Up to six bodies go on rails, and eight engines on belts, one to a stop. No body starts above an
-  engine. An exit goes only where a rail is above a belt. Any kind of body can have a special order.
-- A name has 1 to 30 characters, in any script. A note is one line of up to 80, and spaces alone are no
-  note. An empty floor has none, and nor does a copy of a campaign or daily level. A copy of one of
-  My Floors keeps its own.
-- An edit that would break one of these is refused with its reason, and changes nothing of the floor.
-  Removing a loop removes its parts, and any exit that needed it. Edits can be undone and redone, and
-  the draft survives a reload.
-- A name or note that's refused stays in its field, with its reason, through other edits and through
-  closing the Workshop. Until it's mended, the draft can't be saved or shared. **A reload drops refused
-  text,** and brings back what the field had before.
+  rectangle of at least 2 by 2 squares, and runs clockwise until it's reversed. Two rails never share
+  a square, nor do two belts.
+- Up to six bodies go on rails, and eight engines on belts. A part that's put on another of its own
+  deck takes its place, and no body starts above an engine. An exit goes only where a rail is above a
+  belt. Any kind of body can have a special order.
+- An edit that would break one of these is refused with its reason, and changes nothing. Removing a
+  loop removes its parts and any exit that needed it, and moves the later letters up.
+- There's one draft, and it survives a reload. Starting another, or editing a saved floor, takes its
+  place without asking. Undo takes that back as it does any edit, for 1,000 steps or until a reload.
+
+### Checking a floor
+
 - After each edit the verdict is the par, or that the floor has no body, can't be finished, or is too
   tangled to check. It's never an earlier draft's. Only a floor with a par can be saved, played or
   shared.
-- **A floor is too tangled if play can reach more than 200,000 positions** without a misfit or a stuck
-  car. That's a count and not a time, so it's the same on every device. It covers every position, and
-  not just those on the way to par, since a hint may have to search them all. The limit may rise but
-  never fall, or old links would stop working.
-- Saved floors are in Levels, under My Floors, to play, edit, share or delete. An edit can replace
-  its floor or be saved beside it. A floor plays as any level does, but its stars aren't among the
-  54, and its cars don't go to the showroom.
-- Once a draft is saved beside, Replace means the new floor, however its edits are undone or redone.
-  Undoing the start of another draft brings back the earlier one, with the floor that it replaces.
-- While a floor is played, its note shows under its name as plain text, or else "Made in the
-  Workshop." does. Tiles don't show notes. At 360 by 740 the whole note shows, and the loops' buttons
-  stay in reach.
-- Moves and the best score belong to the puzzle, and not to its name. A changed puzzle starts afresh,
-  and changing it back brings them back. A floor shares nothing with a campaign or daily level.
-- A link holds the whole floor, its name and its note, in 500 characters at most. Opening it plays the
-  floor and adds it to My Floors, unless that puzzle is there already. It gets the same checks as a
-  draft, and one that fails says why, adds nothing, and leaves the player where they were.
-
-Where the Workshop's tickets were silent, it goes like this.
-
-- A new loop runs clockwise until it's reversed. Removing a loop moves the later letters up. A part
-  that's put on another of its own deck takes its place.
-- A name's characters are counted as a reader would count them, and spaces alone aren't a name. It
-  also has to fit in 240 bytes, which only piles of accents or long joined emoji exceed. That keeps a
-  link within 500 characters, so long as the site's own address has no more than 94.
-- **A name and a note that wouldn't fit in a link together are refused,** since links keep to their
-  500 characters. Full-length ones fit in Chinese, Korean, Russian, Arabic or Hindi, for example. But
-  plain text in some scripts, such as Malayalam, may not fit at full length, and nor may 80 assorted
-  emoji or a great many accents.
-- A note is counted as a name is, and keeps its spaces as they were typed. Typing either is one step
-  for Undo and Redo, refused or not, which ends at Enter or on leaving the field. Text that's refused
-  for want of room in the link is taken as soon as the other field leaves enough.
-- Refused text shows only in the tab where it was typed. It stays there through another tab's edits,
-  until that tab starts another draft.
-- There's one draft, which all tabs share. Starting another, or editing a saved floor, is a step that
-  can be undone, and takes the draft's place without asking. Undo goes back 1,000 steps, until a
-  reload or an edit in another tab.
-- Saving a floor goes on to play it. One puzzle can be saved under several names or notes, which
-  share its moves and score. Deleting a floor keeps those too.
-- Deleting the open floor opens the first level, in every tab where it was open. Deleting any other
-  leaves the play alone. The open floor is the one that Levels marks. Of floors that are alike in
-  puzzle, name and note, a reload or a link opens the oldest.
-- A puzzle is its loops with their letters, its parts and exits on their squares, and the orders for
-  the kinds of body that it has.
+- A floor is too tangled if play can reach more than 200,000 positions without a misfit or a stuck
+  car. That's the same on every device. The limit may rise but never fall, or old links would stop
+  working.
 - No par is saved. A floor is checked once on each visit, so its tile says "Checking…" for a moment.
-- A link to a puzzle that's already in My Floors plays with the link's name and note, and changes
-  neither on the saved floor. They last until a reload, which opens the saved floor.
-- Canceling a check also drops any link that's waiting, which then has to be followed again.
-- Checks and a floor's hints run in a worker. If the browser can't load one, they hold the page up
-  while they run. The heaviest check takes about 2 seconds and 200 MB on a desktop.
+  Canceling a check also drops any link that's waiting.
+- Checks and a floor's hints run in a worker. If the browser can't load one, they hold the page up.
+  The heaviest check takes about 2 seconds and 200 MB on a desktop.
+
+### Names and notes
+
+- A name has 1 to 30 characters, and a note is one line of up to 80. Both can be in any script, and
+  are counted as a reader would count them. Both also have to [fit in a link](#links).
+- Spaces alone aren't a name. A note of only spaces stays in its field with no refusal, but is saved
+  as no note. Any other note keeps its spaces.
+- An empty floor has no note, and nor does a copy of a campaign or daily level. A copy of one of My
+  Floors keeps its own.
+- While a floor is played, its note shows under its name as plain text, or else "Made in the
+  Workshop." does. Tiles don't show notes.
+- Typing in a field is one step for Undo and Redo, refused or not. It ends at Enter or on leaving the
+  field.
+- Refused text stays in its field with its reason, through other edits and through closing the
+  Workshop. Until it's mended, the draft can't be saved or shared. If it only lacked room in the
+  link, it's taken as soon as the other field leaves enough. A reload drops it, and brings back what
+  the field had before.
+
+### My Floors
+
+- Saving a floor goes on to play it. It's then in Levels, under My Floors, to play, edit, share or
+  delete. One puzzle can be saved under several names or notes.
+- An edit can replace its floor or be saved beside it, and Replace then means the new floor. Undoing
+  the start of another draft brings back the earlier one, with the floor that it replaces.
+- The open floor is the one that Levels marks. Of floors that are alike in puzzle, name and note, a
+  reload or a link opens the oldest.
+- Deleting the open floor opens the first level. Deleting any other leaves the play alone.
+
+### Links
+
+- Opening a link plays its floor and adds it to My Floors. It gets the same checks as a draft, and
+  one that fails says why, adds nothing, and leaves the player where they were.
+- If the puzzle is in My Floors already, nothing there changes. It plays with the link's name and
+  note until a reload, which opens the saved floor.
+- A link has at most 500 characters, so long as the site's own address has at most 94. So a name has
+  to fit in 240 bytes, and a name and a note that wouldn't fit in a link together are refused.
+  Full-length ones fit in Chinese, Korean, Russian, Arabic or Hindi, for example. They may not in
+  some scripts, such as Malayalam, or with many assorted emoji or accents.
+
+### Several tabs
+
+- When another tab changes the open level's moves, this tab catches up, which ends Redo and undoing a
+  restart. A move, Undo, Redo or restart that comes before the news isn't made, and the tab catches
+  up instead. Play on other levels changes nothing in it.
+- All tabs share the draft, and an edit in one ends Undo in the others. Refused text shows only in
+  its own tab, where it stays through another tab's edits until that tab starts another draft.
+- Deleting a floor closes it in every tab where it's open.
+
+### Screens, screen readers and sound
+
+- No part at rest covers a loop's letter, and the drawing alone shows which loop a letter names.
+- "Floor in words" lists each loop's stops in the direction of travel, with numbers that never
+  change. Each says what's on it, which stop it's above or below, and whether it's an exit or a dead
+  end. A car is in both of its loops' lists until it leaves. The keys still play, and whether the
+  lists show isn't saved.
+- A loop's button tells a screen reader which cars its move would bolt, each as good or bad.
+- Below 800 pixels a special order is marked by more than color, and one tap shows every order's name
+  and state. The floor gets no smaller for it, and the loops' buttons stay in reach. At 360 by 740
+  they do so with the whole of the longest note showing.
+- On a phone that's turned sideways, any floor can be scrolled wholly into clear view, and so can the
+  Workshop's plan. In a window under 544 pixels high, the loops' buttons scroll with the page.
+- Sound is off until it's switched on.
+
+## Known limits
+
+- A long note can touch a tall floor's rail, as in a window of 1152 by 864.
+- On a phone, the unfolded order names can cover the top of the result card.
+- If two tabs save within a few milliseconds of each other, the browser may keep only one's move.
 
 ## What's proved
 
@@ -248,8 +269,7 @@ These hold for any floor from the Workshop, whether it's a draft, a saved floor 
 - That a verdict or a hint is never shown for an earlier draft or position. The tests' workers are
   simulated, so that the page keeps answering was measured by hand, in Chromium.
 - Redo, and undoing a restart. They're compared with a history that keeps a copy of every step.
-- Catching up with other tabs. Three that play at once are compared with a plain model. If two save
-  within a few milliseconds of each other, the browser may keep only one's move.
+- Catching up with other tabs. Three that play at once are compared with a plain model.
 - Turning a level's sketch into a floor plan, and the colored squares.
 - The wording of the floor in words and of a button's preview. The tests read the page's markup, and
   no real screen reader has been tried.
