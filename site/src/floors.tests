@@ -3,9 +3,7 @@ import ./helpers {
   copy_level, open_draft, open_level, open_workshop, play, save_as, shown_level, shown_line,
   text_of, tiles_in, verdict_in,
 }
-import ./rules/campaign { levels }
-import ./rules/designs { exit, made, tangle }
-import ./rules/design { copy_of }
+import ./rules/design_helpers { copied, exit, made, tangle }
 import ./rules/edits { Edit }
 import ./rules/link { code_of }
 
@@ -66,7 +64,7 @@ test "a link that fails says why, adds nothing, and leaves the player where they
   (link, reason) = each(
     (fair_link[..fair_link.size - 10], "The link is damaged, or has been cut short."),
     ("/#floor=%ff<", "The link is damaged, or has been cut short."),
-    (link_to(made([exit(3, 3)], from: copy_of(levels[0]))), "This floor can't be finished."),
+    (link_to(made([exit(3, 3)], from: copied("First Date"))), "This floor can't be finished."),
     (link_to(made([])), "This floor has no body."),
     (link_to(made(tangle())), "This floor is too tangled to check."),
     (
@@ -87,7 +85,7 @@ test "a link that fails says why, adds nothing, and leaves the player where they
 }
 
 test "so it does when they were on a floor of their own" {
-  tab = open_draft(copy_of(levels[2]))
+  tab = open_draft(copied("Convoy"))
   save_as(tab, "Mine")
   play(tab, "BB")
   second = open_tab(each(fair_link[..20], link_to(made([]))))
@@ -96,7 +94,7 @@ test "so it does when they were on a floor of their own" {
 
 test "a good link takes the place of the floor that was open, and of any dialog" {
   set_time_limit(120s)
-  first = open_draft(copy_of(levels[2]))
+  first = open_draft(copied("Convoy"))
   save_as(first, "Mine")
   first.click("Workshop")
   if each(false, true) {
@@ -109,10 +107,10 @@ test "a good link takes the place of the floor that was open, and of any dialog"
 }
 
 test "a link to a known puzzle has its own name and the puzzle's moves, and renames nothing" {
-  tab = open_draft(copy_of(levels[0]))
+  tab = open_draft(copied("First Date"))
   save_as(tab, "Mine")
   play(tab, "AA")
-  tab.visit(link_to(made([:rename("Convoy")], from: copy_of(levels[0]))))
+  tab.visit(link_to(made([:rename("Convoy")], from: copied("First Date"))))
   expect shown_level(tab) == "Convoy | 2 | 5"
   expect tab.is_visible("This puzzle is already in My Floors, as “Mine”.")
   expect tiles_in(tab) == "Mine | Par 5"
@@ -144,7 +142,7 @@ test "a link to a known puzzle has its own note, or none, and leaves the saved f
   tab = open_tab(noted_link)
   expect shown_level(tab) == "{fair} | 0 | 28" and shown_line(tab) == fair_note
   play(tab, "A")
-  tab.visit(link_to(made([:rename(fair), :write_note(note)], from: copy_of(levels[16]))))
+  tab.visit(link_to(made([:rename(fair), :write_note(note)], from: copied("County Fair"))))
   expect shown_level(tab) == "{fair} | 1 | 28" and shown_line(tab) == line
   expect tiles_in(tab) == "{fair} | Par 28"
   tab.click("Levels")
@@ -154,7 +152,7 @@ test "a link to a known puzzle has its own note, or none, and leaves the saved f
 }
 
 test "a check that's canceled opens nothing and adds nothing" {
-  tab = open_tab(link_to(copy_of(levels[2])))
+  tab = open_tab(link_to(copied("Convoy")))
   tab.press("a")
   tab.press("escape")
   wait(1s)
@@ -162,7 +160,7 @@ test "a check that's canceled opens nothing and adds nothing" {
 }
 
 test "canceling the check of the last visit's floor drops a link that's waiting" {
-  first = open_draft(copy_of(levels[2]))
+  first = open_draft(copied("Convoy"))
   save_as(first, "Old")
   tab = open_tab(fair_link)
   expect text_of(tab, ".checking p") == "Checking Old"
@@ -174,7 +172,7 @@ test "canceling the check of the last visit's floor drops a link that's waiting"
 test "the longest name makes a link of under 500 characters, which opens on a small phone" {
   set_time_limit(120s)
   name = each("🇳🇿", "W").repeat(30)
-  tab = open_tab(link_to(made([:rename(name)], from: copy_of(levels[17]))))
+  tab = open_tab(link_to(made([:rename(name)], from: copied("Grand Opening"))))
   tab.resize(360, 740)
   expect shown_level(tab) == "{name} | 0 | 26" and not tab.overflows_horizontally(css("html"))
   expect tiles_in(tab) == "{name} | Par 26"
@@ -194,7 +192,7 @@ test "on a small phone the whole of the longest note shows, and the loops' butto
   set_time_limit(120s)
   (name, character) = each(("County Fair", "W"), ("W".repeat(30), "🚜"))
   note = character.repeat(80)
-  tab = open_tab(link_to(made([:rename(name), :write_note(note)], from: copy_of(levels[16]))))
+  tab = open_tab(link_to(made([:rename(name), :write_note(note)], from: copied("County Fair"))))
   tab.resize(360, 740)
   expect shown_line(tab) == note and not tab.overflows_horizontally(css("html, .briefing p"))
   words = tab.bounding_box(css(".briefing p bdi"))
@@ -208,7 +206,7 @@ test "on a small phone the whole of the longest note shows, and the loops' butto
 test "the desk doesn't then cover the result's buttons" {
   set_time_limit(120s)
   changes = [Edit.rename("W".repeat(30)), Edit.write_note("🚜".repeat(80))]
-  tab = open_tab(link_to(made(changes, from: copy_of(levels[0]))))
+  tab = open_tab(link_to(made(changes, from: copied("First Date"))))
   tab.resize(360, 740)
   _ = shown_level(tab)
   play(tab, "AABAA")
@@ -234,13 +232,13 @@ fn expect_whole_in_view(tab: BrowserTab, window: (Int, Int), parts: Str, covers:
 
 test "on a phone that's turned sideways, a floor can be scrolled into clear view, and played" {
   set_time_limit(120s)
-  (level, note) = each((0, ""), (16, "W".repeat(80)))
+  (level, note) = each(("First Date", ""), ("County Fair", "W".repeat(80)))
   window = each((740, 360), (667, 375))
-  tab = open_tab(link_to(made([:write_note(note)], from: copy_of(levels[level]))))
+  tab = open_tab(link_to(made([:write_note(note)], from: copied(level))))
   tab.resize(window.0, window.1)
   _ = shown_level(tab)
   expect_whole_in_view(tab, window, floor_parts, "button, .desk, .sheet, .briefing")
-  for line in 0..levels[level].plan.lines.size {
+  for line in 0..copied(level).blueprint.loops.size {
     tab.tap(css(".lever.line-{line}"))
     expect text_of(tab, ".moves") == "1"
     tab.tap("Undo")
@@ -252,7 +250,7 @@ type Sight = floor | floor_with_lists | campaign_with_lists | workshop_plan
 test "in a small window of any shape, nothing keeps a floor from being seen whole" {
   set_time_limit(120s)
   sight = each(Sight.all)
-  tab = open_tab(link_to(made([:write_note("W".repeat(80))], from: copy_of(levels[16]))))
+  tab = open_tab(link_to(made([:write_note("W".repeat(80))], from: copied("County Fair"))))
   _ = shown_level(tab)
   if sight == :campaign_with_lists { choose_convoy(tab) }
   if sight is :floor_with_lists | :campaign_with_lists { tab.click("Floor in words") }
@@ -273,7 +271,7 @@ test "a note's spaces are drawn as they were written" {
   set_time_limit(120s)
   tab = open_tab("/")
   widths = ["a b", "a    b"].map(note => {
-    tab.visit(link_to(made([:write_note(note)], from: copy_of(levels[0]))))
+    tab.visit(link_to(made([:write_note(note)], from: copied("First Date"))))
     _ = shown_level(tab)
     tab.bounding_box(css(".briefing p bdi")).width
   })

@@ -1,5 +1,5 @@
 import ../rules/campaign { levels }
-import ../rules/designs { belt, made, rail, random_design, tangle }
+import ../rules/design_helpers { belt, made, rail, random_design, tangle }
 import ../rules/parts { Body, Engine }
 import ./shapes { body_shape, engine_shape, mount }
 import ./solids { Solid, facets }

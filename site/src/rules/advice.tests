@@ -1,7 +1,7 @@
 import random
 import ./campaign { levels }
-import ./designs { random_design }
-import ./helpers { solutions }
+import ./design_helpers { random_design }
+import ./helpers { level_called, solutions }
 import ./plain { opening }
 import ./verdict { check }
 
@@ -17,14 +17,15 @@ test "following the advice finishes a level at par" {
 }
 
 test "after a misfit, it counts the moves back to just before it" {
-  // In the second level, A B B bolts the V12 to the tractor.
-  expect advise(levels[1], [0, 1, 1]) == some(:back_up(1))
-  expect advise(levels[1], [0, 1, 1, 0, 0, 1]) == some(:back_up(4))
-  expect advise(levels[1], [0, 1]) is some(:advance(0, _))
+  // Here A B B bolts the V12 to the tractor.
+  level = level_called("Mind the Tractor")
+  expect advise(level, [0, 1, 1]) == some(:back_up(1))
+  expect advise(level, [0, 1, 1, 0, 0, 1]) == some(:back_up(4))
+  expect advise(level, [0, 1]) is some(:advance(0, _))
 }
 
 test "it goes back just as far as it has to" (choices: List<Bool>) {
-  level = levels[4]
+  level = level_called("Spare Part")
   var factory = Factory(level.plan), moves = List<Size>()
   for is_rail in choices {
     line: Size = if is_rail { 0 } else { 1 }

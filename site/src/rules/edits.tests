@@ -1,8 +1,6 @@
-import ./campaign { levels }
-import ./design { copy_of }
-import ./designs { at, belt, body, engine, exit, made, rail, random_design }
+import ./design_helpers { at, belt, body, copied, engine, exit, made, rail, random_design }
 
-fn first_date() -> Design { copy_of(levels[0]) }
+fn first_date() -> Design { copied("First Date") }
 
 fn refusal_of(change: Edit) -> Fault? {
   _ = edited(first_date(), change) catch fault { return fault }

@@ -1,8 +1,13 @@
 import codec
 import sha256
+import ./campaign
 import ./factory { Factory }
 import ./level { Level }
 import ./plan { Plan, floor, overhead }
+
+pub fn level_called(name: Str) -> Level {
+  campaign.levels.first_where(level => level.name == name) else panic("there is no such level")
+}
 
 // Two square loops that run south together down column 2, to an exit at its foot. The shared
 // stretch is stops 2 to 4 of the rail, and stops 0 to 2 of the belt.

@@ -1,12 +1,10 @@
 import unicode
-import ./campaign { levels }
-import ./design { copy_of }
-import ./designs { at, body, engine, made, random_design }
+import ./design_helpers { at, body, copied, engine, made, random_design }
 import ./edits { Edit, edited }
 import ./parts { Model }
 
 fn fair() -> Design {
-  made([:rename("Zoë's <b>fair</b> & 100% 🚜 #1?")], from: copy_of(levels[16]))
+  made([:rename("Zoë's <b>fair</b> & 100% 🚜 #1?")], from: copied("County Fair"))
 }
 
 const fair_note = "Zoë says: <i>no</i> hints & 100% 🚜 #1?"
@@ -119,7 +117,7 @@ test "a well-formed code gets a draft's checks" {
 }
 
 test "a puzzle's code changes with the puzzle, and not with an order that nobody could fill" {
-  first_date = copy_of(levels[0])
+  first_date = copied("First Date")
   (change, is_same) = each(
     (Edit.order(Model { body: :van, engine: :v12 }), true),
     (Edit.order(Model { body: :limousine, engine: :rocket }), false),

@@ -3,7 +3,7 @@
 // car is a body and an engine on one square. So it needs a plan whose loops don't collide.
 import random
 import ./campaign { levels }
-import ./designs { random_design }
+import ./design_helpers { random_design }
 import ./factory { Factory }
 import ./forecast { Joining, joinings }
 import ./helpers { solutions }

@@ -1,8 +1,11 @@
 import ./campaign { level_after, mechanic }
 import ./daily { daily_level }
 import ./design { copy_of }
-import ./designs { at, belt, body, crossroads, engine, exit, made, rail, random_design, tangle }
+import ./design_helpers {
+  at, belt, body, copied, crossroads, engine, exit, made, rail, random_design, tangle,
+}
 import ./edits { Edit }
+import ./helpers { level_called }
 import ./parts { Body, Model, usual_engine }
 import ./plain { opening }
 
@@ -61,7 +64,7 @@ test "no deal of a daily floor could reach the limit" {
 }
 
 test "Spare Part is quicker without its spare part" {
-  expect check(made([:erase(at(4, 1))], from: copy_of(levels[4]))).verdict == :par(11)
+  expect check(made([:erase(at(4, 1))], from: copied("Spare Part"))).verdict == :par(11)
 }
 
 test "loops that only cross can still be finished" { expect verdict_on(crossroads()) == :par(14) }
@@ -74,7 +77,7 @@ test "a huge floor is too tangled, and has a par without its inner rail" {
 
 test "the limit counts every position, and not just those before par" {
   // Both loops have eight stops, and a car leaves when the two are in one of those 64 positions.
-  start = Factory(levels[0].plan)
+  start = Factory(level_called("First Date").plan)
   expect is_tangled(start, Orders {}, 63) and not is_tangled(start, Orders {}, 64)
 }
 

@@ -1,7 +1,7 @@
 import test_tabs { css, open_tab, wait }
 import ../art/camera { Point, standing_at }
 import ../helpers { is_drawn_at, open_draft, open_level, play, save_as, text_of }
-import ../rules/designs { belt, body, engine, exit, made, rail }
+import ../rules/design_helpers { belt, body, engine, exit, made, rail }
 
 with test_tabs
 

@@ -5,9 +5,7 @@ import ../helpers {
   copy_level, make_crossroads, open_draft, open_workshop, play, save_as, shown_level, shown_line,
   text_of, tiles_in, use_tool, verdict_in,
 }
-import ../rules/campaign { levels }
-import ../rules/design { copy_of }
-import ../rules/designs { belt, body, engine, exit, made, rail }
+import ../rules/design_helpers { belt, body, copied, engine, exit, made, rail }
 import ../rules/link { code_of }
 import ../rules/parts { Model }
 import ../rules/shelf { Entry, Shelf }
@@ -25,14 +23,14 @@ fn move_v12(tab: BrowserTab, from: Int, to: Int) {
 }
 
 fn with_mine() -> BrowserTab {
-  tab = open_draft(copy_of(levels[0]))
+  tab = open_draft(copied("First Date"))
   save_as(tab, "Mine")
   tab
 }
 
 test "a floor earns stars, but none of the 54, and sends no car to the showroom" {
   order = Model { body: :limousine, engine: :diesel }
-  tab = open_draft(made([engine(:diesel, 4, 1), :order(order)], from: copy_of(levels[0])))
+  tab = open_draft(made([engine(:diesel, 4, 1), :order(order)], from: copied("First Date")))
   save_as(tab, "First Date")
   play(tab, "AABAA")
   wait(2s)
@@ -45,7 +43,7 @@ test "a floor earns stars, but none of the 54, and sends no car to the showroom"
 }
 
 test "only a floor with a par and a name can be saved or shared" {
-  tab = open_draft(copy_of(levels[0]))
+  tab = open_draft(copied("First Date"))
   expect verdict_in(tab) == "Par 5" and tab.is_enabled("Save and play")
   if each(false, true) { tab.type("Name", "") } else { use_tool(tab, "Exit", [(3, 3)]) }
   expect tab.is_disabled("Save and play") and tab.is_disabled("Share")
@@ -166,7 +164,7 @@ test "a new note shows at once, and changes no par, moves or best score" {
 
 test "a reload knows which was open of two floors that differ only in their notes" {
   set_time_limit(120s)
-  tab = open_draft(made([:write_note("The first")], from: copy_of(levels[0])))
+  tab = open_draft(made([:write_note("The first")], from: copied("First Date")))
   save_as(tab, "Mine")
   edit_floor(tab, "Mine")
   (note, line) = each(("The second", "The second"), ("", "Made in the Workshop."))
@@ -255,10 +253,11 @@ test "deleting its twin leaves the play alone" {
 test "whichever floor is deleted, in whichever tab, the play ends just if that one was open" {
   set_time_limit(120s)
   var rng = random.new(each(0..4))
-  var shelf = List.filled_by(7, i => (i, ["Mine", "Ours"][rng.below(2)], [0, 2][rng.below(2)]))
-  entries = shelf.map(((id, name, level)) => Entry {
+  (names, puzzles) = (["Mine", "Ours"], [("First Date", 5), ("Convoy", 10)])
+  var shelf = List.filled_by(7, i => (i, names[rng.below(2)], puzzles[rng.below(2)]))
+  entries = shelf.map(((id, name, (level, _))) => Entry {
     id: "{id}",
-    code: code_of(made([:rename(name)], from: copy_of(levels[level]))),
+    code: code_of(made([:rename(name)], from: copied(level))),
   })
 
   (tab, other) = (open_tab("/"), open_tab("/"))
@@ -268,8 +267,8 @@ test "whichever floor is deleted, in whichever tab, the play ends just if that o
   while not shelf.is_empty() {
     opened = rng.below(shelf.size)
     for button in ["Levels", css(".floor:nth-child({opened + 1}) .tile")] { tab.click(button) }
-    (id, name, level) = copy shelf[opened]
-    expect shown_level(tab) == "{name} | 0 | {levels[level].par}"
+    (id, name, (_, par)) = copy shelf[opened]
+    expect shown_level(tab) == "{name} | 0 | {par}"
     tab.click("Levels")
     deleted = if rng.below(3) == 0 { opened } else { rng.below(shelf.size) }
     delete_floor(
@@ -278,7 +277,7 @@ test "whichever floor is deleted, in whichever tab, the play ends just if that o
     )
     shelf.remove(deleted)
     if shelf.find_where(it => it.0 == id) is some(place) {
-      expect shown_level(tab) == "{name} | 0 | {levels[level].par}"
+      expect shown_level(tab) == "{name} | 0 | {par}"
       expect tab.count(css(".floor:nth-child({place + 1}) [aria-current]")) == 1
     } else {
       expect shown_level(tab) == "First Date | 0 | 5"
@@ -346,7 +345,7 @@ test "a floor can take a single move" {
 
 test "a saved floor that's been tampered with isn't played, and doesn't take the others with it" {
   tab = with_mine()
-  lost = code_of(made([exit(3, 3), :rename("Lost")], from: copy_of(levels[0])))
+  lost = code_of(made([exit(3, 3), :rename("Lost")], from: copied("First Date")))
   stored = tab.stored(:local, "body-meets-engine.floors") else panic("nothing was saved")
   added = `[{"id":"1","code":"?"},{"id":"2","code":"` + lost + `"},`
   tab.store(:local, "body-meets-engine.floors", stored.replace("[", added))

@@ -3,9 +3,8 @@ import ../helpers {
   copy_level, make_crossroads, open_draft, open_workshop, play, square, text_of, use_tool,
   verdict_in,
 }
-import ../rules/campaign { levels }
-import ../rules/design { Fault, copy_of }
-import ../rules/designs { exit, made, tangle }
+import ../rules/design { Fault }
+import ../rules/design_helpers { copied, exit, made, tangle }
 
 with test_tabs
 
@@ -157,7 +156,7 @@ test "a note that's refused says why, and the draft keeps the one that it had" {
     ("y".repeat(81), "A note has at most 80 characters."),
     ("🚜🍦".repeat(40), Fault.note_bulk.reason),
   )
-  tab = open_draft(copy_of(levels[0]))
+  tab = open_draft(copied("First Date"))
   tab.type("Note", "x".repeat(80))
   tab.press("enter")
   expect verdict_in(tab) == "Par 5"

@@ -1,8 +1,9 @@
-// Floors for tests. A square is (column, row), from (1, 1) at the top left, as a player counts.
+// Helpers that make floors for tests. A square is (column, row), from (1, 1) at the top left.
 import random
 import ./blueprint { Loop, Square, loop_between, square_at }
-import ./design { Design, empty_design }
+import ./design { Design, copy_of, empty_design }
 import ./edits { Edit, edited }
+import ./helpers { level_called }
 import ./parts { Body, Engine, Model }
 import ./plan { Cell, Deck }
 
@@ -21,6 +22,9 @@ pub fn body(kind: Body, column: Int, row: Int) -> Edit { :put(at(column, row), :
 pub fn engine(kind: Engine, column: Int, row: Int) -> Edit { :put(at(column, row), :engine(kind)) }
 
 pub fn exit(column: Int, row: Int) -> Edit { :toggle_exit(at(column, row)) }
+
+// A copy of one of the campaign's levels.
+pub fn copied(level: Str) -> Design { copy_of(level_called(level)) }
 
 pub fn made(changes: [Edit], from: Design = empty_design()) -> Design {
   var design = copy from
