@@ -1,11 +1,11 @@
 import test_tabs { css, open_tab }
-import ./helpers { open_level, play, text_of }
+import ./helpers { open_level, play, press_all, text_of }
 
 with test_tabs
 
 test "the keys advance, undo, redo and restart" {
   tab = open_tab("/")
-  for key in ["a", "a", "b"] { tab.press(key) }
+  press_all(tab, "a a b")
   expect text_of(tab, ".order small") == "On the line"
   for (key, moves) in [("z", "2"), ("y", "3"), ("r", "0"), ("r", "0"), ("z", "3")] {
     tab.press(key)
@@ -20,7 +20,7 @@ test "no key moves a loop that isn't there, or one behind a dialog, or one after
   tab.press("a")
   tab.press("escape")
   expect text_of(tab, ".moves") == "0"
-  for key in ["a", "a", "b", "a", "a", "a", "h"] { tab.press(key) }
+  press_all(tab, "a a b a a a h")
   expect text_of(tab, ".moves") == "5" and text_of(tab, ".remark") == "Every order is filled."
 }
 
@@ -49,13 +49,13 @@ test "a hint says how far to undo when there's no way on" {
 
 test "a hint goes with an undo" {
   tab = open_tab("/")
-  for key in ["a", "h", "z"] { tab.press(key) }
+  press_all(tab, "a h z")
   expect tab.count(css(".advised")) == 0
 }
 
 test "a hint gives way to the news of a jam" {
   tab = open_level("Level Crossing")
-  for key in ["a", "a", "a", "h", "a"] { tab.press(key) }
+  press_all(tab, "a a a h a")
   expect text_of(tab, ".remark") == "Nothing moved: that would pull the rocket-powered racer apart."
 }
 

@@ -2,8 +2,8 @@ import json
 import random
 import test_tabs { BrowserTab, css }
 import ./helpers {
-  copy_level, make_crossroads, open_workshop, save_as, shown_level, shown_line, square, text_of,
-  tiles_in, use_tool, verdict_in,
+  copy_level, make_crossroads, open_workshop, playing_mine, save_as, shown_level, shown_line,
+  square, text_of, tiles_in, use_tool, verdict_in,
 }
 import ./rules/shelf { Shelf }
 
@@ -26,18 +26,10 @@ fn refusals_in(tab: BrowserTab) -> Text {
   reasons
 }
 
-// Saves a copy of First Date as "Mine", and comes back to the Workshop.
-fn with_mine() -> BrowserTab {
-  tab = open_workshop()
-  copy_level(tab, "First Date")
-  save_as(tab, "Mine")
-  tab.click("Workshop")
-  tab
-}
-
 test "after Save beside and an Undo, Replace leaves the first floor alone" {
   set_time_limit(120s)
-  tab = with_mine()
+  tab = playing_mine()
+  tab.click("Workshop")
   use_tool(tab, "Exit", [(3, 2), (3, 1)])
   expect verdict_in(tab) == "Par 3"
   for button in ["Save beside", "Workshop", "Undo edit", "Replace “Mine”"] { tab.click(button) }
@@ -51,7 +43,8 @@ test "after Save beside and an Undo, Replace leaves the first floor alone" {
 
 test "a draft that's saved beside stays with its new floor, and comes back with it" {
   set_time_limit(120s)
-  tab = with_mine()
+  tab = playing_mine()
+  tab.click("Workshop")
   use_tool(tab, "Exit", [(3, 2)])
   save_as(tab, "Ours", by: "Save beside")
   tab.click("Workshop")
@@ -121,7 +114,8 @@ test "typing a refused name is one step for Undo and Redo" {
 test "a refused note outlasts another tab's edits, but not its draft" {
   set_time_limit(120s)
   note = "x".repeat(81)
-  (first, second) = (with_mine(), open_workshop())
+  (first, second) = (playing_mine(), open_workshop())
+  first.click("Workshop")
   first.type("Note", note)
   second.click("Reverse B")
   save_as(second, "Ours", by: "Save beside")
@@ -134,7 +128,8 @@ test "a refused note outlasts another tab's edits, but not its draft" {
 test "a name that's refused for want of room is taken once the note is shorter, in either tab" {
   set_time_limit(120s)
   name = "🚜🍦".repeat(15)
-  (first, second) = (with_mine(), open_workshop())
+  (first, second) = (playing_mine(), open_workshop())
+  first.click("Workshop")
   first.type("Note", "🚜🍦".repeat(30))
   first.type("Name", name)
   expect refusals_in(first) == "The name and note won't both fit in a link."
@@ -211,7 +206,8 @@ type Deed =
 
 test "whatever is done, no typing is lost, and a save changes just its own draft's floor" {
   set_time_limit(120s)
-  tab = with_mine()
+  tab = playing_mine()
+  tab.click("Workshop")
   mine = PlainFloor { name: "Mine" }
   var plain = PlainWorkshop { steps: [(0, mine)], now: 0, replaces: [0], floors: [mine] }
   var rng = random.new(each(0..4))

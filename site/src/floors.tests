@@ -1,11 +1,10 @@
-import test_tabs { BrowserTab, css, open_tab, role, wait }
+import test_tabs { BrowserTab, css, open_tab, wait }
 import ./helpers {
-  copy_level, open_draft, open_level, open_workshop, play, save_as, shown_level, shown_line,
-  text_of, tiles_in, verdict_in,
+  choose_level, copy_level, link_to, open_draft, open_level, open_workshop, play, save_as,
+  shown_level, shown_line, text_of, tiles_in, verdict_in,
 }
 import ./rules/design_helpers { copied, exit, made, tangle }
 import ./rules/edits { Edit }
-import ./rules/link { code_of }
 
 with test_tabs
 
@@ -18,13 +17,6 @@ const fair_note = "Zoë says: <i>no</i> hints & 100% 🚜 #1?"
 
 // So must this, which has that note.
 const noted_link = "/#floor=T67KEP8jKwBabwAA6ydzIDxiPmZhaXI8L2I-ICYgMTAwJSAB9pwgIzE_AFpvAADrIHNheXM6IDxpPm5vPC9pPiBoaW50cyAmIDEwMCUgAfacICMxPwAAAAAAAAYBCAIAAAAAFAAKAQAAEgAMBQAAAAAAAAAADgAQAAMBAgQAAwACAxAHABQiFxY"
-
-fn link_to(design: Design) -> Text { "/#floor={code_of(design)}" }
-
-fn choose_convoy(tab: BrowserTab) {
-  tab.click("Levels")
-  tab.click(role(:button, "Convoy"))
-}
 
 test "Share copies a link and shows it, from the Workshop or from a tile" {
   set_time_limit(120s)
@@ -54,7 +46,7 @@ test "a link plays its floor and adds it once, and doesn't come back at a reload
   play(tab, "A")
   tab.visit(fair_link)
   expect shown_level(tab) == "{fair} | 1 | 28" and tiles_in(tab) == "{fair} | Par 28"
-  choose_convoy(tab)
+  choose_level(tab, "Convoy")
   tab.reload()
   expect shown_level(tab) == "Convoy | 0 | 10"
 }
@@ -114,8 +106,7 @@ test "a link to a known puzzle has its own name and the puzzle's moves, and rena
   expect shown_level(tab) == "Convoy | 2 | 5"
   expect tab.is_visible("This puzzle is already in My Floors, as “Mine”.")
   expect tiles_in(tab) == "Mine | Par 5"
-  tab.click("Levels")
-  tab.click(css(".tiles [aria-label='Convoy']"))
+  choose_level(tab, "Convoy")
   expect shown_level(tab) == "Convoy | 0 | 10"
 }
 
@@ -252,7 +243,7 @@ test "in a small window of any shape, nothing keeps a floor from being seen whol
   sight = each(Sight.all)
   tab = open_tab(link_to(made([:write_note("W".repeat(80))], from: copied("County Fair"))))
   _ = shown_level(tab)
-  if sight == :campaign_with_lists { choose_convoy(tab) }
+  if sight == :campaign_with_lists { choose_level(tab, "Convoy") }
   if sight is :floor_with_lists | :campaign_with_lists { tab.click("Floor in words") }
   if sight == :workshop_plan { tab.click("Workshop") }
   for width in [360, 568, 799, 932] {

@@ -1,3 +1,4 @@
+// Steps and questions that the tests of the page share.
 import test_tabs { BrowserTab, becomes_true, css, open_blank_tab, open_tab, role }
 import ./art/camera { Point, standing_at }
 import ./rules/design { Design }
@@ -6,6 +7,11 @@ import ./rules/link { code_of }
 // Presses the desk's buttons, one for each letter.
 pub fn play(tab: BrowserTab, moves: Str) {
   for letter in moves.chars { tab.click("Advance {letter}") }
+}
+
+// Presses keys, which are separated by spaces.
+pub fn press_all(tab: BrowserTab, keys: Str) {
+  for key in keys.words() { tab.press(key) }
 }
 
 pub fn text_of(tab: BrowserTab, selector: Str) -> Text { tab.texts(css(selector)).join(" | ") }
@@ -21,10 +27,27 @@ pub fn is_drawn_at(tab: BrowserTab, name: Str, x: Int, y: Int) -> Bool {
   tab.attribute(css(".part[data-name='{name}']"), "transform") == standing_at(place)
 }
 
+// Opens a campaign or daily level from Levels. One of My Floors may have the same name.
+pub fn choose_level(tab: BrowserTab, name: Str) {
+  tab.click("Levels")
+  tab.click(css(".tiles button[aria-label='{name}']"))
+}
+
+pub fn choose_floor(tab: BrowserTab, name: Str) {
+  tab.click("Levels")
+  tab.click(css(".floors button[aria-label='{name}']"))
+}
+
+pub fn edit_floor(tab: BrowserTab, name: Str) {
+  tab.click("Levels")
+  tab.click("Edit {name}")
+}
+
+pub fn link_to(design: Design) -> Text { "/#floor={code_of(design)}" }
+
 pub fn open_level(name: Str) -> BrowserTab {
   tab = open_tab("/")
-  tab.click("Levels")
-  tab.click(role(:button, name))
+  choose_level(tab, name)
   tab
 }
 
@@ -80,6 +103,14 @@ pub fn save_as(tab: BrowserTab, name: Str, by: Str = "Save and play") {
   expect verdict_in(tab).starts_with("Par ")
   tab.type("Name", name)
   tab.click(by)
+}
+
+// A tab that has saved a copy of First Date as "Mine", and is playing it.
+pub fn playing_mine() -> BrowserTab {
+  tab = open_workshop()
+  copy_level(tab, "First Date")
+  save_as(tab, "Mine")
+  tab
 }
 
 // The open level's name, moves, par and any best score, once no floor is being checked.

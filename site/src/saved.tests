@@ -1,6 +1,6 @@
 import random
-import test_tabs { css, open_blank_tab, open_tab, role, wait }
-import ./helpers { open_level, play, text_of }
+import test_tabs { css, open_blank_tab, open_tab, wait }
+import ./helpers { choose_level, open_level, play, text_of }
 
 with test_tabs
 
@@ -78,11 +78,9 @@ test "a reload comes back to the same move, which can still be undone" {
 test "choosing the open level keeps its moves, and one that's new starts afresh" {
   tab = open_tab("/")
   play(tab, "AA")
-  tab.click("Levels")
-  tab.click(role(:button, "First Date"))
+  choose_level(tab, "First Date")
   expect text_of(tab, ".moves") == "2"
-  tab.click("Levels")
-  tab.click(role(:button, "Grand Opening"))
+  choose_level(tab, "Grand Opening")
   expect text_of(tab, ".moves") == "0" and tab.is_disabled("Undo") and tab.count(css(".part")) == 13
 }
 
@@ -93,8 +91,7 @@ test "a look at the daily level loses no moves, of its own or of the level that 
   tab.click("Daily")
   play(tab, "A")
   if each(false, true) { tab.reload() }
-  tab.click("Levels")
-  tab.click(role(:button, "Convoy"))
+  choose_level(tab, "Convoy")
   expect text_of(tab, ".moves") == "6"
   tab.click("Undo")
   play(tab, "AAAAA")
@@ -112,8 +109,7 @@ test "two tabs keep each other's unfinished moves" {
 
   first.reload()
   expect text_of(first, ".briefing h2") == "Spare Part" and text_of(first, ".moves") == "6"
-  first.click("Levels")
-  first.click(role(:button, "Convoy"))
+  choose_level(first, "Convoy")
   expect text_of(first, ".moves") == "3"
 }
 
@@ -130,8 +126,7 @@ test "each level keeps its own moves, whatever is opened in between" {
     match Step.all[rng.below(Step.all.size)] {
       :choose => {
         open = rng.below(names.size)
-        tab.click("Levels")
-        tab.click(role(:button, names[open]))
+        choose_level(tab, names[open])
       }
       :advance => {
         tab.press("a")
@@ -214,10 +209,7 @@ test "a level that's left while the browser has no room keeps its moves for that
   play(tab, "B")
   tab.set_storage_full(true)
   play(tab, "BB")
-  for name in ["First Date", "Convoy"] {
-    tab.click("Levels")
-    tab.click(role(:button, name))
-  }
+  for name in ["First Date", "Convoy"] { choose_level(tab, name) }
 
   expect text_of(tab, ".moves") == "3"
 }
@@ -226,8 +218,7 @@ test "a jam and a hint are left behind with their level, and a reload stays on t
   tab = open_level("Level Crossing")
   play(tab, "AAAA")
   tab.click("Hint")
-  tab.click("Levels")
-  tab.click(role(:button, "Convoy"))
+  choose_level(tab, "Convoy")
   expect text_of(tab, ".remark") == "Advance a loop to move everything on it by one stop."
   expect tab.count(css(".torn")) == 0
   tab.reload()
@@ -242,8 +233,7 @@ test "choosing a level that has been won begins it again" {
     tab.click("Next level")
   }
 
-  tab.click("Levels")
-  tab.click(role(:button, "First Date"))
+  choose_level(tab, "First Date")
   expect text_of(tab, ".moves") == "0" and text_of(tab, ".best") == "5"
 }
 

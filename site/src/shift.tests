@@ -1,13 +1,8 @@
 import random
-import test_tabs { BrowserTab, css, open_tab, role, wait }
-import ./helpers { open_level, play, shown_level, text_of }
+import test_tabs { BrowserTab, css, open_tab, wait }
+import ./helpers { choose_level, open_level, play, shown_level, text_of }
 
 with test_tabs
-
-fn choose(tab: BrowserTab, name: Str) {
-  tab.click("Levels")
-  tab.click(role(:button, name))
-}
 
 // Saves eight moves of Convoy, as another tab might while this one is frozen.
 fn play_unheard(tab: BrowserTab) {
@@ -34,7 +29,7 @@ test "play on another level changes nothing in a tab, not even its Redo" {
   expect shown_level(first) == "First Date | 1 | 5"
   first.click("Redo")
   expect shown_level(first) == "First Date | 2 | 5" and shown_level(second) == "Convoy | 1 | 10"
-  choose(second, "First Date")
+  choose_level(second, "First Date")
   expect shown_level(second) == "First Date | 2 | 5"
   play(second, "B")
   expect shown_level(first) == "First Date | 3 | 5"
@@ -64,7 +59,7 @@ test "if it still hasn't heard, its next step shows the saved moves and overwrit
 test "nor does opening a level overwrite moves that the tab hasn't heard of" {
   tab = open_level("Spare Part")
   play_unheard(tab)
-  choose(tab, "Convoy")
+  choose_level(tab, "Convoy")
   expect shown_level(tab) == "Convoy | 8 | 10"
 }
 
@@ -102,7 +97,7 @@ test "whatever three tabs do, each shows its level's one set of moves" {
       "r" => if it.moves() > 0 { it.step_to(0) }
       else => {
         chosen = rng.below(2)
-        choose(tab, names[chosen])
+        choose_level(tab, names[chosen])
         if chosen != it.level { it = taken_up(chosen, moves[chosen]) }
       }
     }

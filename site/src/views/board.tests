@@ -1,6 +1,6 @@
 import test_tabs { css, open_tab, wait }
 import ../art/camera { Point, standing_at }
-import ../helpers { is_drawn_at, open_draft, open_level, play, save_as, text_of }
+import ../helpers { is_drawn_at, open_draft, open_level, play, press_all, save_as, text_of }
 import ../rules/design_helpers { belt, body, engine, exit, made, rail }
 
 with test_tabs
@@ -171,7 +171,7 @@ test "a loop that's clicked on the floor is still foreseen when a lever loses th
 
 test "the lever that the keyboard is on is still foreseen once the pointer has passed by" {
   tab = open_tab("/")
-  for key in ["b", "a"] { tab.press(key) }
+  press_all(tab, "b a")
   wait(1s)
   tab.focus("Advance A")
   tab.hover("Advance B")

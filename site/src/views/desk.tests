@@ -1,5 +1,5 @@
 import test_tabs { BrowserTab, css, open_tab, wait }
-import ../helpers { open_level, play, text_of }
+import ../helpers { open_level, play, press_all, text_of }
 
 with test_tabs
 
@@ -34,7 +34,7 @@ test "only the lever that has the focus speaks up when a move changes its previe
   tab.focus("Advance A")
   tab.focus("Advance B")
   expect text_of(tab, ".levers [aria-live='polite']") == "Would bolt no car."
-  for key in ["a", "a"] { tab.press(key) }
+  press_all(tab, "a a")
   expect text_of(tab, ".levers [aria-live='polite']") == "Would bolt a V12 limousine: good."
   expect description(tab, "Advance A") == "Would bolt no car."
 }

@@ -1,5 +1,5 @@
-import test_tabs { BrowserTab, css, open_tab, role }
-import ../helpers { open_level, play, text_of }
+import test_tabs { BrowserTab, css, open_tab }
+import ../helpers { choose_level, open_level, press_all, text_of }
 
 with test_tabs
 
@@ -44,19 +44,18 @@ test "the keys play while the lists show, and the lists follow at once" {
   tab = open_tab("/")
   tab.press_in("Floor in words", "enter")
   if each(false, true) { tab.press("tab") }
-  for key in ["a", "a", "b"] { tab.press(key) }
+  press_all(tab, "a a b")
   expect taken(tab) == ["3. V12 limousine, above B stop 1", "1. V12 limousine, below A stop 3"]
   tab.press("z")
   expect taken(tab) == ["3. limousine body, above B stop 1", "8. V12"]
-  for key in ["b", "a", "a"] { tab.press(key) }
+  press_all(tab, "b a a")
   expect taken(tab).is_empty() and tab.count(css(".lists li")) == 16
 }
 
 test "the lists go with the level, to more loops and back to fewer" {
   tab = open_tab("/")
   tab.click("Floor in words")
-  tab.click("Levels")
-  tab.click(role(:button, "County Fair"))
+  choose_level(tab, "County Fair")
   expect text_of(tab, ".lists h3") == "Rail A | Belt B | Rail C | Belt D"
   expect stops(tab, "Rail C") == [
     "1. empty, above D stop 8, exit",
@@ -68,8 +67,7 @@ test "the lists go with the level, to more loops and back to fewer" {
     "7. empty, above D stop 6",
     "8. empty, above D stop 7",
   ]
-  tab.click("Levels")
-  tab.click(role(:button, "First Date"))
+  choose_level(tab, "First Date")
   expect taken(tab) == ["1. limousine body", "8. V12"]
 }
 

@@ -1,5 +1,5 @@
-import test_tabs { BrowserTab, becomes_true, css, open_blank_tab, open_tab, role, wait }
-import ../helpers { play, text_of }
+import test_tabs { BrowserTab, becomes_true, css, open_blank_tab, open_tab, wait }
+import ../helpers { choose_level, play, text_of }
 
 with test_tabs
 
@@ -37,8 +37,7 @@ test "yesterday's level goes on from where it was left" {
   tab = open_tab("/")
   tab.click("Daily")
   play(tab, "AAA")
-  tab.click("Levels")
-  tab.click(role(:button, "Convoy"))
+  choose_level(tab, "Convoy")
   wait(24h)
   tab.click("Levels")
   expect dates(tab) == back_from_march_2
@@ -61,8 +60,7 @@ test "the days go by the player's own date" {
 test "a list that's open at midnight moves on, and the day that drops off it stays open" {
   set_time_limit(120s)
   tab = open_tab("/")
-  tab.click("Levels")
-  tab.click("Rush Order 2027-02-23")
+  choose_level(tab, "Rush Order 2027-02-23")
   play(tab, "A")
   wait(14h + 58m)
   tab.click("Levels")

@@ -2,8 +2,8 @@ import json
 import random
 import test_tabs { BrowserTab, css, open_tab, role, wait }
 import ../helpers {
-  copy_level, make_crossroads, open_draft, open_workshop, play, save_as, shown_level, shown_line,
-  text_of, tiles_in, use_tool, verdict_in,
+  choose_floor, choose_level, copy_level, edit_floor, make_crossroads, open_draft, open_workshop,
+  play, playing_mine, save_as, shown_level, shown_line, text_of, tiles_in, use_tool, verdict_in,
 }
 import ../rules/design_helpers { belt, body, copied, engine, exit, made, rail }
 import ../rules/link { code_of }
@@ -12,20 +12,9 @@ import ../rules/shelf { Entry, Shelf }
 
 with test_tabs
 
-fn edit_floor(tab: BrowserTab, name: Str) {
-  tab.click("Levels")
-  tab.click("Edit {name}")
-}
-
 fn move_v12(tab: BrowserTab, from: Int, to: Int) {
   use_tool(tab, "Erase", [(from, 1)])
   use_tool(tab, "V12", [(to, 1)])
-}
-
-fn with_mine() -> BrowserTab {
-  tab = open_draft(copied("First Date"))
-  save_as(tab, "Mine")
-  tab
 }
 
 test "a floor earns stars, but none of the 54, and sends no car to the showroom" {
@@ -78,14 +67,13 @@ test "nor does a floor that has a level's layout too" {
   play(tab, "AA")
   tab.reload()
   expect shown_level(tab) == "First Date | 2 | 5"
-  tab.click("Levels")
-  tab.click(css(".tiles [aria-label='First Date']"))
+  choose_level(tab, "First Date")
   expect shown_level(tab) == "First Date | 1 | 5"
 }
 
 test "moves and the best score follow the puzzle, and not the name" {
   set_time_limit(120s)
-  tab = with_mine()
+  tab = playing_mine()
   play(tab, "AABAA")
   wait(2s)
   tab.click("Play again")
@@ -110,7 +98,7 @@ test "moves and the best score follow the puzzle, and not the name" {
 
 test "an edit can be saved beside its floor, and a reload knows which of two names was open" {
   set_time_limit(120s)
-  tab = with_mine()
+  tab = playing_mine()
   play(tab, "A")
   edit_floor(tab, "Mine")
   save_as(tab, "Twin", by: "Save beside")
@@ -142,7 +130,7 @@ test "a floor with no note, or with just spaces, was made in the Workshop" {
 
 test "a new note shows at once, and changes no par, moves or best score" {
   set_time_limit(120s)
-  tab = with_mine()
+  tab = playing_mine()
   play(tab, "AABAA")
   wait(2s)
   tab.click("Play again")
@@ -157,8 +145,7 @@ test "a new note shows at once, and changes no par, moves or best score" {
   }
 
   expect shown_level(tab) == "Mine | 2 | 5 | 5"
-  tab.click("Levels")
-  tab.click(role(:button, "First Date"))
+  choose_level(tab, "First Date")
   expect shown_line(tab).starts_with("Advance A and B until the limousine")
 }
 
@@ -181,7 +168,7 @@ test "a reload knows which was open of two floors that differ only in their note
 
 test "a floor and a bookmark from before there were notes still open" {
   set_time_limit(120s)
-  tab = with_mine()
+  tab = playing_mine()
   edit_floor(tab, "Mine")
   save_as(tab, "Twin", by: "Save beside")
   id = "floor:AgAADAAAAAAAAAAAAAAAAAEAAAAAAAAAAAAAAAAAAAAAAAAAAQIDBAADAAIQEg"
@@ -219,8 +206,8 @@ fn delete_floor(tab: BrowserTab, button: Str) {
   tab.click(css(".confirm-buttons .danger"))
 }
 
-fn with_mine_and_ours() -> BrowserTab {
-  tab = with_mine()
+fn playing_ours_beside_mine() -> BrowserTab {
+  tab = playing_mine()
   play(tab, "AA")
   tab.click("Workshop")
   save_as(tab, "Ours", by: "Save beside")
@@ -229,19 +216,19 @@ fn with_mine_and_ours() -> BrowserTab {
 
 test "deleting the open floor opens the first level, though its puzzle has another name too" {
   set_time_limit(120s)
-  tab = with_mine_and_ours()
+  tab = playing_ours_beside_mine()
   tab.click("Levels")
   delete_floor(tab, "Delete Ours")
   tab.click("Close")
   if each(false, true) { tab.reload() }
   expect shown_level(tab) == "First Date | 0 | 5"
-  for button in ["Levels", role(:button, "Mine")] { tab.click(button) }
+  choose_floor(tab, "Mine")
   expect shown_level(tab) == "Mine | 2 | 5"
 }
 
 test "deleting its twin leaves the play alone" {
   set_time_limit(120s)
-  tab = with_mine_and_ours()
+  tab = playing_ours_beside_mine()
   play(tab, "B")
   for button in ["Undo", "Levels"] { tab.click(button) }
   delete_floor(tab, "Delete Mine")
@@ -318,7 +305,7 @@ test "a floor has previews, jams, hints and dead ends in words, as any level has
 }
 
 test "the game goes on while a hint is sought, and a hint that's been overtaken never shows" {
-  tab = with_mine()
+  tab = playing_mine()
   play(tab, "A")
   tab.press("h")
   expect text_of(tab, ".remark") == "Looking for the best finish…"
@@ -344,7 +331,7 @@ test "a floor can take a single move" {
 }
 
 test "a saved floor that's been tampered with isn't played, and doesn't take the others with it" {
-  tab = with_mine()
+  tab = playing_mine()
   lost = code_of(made([exit(3, 3), :rename("Lost")], from: copied("First Date")))
   stored = tab.stored(:local, "body-meets-engine.floors") else panic("nothing was saved")
   added = `[{"id":"1","code":"?"},{"id":"2","code":"` + lost + `"},`

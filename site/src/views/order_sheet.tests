@@ -1,5 +1,5 @@
-import test_tabs { css, role, wait }
-import ../helpers { open_level, play, text_of }
+import test_tabs { css, wait }
+import ../helpers { choose_level, open_level, play, text_of }
 import ../rules/campaign { levels }
 
 with test_tabs
@@ -71,8 +71,7 @@ test "on a phone every floor fills the width and the desk is in reach, with or w
   tab = open_level("First Date")
   tab.resize(360, 740)
   for level in levels {
-    tab.click("Levels")
-    tab.click(role(:button, level.name))
+    choose_level(tab, level.name)
     for _ in 0..2 {
       tab.tap("Order names")
       expect tab.bounding_box(css(".concrete")).width > 330.0

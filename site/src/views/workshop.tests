@@ -1,7 +1,7 @@
 import test_tabs { BrowserTab, css, open_blank_tab, role, wait }
 import ../helpers {
-  copy_level, make_crossroads, open_draft, open_workshop, play, square, text_of, use_tool,
-  verdict_in,
+  copy_level, make_crossroads, open_draft, open_workshop, play, press_all, square, text_of,
+  use_tool, verdict_in,
 }
 import ../rules/design { Fault }
 import ../rules/design_helpers { copied, exit, made, tangle }
@@ -16,10 +16,6 @@ fn described(tab: BrowserTab) -> List<Text> {
   List.filled_by(35, i => tab.name_of(square(i % 7 + 1, i / 7 + 1)))
     + [text_of(tab, ".loops span"), tab.value("Engine for the limousine")]
     + [tab.value("Name"), tab.value("Note")]
-}
-
-fn press_all(tab: BrowserTab, keys: Str) {
-  for key in keys.words() { tab.press(key) }
 }
 
 test "the verdict follows each edit, and the draft survives a reload" {
