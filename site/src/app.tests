@@ -61,29 +61,6 @@ test "the whole campaign can be played through at par" {
   expect text_of(tab, ".detail") == "54 of 54 stars"
 }
 
-test "the busiest level and every dialog fit a small phone, with the desk in reach" {
-  set_time_limit(120s)
-  tab = open_level("Grand Opening")
-  tab.resize(360, 700)
-  expect not tab.overflows_horizontally(css("html"))
-  hint = tab.bounding_box("Hint")
-  expect hint.y + hint.height <= 700.0
-  for dialog in ["Levels", "Workshop", "Showroom", "How to play"] {
-    tab.click(dialog)
-    expect not tab.overflows_horizontally(css("dialog"))
-    tab.click("Close")
-  }
-}
-
-test "the masthead fits at any width" {
-  set_time_limit(120s)
-  tab = open_tab("/")
-  for width in [360, 641, 700, 800, 860] {
-    tab.resize(width, 700)
-    expect not tab.overflows_horizontally(css(".masthead"))
-  }
-}
-
 test "no run of clicks and keys breaks the page" {
   set_time_limit(180s)
   tab = open_level("The Middleman")

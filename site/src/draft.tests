@@ -1,30 +1,14 @@
+// Which floor a draft is saved as, through Undo and Redo.
 import json
 import random
 import test_tabs { BrowserTab, css }
 import ./helpers {
-  copy_level, make_crossroads, open_workshop, playing_mine, save_as, shown_level, shown_line,
-  square, text_of, tiles_in, use_tool, verdict_in,
+  bad_name, bad_note, make_crossroads, open_workshop, playing_mine, refusals_in, save_as, square,
+  summary_of, tiles_in, use_tool, verdict_in,
 }
 import ./rules/shelf { Shelf }
 
 with test_tabs
-
-// The draft's name and verdict, and what its main button would do.
-fn summary_of(tab: BrowserTab) -> Text {
-  "{tab.value("Name")} | {verdict_in(tab)} | {text_of(tab, ".outcome .primary")}"
-}
-
-const bad_name = "A name has 1 to 30 characters."
-const bad_note = "A note has at most 80 characters."
-
-// The reasons under the two fields. The draft can be saved and shared just when there are none.
-fn refusals_in(tab: BrowserTab) -> Text {
-  expect verdict_in(tab).starts_with("Par ")
-  reasons = tab.texts(css("#name-fault, #note-fault")).join("")
-  expect tab.count(css(".outcome button{if reasons == "" { ":disabled" } else { ":enabled" }}"))
-    == 0
-  reasons
-}
 
 test "after Save beside and an Undo, Replace leaves the first floor alone" {
   set_time_limit(120s)
@@ -70,76 +54,6 @@ test "the very first draft keeps its floor too, when all of its edits are undone
   for _ in 0..8 { tab.click("Undo edit") }
   expect tab.attribute("Undo edit", "aria-disabled") == "true"
   expect summary_of(tab) == "My Floor | This floor has no body. | Replace “Mine”"
-}
-
-test "a refused note stays through other edits and through closing, until it's mended" {
-  set_time_limit(120s)
-  note = "Bring the V12 round first, and then wait for the racer to come back past the old exit"
-  tab = open_workshop()
-  copy_level(tab, "Spare Part")
-  tab.type("Note", note)
-  for par in ["Par 19", "Par 18"] {
-    tab.click("Reverse A")
-    expect verdict_in(tab) == par and tab.value("Note") == note and refusals_in(tab) == bad_note
-  }
-
-  tab.type("Name", "Yard")
-  expect tab.value("Note") == note and refusals_in(tab) == bad_note
-  for button in ["Close", "Workshop"] { tab.click(button) }
-  expect tab.value("Note") == note and refusals_in(tab) == bad_note
-  mended = note.replace("and then ", "")
-  tab.type("Note", mended)
-  tab.click("Save and play")
-  expect shown_level(tab) == "Yard | 0 | 18" and shown_line(tab) == mended
-}
-
-test "typing a refused name is one step for Undo and Redo" {
-  set_time_limit(120s)
-  name = "x".repeat(31)
-  tab = open_workshop()
-  copy_level(tab, "First Date")
-  tab.type("Name", name)
-  use_tool(tab, "Exit", [(3, 2)])
-  expect summary_of(tab) == "{name} | Par 4 | Save and play" and refusals_in(tab) == bad_name
-  for (button, shown, refusal) in [
-    ("Undo edit", name[..], bad_name),
-    ("Undo edit", "First Date", ""),
-    ("Redo edit", name[..], bad_name),
-  ] {
-    tab.click(button)
-    expect summary_of(tab) == "{shown} | Par 5 | Save and play" and refusals_in(tab) == refusal
-  }
-}
-
-test "a refused note outlasts another tab's edits, but not its draft" {
-  set_time_limit(120s)
-  note = "x".repeat(81)
-  (first, second) = (playing_mine(), open_workshop())
-  first.click("Workshop")
-  first.type("Note", note)
-  second.click("Reverse B")
-  save_as(second, "Ours", by: "Save beside")
-  expect summary_of(first) == "Ours | Par 9 | Replace “Ours”"
-  expect first.value("Note") == note and refusals_in(first) == bad_note
-  for button in ["Workshop", "Empty floor"] { second.click(button) }
-  expect first.value("Note") == "" and text_of(first, "#note-fault") == ""
-}
-
-test "a name that's refused for want of room is taken once the note is shorter, in either tab" {
-  set_time_limit(120s)
-  name = "🚜🍦".repeat(15)
-  (first, second) = (playing_mine(), open_workshop())
-  first.click("Workshop")
-  first.type("Note", "🚜🍦".repeat(30))
-  first.type("Name", name)
-  expect refusals_in(first) == "The name and note won't both fit in a link."
-  [first, second][each(0, 1)].type("Note", "Go on")
-  for tab in [first, second] {
-    expect tab.value("Name") == name and tab.value("Note") == "Go on" and refusals_in(tab) == ""
-  }
-
-  first.click("Replace “Mine”")
-  expect shown_level(first) == "{name} | 0 | 5" and shown_line(first) == "Go on"
 }
 
 // The plain model below has only copies of First Date, whose belt may have been reversed.

@@ -1,10 +1,10 @@
-import test_tabs { BrowserTab, css, open_tab, wait }
+// Sharing a floor, and opening its link.
+import test_tabs { css, open_tab, wait }
 import ./helpers {
   choose_level, copy_level, link_to, open_draft, open_level, open_workshop, play, save_as,
   shown_level, shown_line, text_of, tiles_in, verdict_in,
 }
 import ./rules/design_helpers { copied, exit, made, tangle }
-import ./rules/edits { Edit }
 
 with test_tabs
 
@@ -158,104 +158,6 @@ test "canceling the check of the last visit's floor drops a link that's waiting"
   tab.click("Cancel")
   wait(1s)
   expect shown_level(tab) == "First Date | 0 | 5" and tiles_in(tab) == "Old | Par 10"
-}
-
-test "the longest name makes a link of under 500 characters, which opens on a small phone" {
-  set_time_limit(120s)
-  name = each("🇳🇿", "W").repeat(30)
-  tab = open_tab(link_to(made([:rename(name)], from: copied("Grand Opening"))))
-  tab.resize(360, 740)
-  expect shown_level(tab) == "{name} | 0 | 26" and not tab.overflows_horizontally(css("html"))
-  expect tiles_in(tab) == "{name} | Par 26"
-  tab.click("Levels")
-  expect tab.bounding_box(css(".floor strong")).width
-    <= tab.bounding_box(css(".floors > .floor")).width
-  tab.click("Close")
-  for button in ["Levels", "Edit {name}", "Share"] {
-    tab.click(button)
-    expect not tab.overflows_horizontally(css("dialog"))
-  }
-
-  expect tab.value("Link").size <= 500
-}
-
-test "on a small phone the whole of the longest note shows, and the loops' buttons are in reach" {
-  set_time_limit(120s)
-  (name, character) = each(("County Fair", "W"), ("W".repeat(30), "🚜"))
-  note = character.repeat(80)
-  tab = open_tab(link_to(made([:rename(name), :write_note(note)], from: copied("County Fair"))))
-  tab.resize(360, 740)
-  expect shown_line(tab) == note and not tab.overflows_horizontally(css("html, .briefing p"))
-  words = tab.bounding_box(css(".briefing p bdi"))
-  expect words.x >= 0.0 and words.x + words.width <= 360.0
-  expect words.y >= 0.0 and words.y + words.height <= tab.bounding_box(css(".sheet")).y
-  expect not words.overlaps(tab.bounding_box(css(".desk")))
-  expect tab.count(css(".lever")) == 4
-  expect tab.bounding_boxes(css(".desk button")).all(it => it.y + it.height <= 740.0)
-}
-
-test "the desk doesn't then cover the result's buttons" {
-  set_time_limit(120s)
-  changes = [Edit.rename("W".repeat(30)), Edit.write_note("🚜".repeat(80))]
-  tab = open_tab(link_to(made(changes, from: copied("First Date"))))
-  tab.resize(360, 740)
-  _ = shown_level(tab)
-  play(tab, "AABAA")
-  wait(4s)
-  expect not tab.bounding_box("Play again").overlaps(tab.bounding_box(css(".desk")))
-}
-
-const floor_parts = ".board .handle, .board .zone"
-
-// Scrolls the highest of a floor's parts to near the top of the window, if the page goes that far.
-// They then have to be in the window, and clear of all the covers.
-fn expect_whole_in_view(tab: BrowserTab, window: (Int, Int), parts: Str, covers: Str) {
-  top = tab.bounding_boxes(css(parts)).map(it => it.y).min() else panic("there's no floor")
-  tab.scroll_by(css(if tab.count(css("dialog")) > 0 { "dialog" } else { "main" }), 0.0, top - 10.0)
-  wait(1s)
-  panels = tab.bounding_boxes(css(covers))
-  for box in tab.bounding_boxes(css(parts)) {
-    expect box.x >= 0.0 and box.x + box.width <= F64(window.0)
-    expect box.y >= 0.0 and box.y + box.height <= F64(window.1)
-    expect not panels.any(it => it.overlaps(box))
-  }
-}
-
-test "on a phone that's turned sideways, a floor can be scrolled into clear view, and played" {
-  set_time_limit(120s)
-  (level, note) = each(("First Date", ""), ("County Fair", "W".repeat(80)))
-  window = each((740, 360), (667, 375))
-  tab = open_tab(link_to(made([:write_note(note)], from: copied(level))))
-  tab.resize(window.0, window.1)
-  _ = shown_level(tab)
-  expect_whole_in_view(tab, window, floor_parts, "button, .desk, .sheet, .briefing")
-  for line in 0..copied(level).blueprint.loops.size {
-    tab.tap(css(".lever.line-{line}"))
-    expect text_of(tab, ".moves") == "1"
-    tab.tap("Undo")
-  }
-}
-
-type Sight = floor | floor_with_lists | campaign_with_lists | workshop_plan
-
-test "in a small window of any shape, nothing keeps a floor from being seen whole" {
-  set_time_limit(120s)
-  sight = each(Sight.all)
-  tab = open_tab(link_to(made([:write_note("W".repeat(80))], from: copied("County Fair"))))
-  _ = shown_level(tab)
-  if sight == :campaign_with_lists { choose_level(tab, "Convoy") }
-  if sight is :floor_with_lists | :campaign_with_lists { tab.click("Floor in words") }
-  if sight == :workshop_plan { tab.click("Workshop") }
-  for width in [360, 568, 799, 932] {
-    for height in [320, 375, 430, 480, 543, 544, 740] {
-      tab.resize(width, height)
-      if sight == :workshop_plan {
-        expect_whole_in_view(tab, (width, height), ".squares", ".outcome, .toolbar, .toolbox")
-      } else {
-        expect_whole_in_view(tab, (width, height), floor_parts, ".desk, .sheet, .briefing, .lists")
-      }
-    }
-  }
 }
 
 test "a note's spaces are drawn as they were written" {

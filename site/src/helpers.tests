@@ -66,6 +66,30 @@ pub fn verdict_in(tab: BrowserTab) -> Text {
   text_of(tab, ".verdict")
 }
 
+// All that a screen reader is told of the draft.
+pub fn described(tab: BrowserTab) -> List<Text> {
+  List.filled_by(35, i => tab.name_of(square(i % 7 + 1, i / 7 + 1)))
+    + [text_of(tab, ".loops span"), tab.value("Engine for the limousine")]
+    + [tab.value("Name"), tab.value("Note")]
+}
+
+// The draft's name and verdict, and what its main button would do.
+pub fn summary_of(tab: BrowserTab) -> Text {
+  "{tab.value("Name")} | {verdict_in(tab)} | {text_of(tab, ".outcome .primary")}"
+}
+
+pub const bad_name = "A name has 1 to 30 characters."
+pub const bad_note = "A note has at most 80 characters."
+
+// The reasons under the two fields. The draft can be saved and shared just when there are none.
+pub fn refusals_in(tab: BrowserTab) -> Text {
+  expect verdict_in(tab).starts_with("Par ")
+  reasons = tab.texts(css("#name-fault, #note-fault")).join("")
+  expect tab.count(css(".outcome button{if reasons == "" { ":disabled" } else { ":enabled" }}"))
+    == 0
+  reasons
+}
+
 pub fn open_workshop() -> BrowserTab {
   tab = open_tab("/")
   tab.click("Workshop")

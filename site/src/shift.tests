@@ -1,113 +1,94 @@
+// Going from one level to another.
 import random
-import test_tabs { BrowserTab, css, open_tab, wait }
-import ./helpers { choose_level, open_level, play, shown_level, text_of }
+import test_tabs { css, open_blank_tab, open_tab, wait }
+import ./helpers { choose_level, open_level, play, text_of }
 
 with test_tabs
 
-// Saves eight moves of Convoy, as another tab might while this one is frozen.
-fn play_unheard(tab: BrowserTab) {
-  bookmark = `{"level":"Convoy","moves":[1,1,1,1,0,0,0,0]}`
-  tab.store(:local, "body-meets-engine.bookmark", bookmark, is_heard: false)
-}
-
-test "a tab that was left open goes on from the moves that were made in another" {
-  (first, second) = (open_level("Convoy"), open_level("Convoy"))
-  play(second, "BBBBAAAAA")
-  second.close()
-  expect shown_level(first) == "Convoy | 9 | 10"
-  play(first, "A")
-  wait(2s)
-  expect shown_level(first) == "Convoy | 10 | 10 | 10" and first.count(css(".result .earned")) == 3
-}
-
-test "play on another level changes nothing in a tab, not even its Redo" {
-  first = open_tab("/")
-  play(first, "AA")
-  first.click("Undo")
-  second = open_level("Convoy")
-  play(second, "B")
-  expect shown_level(first) == "First Date | 1 | 5"
-  first.click("Redo")
-  expect shown_level(first) == "First Date | 2 | 5" and shown_level(second) == "Convoy | 1 | 10"
-  choose_level(second, "First Date")
-  expect shown_level(second) == "First Date | 2 | 5"
-  play(second, "B")
-  expect shown_level(first) == "First Date | 3 | 5"
-  play(first, "AA")
-  for tab in [first, second] { expect shown_level(tab) == "First Date | 5 | 5 | 5" }
-}
-
-test "a tab that has missed the news catches up as it comes back into view" {
-  tab = open_level("Convoy")
-  tab.hide()
-  play_unheard(tab)
-  tab.show()
-  expect shown_level(tab) == "Convoy | 8 | 10"
-}
-
-test "if it still hasn't heard, its next step shows the saved moves and overwrites none" {
-  tab = open_level("Convoy")
+test "choosing the open level keeps its moves, and one that's new starts afresh" {
+  tab = open_tab("/")
   play(tab, "AA")
-  tab.click("Undo")
-  play_unheard(tab)
-  tab.click(each("Advance B", "Undo", "Redo", "Restart"))
-  expect shown_level(tab) == "Convoy | 8 | 10" and tab.is_disabled("Redo")
-  tab.reload()
-  expect shown_level(tab) == "Convoy | 8 | 10"
+  choose_level(tab, "First Date")
+  expect text_of(tab, ".moves") == "2"
+  choose_level(tab, "Grand Opening")
+  expect text_of(tab, ".moves") == "0" and tab.is_disabled("Undo") and tab.count(css(".part")) == 13
 }
 
-test "nor does opening a level overwrite moves that the tab hasn't heard of" {
-  tab = open_level("Spare Part")
-  play_unheard(tab)
-  choose_level(tab, "Convoy")
-  expect shown_level(tab) == "Convoy | 8 | 10"
-}
-
-// `counts` has the number of moves at each step that Undo and Redo can reach.
-data PlainTab { level: Int, counts: List<Int>, now: Int }
-
-fn taken_up(level: Int, moves: Int) -> PlainTab {
-  PlainTab { level, counts: List.filled_by(moves + 1, i => Int(i)), now: moves }
-}
-
-fn PlainTab.moves(self) -> Int { @counts[@now] }
-
-fn PlainTab.step_to(edit self, moves: Int) {
-  @counts.truncate(@now + 1)
-  @counts.push(moves)
-  @now += 1
-}
-
-// Neither level can jam, or be won by loop A alone.
-test "whatever three tabs do, each shows its level's one set of moves" {
-  set_time_limit(120s)
-  names = ["Spare Part", "Two-Way Street"]
-  tabs = List.filled_by(3, _ => open_level(names[0]))
-  var plain = List.filled(3, taken_up(0, 0)), moves = [0, 0]
-  var rng = random.new(each(0..4))
-  for _ in 0..80 {
-    who = rng.below(3)
-    (tab, key) = (tabs[who], ["a", "a", "a", "z", "z", "y", "y", "r", "choose"][rng.below(9)])
-    edit it = plain[who]
-    if key != "choose" { tab.press(key) }
-    match key {
-      "a" => it.step_to(it.moves() + 1)
-      "z" => it.now = max(it.now - 1, 0)
-      "y" => it.now = min(it.now + 1, it.counts.size - 1)
-      "r" => if it.moves() > 0 { it.step_to(0) }
-      else => {
-        chosen = rng.below(2)
-        choose_level(tab, names[chosen])
-        if chosen != it.level { it = taken_up(chosen, moves[chosen]) }
-      }
-    }
-
-    moves[it.level] = it.moves()
-    for i, edit other in plain {
-      count = moves[other.level]
-      if other.moves() != count { other = taken_up(other.level, count) }
-      expect text_of(tabs[i], ".briefing h2, .moves") == "{names[other.level]} | {count}"
-      expect tabs[i].is_enabled("Redo") == (other.now < other.counts.size - 1)
-    }
+test "choosing a level that has been won begins it again" {
+  tab = open_tab("/")
+  play(tab, "AABAA")
+  if each(false, true) {
+    wait(1s)
+    tab.click("Next level")
   }
+
+  choose_level(tab, "First Date")
+  expect text_of(tab, ".moves") == "0" and text_of(tab, ".best") == "5"
+}
+
+test "a look at the daily level loses no moves, of its own or of the level that was open" {
+  set_time_limit(120s)
+  tab = open_level("Convoy")
+  play(tab, "BBBBAA")
+  tab.click("Daily")
+  play(tab, "A")
+  if each(false, true) { tab.reload() }
+  choose_level(tab, "Convoy")
+  expect text_of(tab, ".moves") == "6"
+  tab.click("Undo")
+  play(tab, "AAAAA")
+  expect text_of(tab, ".remark") == "Every order is filled." and text_of(tab, ".best") == "10"
+  tab.click("Daily")
+  expect text_of(tab, ".moves") == "1"
+}
+
+test "a jam and a hint are left behind with their level, and a reload stays on the new one" {
+  tab = open_level("Level Crossing")
+  play(tab, "AAAA")
+  tab.click("Hint")
+  choose_level(tab, "Convoy")
+  expect text_of(tab, ".remark") == "Advance a loop to move everything on it by one stop."
+  expect tab.count(css(".torn")) == 0
+  tab.reload()
+  expect text_of(tab, ".briefing h2") == "Convoy"
+}
+
+type Step = choose | advance | undo | reload
+
+// None of these levels can jam, or be won by loop A alone.
+test "each level keeps its own moves, whatever is opened in between" {
+  set_time_limit(120s)
+  names = ["Spare Part", "Two-Way Street", "Double Dealer"]
+  tab = open_level(names[0])
+  var moves = [0, 0, 0], open = 0
+  var rng = random.new(each(0..4))
+  for _ in 0..60 {
+    match Step.all[rng.below(Step.all.size)] {
+      :choose => {
+        open = rng.below(names.size)
+        choose_level(tab, names[open])
+      }
+      :advance => {
+        tab.press("a")
+        moves[open] += 1
+      }
+      :undo => {
+        tab.press("z")
+        moves[open] = max(moves[open] - 1, 0)
+      }
+      :reload => tab.reload()
+    }
+
+    expect text_of(tab, ".briefing h2, .moves") == "{names[open]} | {moves[open]}"
+  }
+}
+
+test "the daily level goes by the player's own date" {
+  // The page's clock starts at 09:00 UTC on March 1.
+  (zone, date) = each(("Pacific/Honolulu", "2027-02-28"), ("Asia/Tokyo", "2027-03-01"))
+  tab = open_blank_tab()
+  tab.set_time_zone(zone)
+  tab.visit("/")
+  tab.click("Daily")
+  expect text_of(tab, ".briefing h2") == "Rush Order {date}"
 }

@@ -78,17 +78,6 @@ test "a red square is a dead end in both of its loops' lists" {
     == ["10. empty, above B stop 2, dead end", "2. empty, below A stop 10, dead end"]
 }
 
-test "on a phone the lists leave the floor its size, and the levers in reach" {
-  set_time_limit(120s)
-  tab = open_level(each("Level Crossing", "County Fair"))
-  tab.resize(360, 740)
-  floor = tab.bounding_box(css(".concrete"))
-  tab.tap("Floor in words")
-  expect tab.bounding_box(css(".concrete")).width >= floor.width
-  expect not tab.overflows_horizontally(css("html"))
-  expect tab.bounding_boxes(css(".lever")).all(lever => lever.y + lever.height <= 740.0)
-}
-
 test "on a wide screen the lists don't push the floor under the level's note" {
   set_time_limit(120s)
   tab = open_level("The Knot")

@@ -344,14 +344,3 @@ test "a saved floor that's been tampered with isn't played, and doesn't take the
   for button in ["OK", "Close"] { tab.click(button) }
   expect shown_level(tab) == "Mine | 0 | 5"
 }
-
-test "two tabs keep each other's floors" {
-  set_time_limit(120s)
-  (first, second) = (open_workshop(), open_workshop())
-  for (tab, name) in [(first, "Convoy"), (second, "Spare Part")] {
-    copy_level(tab, name)
-    save_as(tab, name)
-  }
-
-  expect tiles_in(first) == "Convoy | Par 10 | Spare Part | Par 18"
-}

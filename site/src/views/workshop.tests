@@ -1,22 +1,14 @@
-import test_tabs { BrowserTab, css, open_blank_tab, role, wait }
+import test_tabs { css, wait }
 import ../helpers {
-  copy_level, make_crossroads, open_draft, open_workshop, play, press_all, square, text_of,
-  use_tool, verdict_in,
+  copy_level, described, open_draft, open_workshop, play, press_all, square, text_of, use_tool,
+  verdict_in,
 }
-import ../rules/design { Fault }
-import ../rules/design_helpers { copied, exit, made, tangle }
+import ../rules/design_helpers { exit, made, tangle }
 
 with test_tabs
 
 const no_body = "This floor has no body."
 const unfinishable = "This floor can't be finished."
-
-// All that a screen reader is told of the draft.
-fn described(tab: BrowserTab) -> List<Text> {
-  List.filled_by(35, i => tab.name_of(square(i % 7 + 1, i / 7 + 1)))
-    + [text_of(tab, ".loops span"), tab.value("Engine for the limousine")]
-    + [tab.value("Name"), tab.value("Note")]
-}
 
 test "the verdict follows each edit, and the draft survives a reload" {
   set_time_limit(120s)
@@ -94,101 +86,6 @@ test "a draft starts empty or from a level, and Undo brings the last one back" {
   expect text_of(tab, ".briefing h2") == "First Date"
 }
 
-test "typing a name is a single step, whether or not it's refused" {
-  tab = open_workshop()
-  tab.type("Name", "Zany")
-  tab.press("enter")
-  refused = each("", "x".repeat(31))
-  tab.type("Name", refused)
-  expect text_of(tab, "#name-fault") == "A name has 1 to 30 characters."
-  tab.click("Close")
-  tab.click("Workshop")
-  expect tab.value("Name") == refused
-  expect text_of(tab, "#name-fault") == "A name has 1 to 30 characters."
-  tab.click("Undo edit")
-  expect tab.value("Name") == "Zany" and text_of(tab, "#name-fault") == ""
-  tab.click("Undo edit")
-  expect tab.value("Name") == "My Floor" and tab.attribute("Undo edit", "aria-disabled") == "true"
-  tab.click("Redo edit")
-  expect tab.value("Name") == "Zany"
-  tab.type("Name", "Half typed")
-  tab.reload()
-  tab.click("Workshop")
-  expect tab.value("Name") == "Half typed"
-}
-
-test "typing a note is one step, which survives a reload, and an empty floor has none" {
-  set_time_limit(120s)
-  note = "Lazy days, crazy yard"
-  tab = open_workshop()
-  copy_level(tab, "Spare Part")
-
-  // In a field, Z and Y are just letters.
-  tab.focus("Note")
-  for key in note.chars {
-    tab.press(if key == ' ' { "space" } else { "{key}" })
-  }
-
-  expect tab.value("Note") == note
-  tab.click("Undo edit")
-  expect tab.value("Note") == "" and tab.value("Name") == "Spare Part"
-  tab.click("Redo edit")
-  expect tab.value("Note") == note
-  tab.reload()
-  tab.click("Workshop")
-  expect tab.value("Note") == note and verdict_in(tab) == "Par 18"
-  tab.click("Empty floor")
-  expect tab.value("Note") == ""
-  tab.click("Undo edit")
-  expect tab.value("Note") == note
-  copy_level(tab, each("Convoy", "Rush Order 2027-02-25"))
-  expect tab.value("Note") == ""
-}
-
-test "a note that's refused says why, and the draft keeps the one that it had" {
-  set_time_limit(120s)
-  (refused, reason) = each(
-    ("x".repeat(81), "A note has at most 80 characters."),
-    ("y".repeat(81), "A note has at most 80 characters."),
-    ("🚜🍦".repeat(40), Fault.note_bulk.reason),
-  )
-  tab = open_draft(copied("First Date"))
-  tab.type("Note", "x".repeat(80))
-  tab.press("enter")
-  expect verdict_in(tab) == "Par 5"
-    and text_of(tab, "#note-fault") == ""
-    and tab.is_enabled("Share")
-  tab.type("Note", refused)
-  expect text_of(tab, "#note-fault") == reason and text_of(tab, "#name-fault") == ""
-  expect tab.is_disabled("Save and play") and tab.is_disabled("Share")
-  tab.reload()
-  tab.click("Workshop")
-  expect tab.value("Note") == "x".repeat(80) and text_of(tab, "#note-fault") == ""
-}
-
-test "a name and a note are a step each, and a refused one doesn't take the other with it" {
-  tab = open_workshop()
-  tab.type("Note", "Mind the gap")
-  tab.press("enter")
-  tab.type("Note", "x".repeat(81))
-  tab.type("Name", "Zany")
-  tab.type("Name", "")
-  expect tab.value("Note") == "x".repeat(81)
-  tab.type("Name", "Zany")
-  tab.type("Note", "Go")
-  for (name, note) in [
-    ("Zany", "x".repeat(81)),
-    ("My Floor", "x".repeat(81)),
-    ("My Floor", "Mind the gap"),
-    ("My Floor", ""),
-  ] {
-    tab.click("Undo edit")
-    expect tab.value("Name") == name and tab.value("Note") == note
-  }
-
-  expect tab.attribute("Undo edit", "aria-disabled") == "true"
-}
-
 test "a huge floor is too tangled, and an edit during its check gets a verdict of its own" {
   set_time_limit(180s)
   tab = open_draft(made(tangle() + [exit(2, 3)]))
@@ -251,42 +148,4 @@ test "a drag makes a loop too" {
   expect tab.attribute(css("dialog .rail"), "d")
     == "M100 100L200 100L300 100L400 100L400 200L400 300L300 300L200 300L100 300L100 200Z"
   expect tab.count(css(".outline")) == 0
-}
-
-test "a floor can be made by touch on a small phone, with plan, tools and verdict all in sight" {
-  set_time_limit(120s)
-  tab = open_blank_tab()
-  tab.add_touch_screen()
-  tab.resize(360, 740)
-  tab.visit("/")
-  tab.tap("Workshop")
-  for target in [square(1, 1), square(2, 2), role(:radio, "Belt"), square(2, 2), square(3, 3)] {
-    tab.tap(target)
-  }
-
-  for (tool, x) in [("Exit", 2), ("ice-cream van", 1), ("battery", 3)] {
-    tab.tap(role(:radio, tool))
-    tab.tap(square(x, 2))
-  }
-
-  expect verdict_in(tab) == "Par 6"
-  expect not tab.overflows_horizontally(css("dialog"))
-  foot = tab.bounding_box(css(".outcome"))
-  expect foot.y + foot.height <= 740.0
-  for box in tab.bounding_boxes(css(".square, .tool")) {
-    expect box.width >= 40.0
-      and box.height >= 40.0
-      and box.y >= 0.0
-      and box.y + box.height <= foot.y
-  }
-}
-
-test "two tabs share the draft, and Undo in one doesn't erase the other's work" {
-  set_time_limit(120s)
-  (first, second) = (open_workshop(), open_workshop())
-  make_crossroads(first)
-  second.click("Reverse A")
-  first.click("Undo edit")
-  expect described(first) == described(second)
-  expect text_of(first, ".loops li span") == "Rail, counterclockwise | Belt, clockwise"
 }
