@@ -67,7 +67,7 @@ test "no run of clicks and keys breaks the page" {
   tab.run_random_steps(60)
 }
 
-test "nor does one that begins in the Workshop" {
+test "no run of clicks and keys that begins in the Workshop breaks the page" {
   set_time_limit(180s)
   tab = open_workshop()
   copy_level(tab, "First Date")

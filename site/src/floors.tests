@@ -76,7 +76,7 @@ test "a link that fails says why, adds nothing, and leaves the player where they
   expect tiles_in(tab) == "" and tab.stored(:local, "body-meets-engine.floors") is none
 }
 
-test "so it does when they were on a floor of their own" {
+test "a link that fails leaves the player on the floor of their own that was open" {
   tab = open_draft(copied("Convoy"))
   save_as(tab, "Mine")
   play(tab, "BB")

@@ -33,7 +33,7 @@ test "the masthead fits at any width" {
   }
 }
 
-test "on a phone every floor fills the width and the desk is in reach, with or without the names" {
+test "on a phone every floor fills the width and the desk is in reach, order names or not" {
   set_time_limit(240s)
   tab = open_level("First Date")
   tab.resize(360, 740)
@@ -74,7 +74,7 @@ test "a phone marks the special orders, and names every order after one tap" {
   expect tab.count(css(".names")) == 0
 }
 
-test "a phone's names follow the play, and a wide screen shows just its usual sheet" {
+test "on a phone the orders' names follow the play, and a wide screen has its usual sheet" {
   set_time_limit(120s)
   tab = open_level("The Customer Is Right")
   tab.resize(799, 740)
@@ -86,7 +86,7 @@ test "a phone's names follow the play, and a wide screen shows just its usual sh
   expect not tab.is_visible(css(".names, .rosette, .unfold"))
 }
 
-test "the names can be read over the result card, whose buttons stay free" {
+test "on a phone the orders' names can be read over the result card, whose buttons stay free" {
   set_time_limit(120s)
   tab = open_level("The Customer Is Right")
   tab.resize(360, 740)
@@ -98,7 +98,7 @@ test "the names can be read over the result card, whose buttons stay free" {
   expect text_of(tab, ".briefing h2") == "Full Steam"
 }
 
-test "on a phone the lists leave the floor its size, and the levers in reach" {
+test "on a phone the floor in words leaves the floor its size, and the levers in reach" {
   set_time_limit(120s)
   tab = open_level(each("Level Crossing", "County Fair"))
   tab.resize(360, 740)
@@ -143,7 +143,7 @@ test "on a small phone the whole of the longest note shows, and the loops' butto
   expect tab.bounding_boxes(css(".desk button")).all(it => it.y + it.height <= 740.0)
 }
 
-test "the desk doesn't then cover the result's buttons" {
+test "on a small phone with the longest note, the desk doesn't cover the result's buttons" {
   set_time_limit(120s)
   changes = [Edit.rename("W".repeat(30)), Edit.write_note("🚜".repeat(80))]
   tab = open_tab(link_to(made(changes, from: copied("First Date"))))

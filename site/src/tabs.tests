@@ -49,7 +49,7 @@ test "a tab that has missed the news catches up as it comes back into view" {
   expect shown_level(tab) == "Convoy | 8 | 10"
 }
 
-test "if it still hasn't heard, its next step shows the saved moves and overwrites none" {
+test "a step in a tab that has missed the news shows the saved moves, and overwrites none" {
   tab = open_level("Convoy")
   play(tab, "AA")
   tab.click("Undo")
@@ -60,7 +60,7 @@ test "if it still hasn't heard, its next step shows the saved moves and overwrit
   expect shown_level(tab) == "Convoy | 8 | 10"
 }
 
-test "nor does opening a level overwrite moves that the tab hasn't heard of" {
+test "opening a level doesn't overwrite moves that the tab hasn't heard of" {
   tab = open_level("Spare Part")
   play_unheard(tab)
   choose_level(tab, "Convoy")

@@ -61,12 +61,12 @@ test "no part of any kind touches a letter's disc, at any stop of any floor" {
   check_discs(levels[each(0..levels.size)].plan)
 }
 
-test "nor on a floor from the Workshop" (seed: u32) {
+test "no part touches a letter's disc on a floor from the Workshop" (seed: u32) {
   set_time_limit(120s)
   check_discs(random_design(seed).blueprint.plan())
 }
 
-test "nor on the most crowded of them, where the picture grows to hold the discs" {
+test "no part touches a letter's disc on the most crowded floors, whose picture grows" {
   loops = each(
     tangle(),
     [rail((1, 1), (4, 4)), belt((1, 1), (4, 4)), rail((2, 2), (3, 3)), belt((2, 2), (3, 3))],

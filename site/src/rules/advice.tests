@@ -16,7 +16,7 @@ test "following the advice finishes a level at par" {
   expect moves.size == level.par and advise(level, moves) is none
 }
 
-test "after a misfit, it counts the moves back to just before it" {
+test "after a misfit, a hint counts the moves back to just before it" {
   // Here A B B bolts the V12 to the tractor.
   level = level_called("Mind the Tractor")
   expect advise(level, [0, 1, 1]) == some(:back_up(1))
@@ -24,7 +24,7 @@ test "after a misfit, it counts the moves back to just before it" {
   expect advise(level, [0, 1]) is some(:advance(0, _))
 }
 
-test "it goes back just as far as it has to" (choices: List<Bool>) {
+test "a hint to undo goes back just as far as it has to" (choices: List<Bool>) {
   level = level_called("Spare Part")
   var factory = Factory(level.plan), moves = List<Size>()
   for is_rail in choices {
@@ -58,7 +58,10 @@ test "a hint partway through any level agrees with the plain version of the game
   check_hint(level, solution[..rng.below(solution.size + 1)] + slips)
 }
 
-test "so does a hint on a floor from the Workshop" (seed: u32, choices: List<u8>) {
+test "a hint on a floor from the Workshop agrees with the plain version of the game" (
+  seed: u32,
+  choices: List<u8>,
+) {
   set_time_limit(120s)
   level = check(random_design(seed, width: 4, height: 4, kinds: 2)).level_named("", "") else return
   check_hint(level, choices.map(choice => Int(choice) % level.plan.lines.size))

@@ -38,6 +38,6 @@ test "a copy of a level has its loops, parts, exits and orders" {
   check_copy(levels[each(0..levels.size)])
 }
 
-test "so does a copy of a daily level, on each of its floors" {
+test "a copy of a daily level has its loops, parts, exits and orders, on each of its floors" {
   check_copy(daily_level(Date.parse("2027-01-1{each(0..6)}") else panic("not a date")))
 }

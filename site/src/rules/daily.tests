@@ -23,15 +23,15 @@ test "each day of two months has a fresh level that can be finished at its par" 
   for date in date_of("2027-01-01").through(date_of("2027-02-28")) { check_level(date) }
 }
 
-test "so does a day on a clock that's far out" {
+test "a day on a clock that's far out has a level that can be finished at its par" {
   check_level(date_of(each("1969-12-31", "2028-02-29", "9999-12-31")))
 }
 
-test "so do the days whose par the solver once set too high" {
+test "the days whose par the solver once set too high have their true par" {
   check_level(date_of(each("2088-05-03", "2096-02-10", "2103-12-31")))
 }
 
-test "so do the days that take more than forty deals" {
+test "the days that take more than forty deals have levels that can be finished at par" {
   check_level(date_of(each("2028-11-03", "2029-07-07", "2039-11-10")))
 }
 

@@ -27,7 +27,7 @@ test "a body that stops above an engine is bolted to it, even the wrong one" {
   expect factory.cars.map(car => factory.model_of(car).name()) == ["tractor-engined limousine"]
 }
 
-test "an engine that stops under a body is bolted too" {
+test "an engine that stops under a body is bolted to it" {
   var factory = side_by_side("..L.....", ".......L")
   expect factory.advance(1) and factory.cars == [Car { body: 0, engine: 0 }]
 }

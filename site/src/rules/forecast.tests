@@ -4,7 +4,7 @@ const head = Cell { x: 2, y: 0 }
 const ordered = Model { body: :limousine, engine: :v12 }
 const misfit = Model { body: :limousine, engine: :diesel }
 
-test "it tells a sound car from a misfit and from one that would be stranded" {
+test "a forecast tells a sound car from a misfit and from one that would be stranded" {
   expect joinings(side_by_side(".L......", "L......."), Orders {}, 0)
     == [Joining { cell: head, model: ordered, is_sound: true }]
   expect joinings(side_by_side(".L......", "T......."), Orders {}, 0)

@@ -18,7 +18,7 @@ test "a code gives back just the floor that was shared" (seed: u32, name: Text) 
   expect read_code(code_of(design)) == design
 }
 
-test "and just the note that was written" (seed: u32, note: Text) {
+test "a code gives back just the note that was written" (seed: u32, note: Text) {
   design = made([:write_note(note)], from: random_design(seed)) catch _ { return }
   expect read_code(code_of(design)) == design
 }
@@ -59,7 +59,7 @@ test "the longest name on the fullest floor leaves room for the site's address" 
 }
 
 // If this fails, links that people have sent no longer work, or their moves and scores are lost.
-test "the format never changes" {
+test "a link's format never changes" {
   expect code_of(fair())
     == "Uq2ezSJab8OrJ3MgPGI-ZmFpcjwvYj4gJiAxMDAlIPCfmpwgIzE_AAAAAAAABgEIAgAAAAAUAAoBAAASAAwFAAAAAAAAAAAOABAAAwECBAADAAIDEAcAFCIXFg"
   expect code_of(noted_fair())

@@ -240,7 +240,7 @@ test "every level plays as the plain version does" (seed: u32) {
   }
 }
 
-test "so does any floor from the Workshop" (seed: u32, choices: [u8; 40]) {
+test "any floor from the Workshop plays as the plain version does" (seed: u32, choices: [u8; 40]) {
   set_time_limit(120s)
   blueprint = random_design(seed, kinds: 2).blueprint
   level = Level { name: "", note: "", par: 0, plan: blueprint.plan(), orders: blueprint.orders() }

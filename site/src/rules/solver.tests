@@ -36,7 +36,7 @@ fn fewest_moves(start: Factory) -> Int? {
   none
 }
 
-test "it takes as few moves as a plain search does" (
+test "the solver takes as few moves as a plain search does" (
   bodies: [Cargo; 4],
   engines: [Cargo; 5],
   exit_early: Bool,
@@ -55,7 +55,7 @@ test "it takes as few moves as a plain search does" (
   expect usual.are_filled(factory)
 }
 
-test "it moves the wrong engine out of the way first" {
+test "the solver moves the wrong engine out of the way first" {
   expect solve(side_by_side(".L......", "T......L"), usual) == some([1, 0, 0, 0])
 }
 

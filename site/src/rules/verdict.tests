@@ -38,7 +38,7 @@ test "a copy of each level has that level's par, and nothing else of it" {
   expect twin.id().starts_with("floor:")
 }
 
-test "so does a copy of a daily level" {
+test "a copy of a daily level has that level's par" {
   level = daily_level(Date.parse("2027-01-1{each(0..6)}") else panic("not a date"))
   expect check(copy_of(level)).verdict == :par(level.par)
 }

@@ -77,7 +77,7 @@ test "a misfit is foreseen, bolted all the same, and spoils its order" {
   expect text_of(tab, ".order small") == "Waiting | Got the tractor engine"
 }
 
-test "a sound car is foreseen too, once the loops have stopped" {
+test "a sound car is foreseen once the loops have stopped" {
   tab = open_tab("/")
   play(tab, "BA")
   expect tab.count(css(".pin")) == 0

@@ -56,7 +56,7 @@ test "a floor shares nothing with the level whose name it has" {
   expect shown_level(tab) == "Spare Part | 0 | 18"
 }
 
-test "nor does a floor that has a level's layout too" {
+test "a floor shares nothing with the level whose name and layout it has" {
   set_time_limit(120s)
   tab = open_tab("/")
   play(tab, "A")
@@ -226,7 +226,7 @@ test "deleting the open floor opens the first level, though its puzzle has anoth
   expect shown_level(tab) == "Mine | 2 | 5"
 }
 
-test "deleting its twin leaves the play alone" {
+test "deleting the open floor's twin leaves the play alone" {
   set_time_limit(120s)
   tab = playing_ours_beside_mine()
   play(tab, "B")

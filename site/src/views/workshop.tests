@@ -139,7 +139,7 @@ test "no key moves the level behind the Workshop, wherever the focus has gone" {
   expect text_of(tab, ".moves") == "2" and tab.count(css(".advised")) == 0
 }
 
-test "a drag makes a loop too" {
+test "a drag between two squares makes a loop" {
   tab = open_workshop()
   tab.point_at(square(5, 4), 20.0, 20.0)
   tab.pointer_down()
