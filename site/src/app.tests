@@ -24,6 +24,18 @@ test "a car is bolted, couples its loops and is delivered" {
   expect text_of(tab, ".remark") == "Every order is filled."
 }
 
+test "the line under the floor names the car that couples its loops, or counts several" {
+  tab = open_level("Convoy")
+  for (moves, remark) in [
+    ("BBBBAA", "The electric ice-cream van couples A and B until it leaves."),
+    ("A", "2 cars couple their loops until they leave."),
+    ("A", "The rocket-powered racer couples A and B until it leaves."),
+  ] {
+    play(tab, moves)
+    expect text_of(tab, ".remark") == remark
+  }
+}
+
 test "undo unbolts a car, redo bolts it again, and a new move forgets the redo" {
   tab = open_tab("/")
   expect tab.is_disabled("Undo") and tab.is_disabled("Redo") and tab.is_disabled("Restart")

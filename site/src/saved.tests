@@ -65,6 +65,13 @@ test "a little over par earns two stars" {
   expect text_of(tab, ".detail") == "2 of 54 stars" and tab.count(css(".tile .earned")) == 2
 }
 
+test "far over par earns one star" {
+  tab = open_tab("/")
+  play(tab, "AAAAAAAAAABAA")
+  wait(1s)
+  expect text_of(tab, ".result h2") == "Orders filled" and tab.count(css(".result .earned")) == 1
+}
+
 test "a reload comes back to the same move, which can still be undone" {
   tab = open_level("Convoy")
   play(tab, "BBBBA")
@@ -133,4 +140,16 @@ test "a level that's left while the browser has no room keeps its moves for that
   for name in ["First Date", "Convoy"] { choose_level(tab, name) }
 
   expect text_of(tab, ".moves") == "3"
+}
+
+test "moves that the browser had no room for outlast hiding the tab" {
+  tab = open_level("Convoy")
+  play(tab, "B")
+  tab.set_storage_full(true)
+  play(tab, "BBBAA")
+  tab.hide()
+  tab.show()
+  expect text_of(tab, ".moves") == "6"
+  play(tab, "A")
+  expect text_of(tab, ".moves") == "7"
 }

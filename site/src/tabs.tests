@@ -2,8 +2,8 @@
 import random
 import test_tabs { BrowserTab, css, open_tab, wait }
 import ./helpers {
-  choose_level, copy_level, described, make_crossroads, open_level, open_workshop, play, save_as,
-  shown_level, text_of, tiles_in,
+  choose_level, copy_level, described, make_crossroads, open_level, open_workshop, play,
+  playing_mine, save_as, shown_level, text_of, tiles_in,
 }
 
 with test_tabs
@@ -159,4 +159,22 @@ test "two tabs keep each other's floors" {
   }
 
   expect tiles_in(first) == "Convoy | Par 10 | Spare Part | Par 18"
+}
+
+test "a floor that another tab renames plays on under its old name until a reload" {
+  set_time_limit(120s)
+  first = playing_mine()
+  play(first, "AA")
+  second = open_tab("/")
+  _ = shown_level(second)
+  second.click("Workshop")
+  save_as(second, "Ours", by: "Replace “Mine”")
+  expect shown_level(first) == "Mine | 2 | 5"
+  first.click("Levels")
+  expect text_of(first, "[aria-current] strong") == "Ours"
+  first.click("Close")
+  play(first, "B")
+  expect shown_level(first) == "Mine | 3 | 5" and shown_level(second) == "Ours | 3 | 5"
+  first.reload()
+  expect shown_level(first) == "Ours | 3 | 5"
 }

@@ -122,6 +122,38 @@ test "a note that's refused says why, and the draft keeps the one that it had" {
   expect tab.value("Note") == "x".repeat(80) and text_of(tab, "#note-fault") == ""
 }
 
+test "a note of only spaces stays in its field until a reload, and is saved as none" {
+  set_time_limit(120s)
+  tab = open_workshop()
+  copy_level(tab, "First Date")
+  tab.type("Note", "   ")
+  for button in ["Reverse B", "Close", "Workshop"] { tab.click(button) }
+  expect tab.value("Note") == "   " and refusals_in(tab) == ""
+  tab.click("Save and play")
+  expect shown_level(tab) == "First Date | 0 | 9" and shown_line(tab) == "Made in the Workshop."
+  tab.reload()
+  _ = shown_level(tab)
+  tab.click("Workshop")
+  expect tab.value("Note") == ""
+}
+
+test "each field has its own refusal, and a name that's mended is kept beside a refused note" {
+  set_time_limit(120s)
+  tab = open_workshop()
+  copy_level(tab, "First Date")
+  tab.type("Name", "")
+  tab.type("Note", "x".repeat(81))
+  tab.click("Reverse B")
+  expect verdict_in(tab) == "Par 9" and refusals_in(tab) == bad_name + bad_note
+  expect text_of(tab, "#name-fault") == bad_name and text_of(tab, "#note-fault") == bad_note
+  tab.type("Name", "Yard")
+  expect refusals_in(tab) == bad_note
+  tab.reload()
+  tab.click("Workshop")
+  expect summary_of(tab) == "Yard | Par 9 | Save and play"
+  expect tab.value("Note") == "" and refusals_in(tab) == ""
+}
+
 test "a refused note stays through other edits and through closing, until it's mended" {
   set_time_limit(120s)
   note = "Bring the V12 round first, and then wait for the racer to come back past the old exit"

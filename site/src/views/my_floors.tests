@@ -1,6 +1,6 @@
 import json
 import random
-import test_tabs { BrowserTab, css, open_tab, role, wait }
+import test_tabs { BrowserTab, css, open_blank_tab, open_tab, role, wait }
 import ../helpers {
   choose_floor, choose_level, copy_level, edit_floor, make_crossroads, open_draft, open_workshop,
   play, playing_mine, save_as, shown_level, shown_line, text_of, tiles_in, use_tool, verdict_in,
@@ -164,6 +164,34 @@ test "a reload knows which was open of two floors that differ only in their note
   tab.click(css(".floor:first-child .tile"))
   tab.reload()
   expect shown_line(tab) == "The first"
+}
+
+test "of two floors that show the same line under one name, a reload opens the older" {
+  set_time_limit(120s)
+  (older, newer) = each(("", "Made in the Workshop."), ("Made in the Workshop.", ""))
+  tab = open_draft(made([:write_note(older)], from: copied("First Date")))
+  save_as(tab, "Mine")
+  tab.click("Workshop")
+  tab.type("Note", newer)
+  tab.click("Save beside")
+  tab.reload()
+  expect shown_line(tab) == "Made in the Workshop."
+  tab.click("Levels")
+  expect tab.count(css(".floor:first-child [aria-current]")) == 1
+}
+
+// Browsers hold this very text. The floors are both "Mine", and the first has the note "First".
+test "a stored bookmark of a floor with no note opens that floor, and not its twin that has one" {
+  set_time_limit(120s)
+  floors = `{"entries":[{"id":"6a3bb0b6-8104-4b93-a81b-70cc762ab8d1","code":"DdWb6v8FBgBNaW5lAEZpcnN0AgAADAAAAAAAAAAAAAAAAAEAAAAAAAAAAAAAAAAAAAAAAAAAAQIDBAADAAIQEg"},{"id":"8074a2e2-2cb5-4ed6-bd34-e9f9c8d61e20","code":"DNYzTARNaW5lAgAADAAAAAAAAAAAAAAAAAEAAAAAAAAAAAAAAAAAAAAAAAAAAQIDBAADAAIQEg"}]}`
+  bookmark = `{"level":"floor:AgAADAAAAAAAAAAAAAAAAAEAAAAAAAAAAAAAAAAAAAAAAAAAAQIDBAADAAIQEg","moves":[0,0],"name":"Mine","note":"Made in the Workshop.","left":{}}`
+  tab = open_blank_tab()
+  tab.store(:local, "body-meets-engine.floors", floors)
+  tab.store(:local, "body-meets-engine.bookmark", bookmark)
+  tab.visit("/")
+  expect shown_level(tab) == "Mine | 2 | 5" and shown_line(tab) == "Made in the Workshop."
+  tab.click("Levels")
+  expect tab.count(css(".floor:last-child [aria-current]")) == 1
 }
 
 test "a floor and a bookmark from before there were notes still open" {

@@ -126,6 +126,20 @@ test "a floor can be made by the keyboard alone" {
   expect verdict_in(tab) == "Par 5"
 }
 
+test "Backspace erases, and each of the keys for Undo and Redo works" {
+  set_time_limit(120s)
+  tab = open_workshop()
+  copy_level(tab, "First Date")
+  tab.press_in(square(4, 1), "backspace")
+  expect verdict_in(tab) == unfinishable
+  for (undo, redo) in [("ctrl+z", "ctrl+shift+z"), ("z", "ctrl+y")] {
+    tab.press(undo)
+    expect verdict_in(tab) == "Par 5"
+    tab.press(redo)
+    expect verdict_in(tab) == unfinishable
+  }
+}
+
 test "no key moves the level behind the Workshop, wherever the focus has gone" {
   set_time_limit(120s)
   tab = open_workshop()
