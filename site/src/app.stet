@@ -52,8 +52,8 @@ view Page() {
       class.standing-in={floors.being_checked?.source is some(:last_visit(_))}
     >
       <hgroup class="briefing">
-        <h2><bdi>{shift.level.name}</bdi></h2>
-        <p><bdi>{shift.level.note}</bdi></p>
+        <h2><bdi>{shift.briefing.name}</bdi></h2>
+        <p><bdi>{shift.briefing.subtitle}</bdi></p>
       </hgroup>
       <div class="stage">
         <Board key={shift.level.id()}/>

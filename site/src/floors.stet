@@ -36,8 +36,7 @@ task leave_deleted_floor {
 }
 
 task resume {
-  bookmark = saved.bookmark
-  last = floor_for(saved.floors, bookmark.level, bookmark.name, bookmark.note) else return
+  last = floor_for(saved.floors, saved.bookmark.briefing()) else return
   open(last.design, :last_visit(last.id))
 }
 
@@ -77,7 +76,7 @@ pub action open(design: Design, source: Source) {
     :choice(id) | :last_visit(id) => id
     :link => {
       saved.receive_floor(design)
-      floor_for(saved.floors, level.id(), level.name, level.note)?.id
+      floor_for(saved.floors, level.briefing())?.id
     }
   }
 

@@ -28,6 +28,7 @@ var pointing = Pointing()
 
 pub live play = @timeline.play
 pub live level = @play.level.value
+pub live briefing = @level.briefing()
 pub live pointed_at = @pointing.shown
 pub live would_move = @pointed_at.map(line => @play.factory.driven_by(line)) else []
 pub live win = @play.win()
@@ -50,8 +51,7 @@ task follow_other_tabs {
 
 // A level goes on from where it was left, unless it was won.
 pub fn begin(next: Level) {
-  is_open = next.id() == @level.id() and next.name == @level.name and next.note == @level.note
-  if is_open and not @is_won { return }
+  if next.briefing() == @briefing and not @is_won { return }
   take_up(next)
   if @is_won { load(next) }
   save()

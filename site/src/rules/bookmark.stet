@@ -1,21 +1,26 @@
 // Where the player has got to in each level.
 import json { Json }
+import ./briefing { Briefing }
 import ./play { Play }
 
 pub type Bookmark {
   // The id of the level that was last open, and the moves that had been made in it.
   pub readonly level: Text = "",
   moves: List<Size> = [],
-  // That level's name and note, since one puzzle may be among the player's floors with several.
-  pub readonly name: Text = "",
-  pub readonly note: Text = "",
+  // The rest of that level's briefing, by which a reload finds its saved floor.
+  name: Text = "",
+  subtitle: Text = "",
   // The moves in each level as they were when it was left, by its id.
   left: Map<Text, List<Size>> = Map(),
 }
 
-pub Bookmark is Json
+pub Bookmark is Json { subtitle as "note" }
 
 pub fn Bookmark.new() -> Bookmark { Bookmark {} }
+
+pub fn Bookmark.briefing(self) -> Briefing {
+  Briefing { level_id: @level, name: @name, subtitle: @subtitle }
+}
 
 // It's empty for a level that hasn't been played.
 pub fn Bookmark.moves_in(self, level: Str) -> List<Size> {
@@ -34,14 +39,18 @@ pub fn Bookmark.record(edit self, play: Play, seen: [Size]) -> Bool {
     other == play.level.id() or @moves_in(other) == old @moves_in(other)
   }
 
-  found = @moves_in(play.level.id())
+  briefing = play.level.briefing()
+  found = @moves_in(briefing.level_id)
   is_seen = found == seen
 
   // A level that was only looked at takes no room.
-  if @level != play.level.id() and @moves != (@left.get(@level) else []) { @left[@level] = @moves }
-  @level = play.level.id()
-  @name = play.level.name
-  @note = play.level.note
+  if @level != briefing.level_id and @moves != (@left.get(@level) else []) {
+    @left[@level] = @moves
+  }
+
+  @level = briefing.level_id
+  @name = briefing.name
+  @subtitle = briefing.subtitle
   @moves = if is_seen { play.moves } else { found }
   is_seen
 }

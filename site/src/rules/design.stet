@@ -72,11 +72,6 @@ pub fn Design.new(take name: Text, take blueprint: Blueprint, take note: Text = 
   Design { name, note, blueprint }
 }
 
-// The line under a floor's name while it's played.
-pub fn shown_note(note: Str) -> Text {
-  if note.is_empty() { "Made in the Workshop." } else { note }
-}
-
 pub fn empty_design() -> Design {
   Design("My Floor", Blueprint {}) catch _ { panic("an empty floor breaks no rule") }
 }

@@ -1,10 +1,11 @@
 // One puzzle, and how a finished one is scored.
+import ./briefing { Briefing, briefing_for }
 import ./orders { Orders }
 import ./plan { Plan }
 
-// `par` is the fewest moves that fill the orders.
+// `note` is empty if it has none. `par` is the fewest moves that fill the orders.
 pub data Level {
-  key name: Text,
+  name: Text,
   note: Text,
   par: Size,
   plan: Plan,
@@ -15,14 +16,16 @@ pub data Level {
 
 pub fn Level.is_homemade(self) -> Bool { @puzzle_code is not none }
 
-// What its moves and best score are saved under. A player can call a floor anything, so that goes
-// by its puzzle.
+// What tells levels apart, and what their moves and best scores are saved under. A player can call
+// a floor anything, so that goes by its puzzle.
 pub fn Level.id(self) -> Text {
-  if @puzzle_code is some(code) { floor_id(code) } else { @name }
+  if @puzzle_code is some(code) { homemade_level_id(code) } else { @name }
 }
 
 // No campaign or daily level's name begins like this.
-pub fn floor_id(puzzle_code: Str) -> Text { "floor:{puzzle_code}" }
+pub fn homemade_level_id(puzzle_code: Str) -> Text { "floor:{puzzle_code}" }
+
+pub fn Level.briefing(self) -> Briefing { briefing_for(@id(), @name, @note) }
 
 pub type Stars = Int where 1 <= it <= 3
 

@@ -1,7 +1,8 @@
 // The player's floors, as the browser keeps them.
 import json { Json }
-import ./design { Design, shown_note }
-import ./level { floor_id }
+import ./briefing { Briefing, briefing_for }
+import ./design { Design }
+import ./level { homemade_level_id }
 import ./link { code_of, puzzle_code, read_code }
 
 // A floor is kept as its link's code, so it's checked again whenever it's read. Its id lasts
@@ -12,10 +13,13 @@ pub fn Entry.design(self) -> Design? {
   read_code(@code) catch _ { none }
 }
 
-// `level_id` is what its moves and best score are saved under.
+// `id` is its entry's, and is what "floor id" always means. `level_id` is what its moves and best
+// score are saved under, which all floors of one puzzle share.
 pub data SavedFloor { key id: Text, design: Design, level_id: Text }
 
-fn level_id_of(design: Design) -> Text { floor_id(puzzle_code(design.blueprint)) }
+fn SavedFloor.briefing(self) -> Briefing { briefing_for(@level_id, @design.name, @design.note) }
+
+fn level_id_of(design: Design) -> Text { homemade_level_id(puzzle_code(design.blueprint)) }
 
 // Oldest first. An entry that can't be read isn't listed, but it isn't thrown away.
 pub data Shelf is Json { entries: List<Entry> = [] }
@@ -54,16 +58,16 @@ pub fn Shelf.remove(edit self, id: Str) {
   @entries.retain(entry => entry.id != id)
 }
 
-// One puzzle may be saved with several names and notes. This prefers the name that's given, and
-// then the note that was shown with it.
-pub fn floor_for(floors: [SavedFloor], level_id: Str, name: Str, note: Str) -> SavedFloor? {
+// The saved floor of that puzzle that's most like the briefing: the oldest that has all of it, or
+// else the oldest that has its name, or else the oldest.
+pub fn floor_for(floors: [SavedFloor], wanted: Briefing) -> SavedFloor? {
   claim match result {
-    some(found) => floors.has(found) and found.level_id == level_id
-    none => floors.all(it => it.level_id != level_id)
+    some(found) => floors.has(found) and found.level_id == wanted.level_id
+    none => floors.all(it => it.level_id != wanted.level_id)
   }
 
-  named = floors.filter(it => it.level_id == level_id and it.design.name == name)
-  if named.first_where(it => shown_note(it.design.note) == note) is some(noted) { return noted }
-  if named.first() is some(first) { return first }
-  floors.first_where(it => it.level_id == level_id)
+  if floors.first_where(it => it.briefing() == wanted) is some(same) { return same }
+  of_puzzle = floors.filter(it => it.level_id == wanted.level_id)
+  if of_puzzle.first_where(it => it.design.name == wanted.name) is some(named) { return named }
+  of_puzzle.first()
 }

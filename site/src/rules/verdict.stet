@@ -3,7 +3,7 @@ import time { Date }
 import ./blueprint { Blueprint }
 import ./campaign { levels }
 import ./daily { daily_name, has_true_par }
-import ./design { Design, is_legal, shown_note }
+import ./design { Design, is_legal }
 import ./factory { Factory }
 import ./level { Level }
 import ./link { are_one_puzzle, puzzle_code, puzzles_have_their_own_codes }
@@ -68,10 +68,11 @@ pub fn Report.level_named(self, name: Str, note: Str) -> Level? {
   }
 
   claim if result is some(level) {
-    level.note == if note.is_empty() { "Made in the Workshop." } else { note }
+    level.note == note
+      and level.briefing().subtitle == if note.is_empty() { "Made in the Workshop." } else { note }
   }
 
-  Level { ..try @level, name, note: shown_note(note) }
+  Level { ..try @level, name, note }
 }
 
 pub spec fn is_made_from(level: Level, blueprint: Blueprint) -> Bool {

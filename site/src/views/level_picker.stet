@@ -43,7 +43,7 @@ view LevelTiles(on.choose: Level) {
   for chapter in chapters {
     <h3>{chapter.title}</h3>
     <div class="tiles">
-      for level in chapter.levels {
+      for level in chapter.levels key level.id() {
         <Tile
           name={level.name}
           caption={level.name}
