@@ -49,7 +49,7 @@ view Page() {
     <main
       class.in-words={@is_in_words}
       class.keeps-desk={shift.level.is_homemade() and not shift.is_won}
-      class.standing-in={floors.being_checked?.source is some(:last_visit(_))}
+      class.standing-in={floors.being_checked is some(:last_visit(_))}
     >
       <hgroup class="briefing">
         <h2><bdi>{shift.briefing.name}</bdi></h2>

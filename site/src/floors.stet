@@ -5,19 +5,29 @@ import widgets/toasts
 import ./checks
 import ./overlay
 import ./rules/design { Design, Fault }
+import ./rules/level { Level }
 import ./rules/link { Damaged, link_prefix, read_code }
-import ./rules/shelf { floor_for }
+import ./rules/shelf { SavedFloor, floor_for }
 import ./saved
 import ./shift
 
-pub type Source = choice(floor_id: Text) | last_visit(floor_id: Text) | link
+// A floor that's to be opened, by where it comes from.
+pub type Request = choice(SavedFloor) | last_visit(SavedFloor) | link(Design)
 
-pub data Request { design: Design, source: Source }
+pub fn Request.design(self) -> Design {
+  match self {
+    :choice(floor) | :last_visit(floor) => floor.design
+    :link(design) => design
+  }
+}
 
 var latest: Request? = none
 
-// The saved floor that was last opened. Its puzzle and name wouldn't tell it from a twin.
-var opened_id: Text? = none
+// Which saved floor is open, for Levels to mark and for a deletion to close. The level's briefing
+// can't say, since two floors may share one, and it may have a link's name or an old one. This
+// isn't saved, so a reload goes by the bookmark's briefing, and takes the floor that's most like
+// it.
+var open_floor_id: Text? = none
 
 // Why a floor couldn't be opened.
 pub var problem: Text? = none
@@ -26,7 +36,7 @@ pub live being_checked = if open.running { @latest } else { none }
 
 // The saved floor that's being played.
 pub live open_floor =
-  saved.floors.first_where(floor => shift.level.is_homemade() and floor.id == @opened_id)
+  saved.floors.first_where(floor => shift.level.is_homemade() and floor.id == @open_floor_id)
 
 // It may have been deleted in another tab. Its moves and best score belong to the puzzle, and stay.
 task leave_deleted_floor {
@@ -37,7 +47,7 @@ task leave_deleted_floor {
 
 task resume {
   last = floor_for(saved.floors, saved.bookmark.briefing()) else return
-  open(last.design, :last_visit(last.id))
+  open(:last_visit(last))
 }
 
 // It comes after `resume`, so that a link that fails leaves the player where they were.
@@ -59,36 +69,51 @@ task follow_link {
   }
 
   @problem = none
-  open(design, :link)
+  open(:link(design))
 }
 
-pub action open(design: Design, source: Source) {
+pub action open(request: Request) {
   queue if running
 
-  @latest = Request { design, source }
-  report = await checks.report_on(design)
-  level = report.level_named(design.name, design.note) else {
-    @problem = report.verdict.in_words()
-    return
-  }
-
-  @opened_id = match source {
-    :choice(id) | :last_visit(id) => id
-    :link => {
-      saved.receive_floor(design)
-      floor_for(saved.floors, level.briefing())?.id
-    }
-  }
-
-  if source is :last_visit(_) { return shift.take_up(level) }
-  shift.begin(level)
-  overlay.close()
-  if @open_floor is some(twin) and twin.design.name != design.name {
-    toasts.show("This puzzle is already in My Floors, as “{twin.design.name}”.")
+  @latest = request
+  level = (await checked_level(request.design())) else return
+  match request {
+    :last_visit(floor) => go_back_to(level, floor.id)
+    :choice(floor) => switch_to(level, floor.id)
+    :link(design) => switch_to(level, add_to_my_floors(design, level))
   }
 }
 
 pub fn give_up() {
   open.stop()
   @problem = none
+}
+
+// If the floor has no par, this says why and returns none.
+fn checked_level(design: Design) -> Level? {
+  report = await checks.report_on(design)
+  level = report.level_named(design.name, design.note)
+  if level is none { @problem = report.verdict.in_words() }
+  level
+}
+
+// Returns the id of the link's floor, which is an older one if that puzzle was there already.
+fn add_to_my_floors(design: Design, level: Level) -> Text? {
+  saved.receive_floor(design)
+  floor_for(saved.floors, level.briefing())?.id
+}
+
+// The bookmark already has this level, and any dialog can stay.
+fn go_back_to(level: Level, floor_id: Text) {
+  @open_floor_id = floor_id
+  shift.take_up(level)
+}
+
+fn switch_to(level: Level, floor_id: Text?) {
+  @open_floor_id = floor_id
+  shift.begin(level)
+  overlay.close()
+  if @open_floor is some(floor) and floor.design.name != level.name {
+    toasts.show("This puzzle is already in My Floors, as “{floor.design.name}”.")
+  }
 }

@@ -17,6 +17,10 @@ pub fn Entry.design(self) -> Design? {
 // score are saved under, which all floors of one puzzle share.
 pub data SavedFloor { key id: Text, design: Design, level_id: Text }
 
+pub fn SavedFloor.new(id: Str, design: Design) -> SavedFloor {
+  SavedFloor { id, design, level_id: level_id_of(design) }
+}
+
 fn SavedFloor.briefing(self) -> Briefing { briefing_for(@level_id, @design.name, @design.note) }
 
 fn level_id_of(design: Design) -> Text { homemade_level_id(puzzle_code(design.blueprint)) }
@@ -25,8 +29,7 @@ fn level_id_of(design: Design) -> Text { homemade_level_id(puzzle_code(design.bl
 pub data Shelf is Json { entries: List<Entry> = [] }
 
 pub fn Shelf.floors(self) -> List<SavedFloor> {
-  @entries.filter_map(entry => entry.design()
-    .map(design => SavedFloor { id: entry.id, design, level_id: level_id_of(design) }))
+  @entries.filter_map(entry => entry.design().map(design => SavedFloor(entry.id, design)))
 }
 
 // It takes the place of the floor that has its id, if there is one.

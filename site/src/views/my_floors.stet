@@ -11,7 +11,7 @@ import ./level_picker { Tile }
 import ./share
 
 pub view MyFloors() {
-  <FloorTiles has_buttons={true} on.choose={floors.open(value.design, :choice(value.id))}/>
+  <FloorTiles has_buttons={true} on.choose={floors.open(:choice(value))}/>
   if saved.floors.is_empty() {
     <p class="none-yet">
       "The floors that you make, and those that friends send you, are kept here."

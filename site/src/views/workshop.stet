@@ -8,6 +8,7 @@ import ../floors
 import ../rules/design { Design, empty_design }
 import ../rules/parts { Body, Engine, Model, usual_engine }
 import ../rules/plan { line_name }
+import ../rules/shelf { SavedFloor }
 import ../rules/verdict { Verdict }
 import ../rules/worksheet { Field }
 import ./drawing_board { DrawingBoard }
@@ -115,7 +116,7 @@ view Outcome() {
 
   fn play() {
     bench.reset()
-    floors.open(draft.design, :choice(draft.floor_id))
+    floors.open(:choice(SavedFloor(draft.floor_id, draft.design)))
   }
 
   <div class="outcome">
