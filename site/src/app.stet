@@ -28,7 +28,7 @@ view Page() {
       <h1>"Body " <span>"Meets"</span> " Engine"</h1>
       <nav>
         <NavButton label="Levels" icon={icons.layout_grid} on.press={overlay.show(:levels)}/>
-        <NavButton label="Daily" icon={icons.calendar_days} on.press={shift.begin_daily()}/>
+        <NavButton label="Daily" icon={icons.calendar_days} on.press={shift.choose_daily()}/>
         <NavButton label="Workshop" icon={icons.pencil_ruler} on.press={overlay.show(:workshop)}/>
         <NavButton label="Showroom" icon={icons.car_front} on.press={overlay.show(:showroom)}/>
         <NavButton

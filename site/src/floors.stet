@@ -42,7 +42,7 @@ pub live open_floor =
 task leave_deleted_floor {
   run while shift.level.is_homemade() and @open_floor is none
 
-  shift.fall_back()
+  shift.leave_for_first_level()
 }
 
 task resume {
@@ -106,12 +106,12 @@ fn add_to_my_floors(design: Design, level: Level) -> Text? {
 // The bookmark already has this level, and any dialog can stay.
 fn go_back_to(level: Level, floor_id: Text) {
   @open_floor_id = floor_id
-  shift.take_up(level)
+  shift.restore(level)
 }
 
 fn switch_to(level: Level, floor_id: Text?) {
   @open_floor_id = floor_id
-  shift.begin(level)
+  shift.choose(level)
   overlay.close()
   if @open_floor is some(floor) and floor.design.name != level.name {
     toasts.show("This puzzle is already in My Floors, as “{floor.design.name}”.")

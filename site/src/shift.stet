@@ -1,23 +1,28 @@
 // The level that's being played, and what the player can do in it.
 import worker
-import widgets/toasts
 import ./art/tunes { cues_for }
 import ./calendar
 import ./motion
+import ./rewards
 import ./rules/advice { Advice, advise }
 import ./rules/campaign { levels }
 import ./rules/daily { daily_level, level_named }
 import ./rules/level { Level }
 import ./rules/play { Play }
 import ./rules/pointing { Device, Pointing }
-import ./rules/timeline { Timeline }
+import ./rules/timeline { Timeline, replay }
 import ./saved
 import ./sound
 
 var timeline = Timeline(levels[0])
 
-// The open level's saved moves, as this tab last read or wrote them.
-var seen: List<Size> = []
+// The open level's moves in storage, which any tab can change.
+live saved_moves = saved.bookmark.moves_in(@level.id())
+
+// What those were when this tab last showed or saved them. So the two differ just when another tab
+// has moved, until this one catches up. The play's own moves wouldn't do, since they also differ
+// after a step that isn't saved yet, and if the saved ones are damaged.
+var seen_moves: List<Size> = []
 
 // The loop whose move has just been refused.
 pub var refused: Size? = none
@@ -37,33 +42,31 @@ pub live is_won = @win is not none
 pub live can_undo = @timeline.can_undo()
 pub live can_redo = @timeline.can_redo()
 
-live saved_moves = saved.bookmark.moves_in(@level.id())
-
 // Goes back to where the last visit left off. If that was one of the player's floors, the first
 // level stands in until it has been checked.
-task resume { take_up(level_named(saved.bookmark.level) else levels[0]) }
+task resume { restore(level_named(saved.bookmark.level) else levels[0]) }
 
 task follow_other_tabs {
   restart on @saved_moves
 
-  if @saved_moves != @seen { take_up(@level) }
+  if @saved_moves != @seen_moves { catch_up() }
 }
 
-// A level goes on from where it was left, unless it was won.
-pub fn begin(next: Level) {
+// Opens a level as its saved moves left it, won or not. It saves nothing.
+pub fn restore(next: Level) { show(as_it_was_left(next)) }
+
+// Opens the player's choice of level, and bookmarks it. One that was won begins again.
+pub fn choose(next: Level) {
+  // The same puzzle with another name or note is opened anew, so that those show.
   if next.briefing() == @briefing and not @is_won { return }
-  take_up(next)
-  if @is_won { load(next) }
-  save()
+  left = as_it_was_left(next)
+  show_and_bookmark(if left.play.win() is none { left } else { Timeline(next) })
 }
 
-pub fn begin_daily() { begin(daily_level(calendar.today())) }
+pub fn choose_daily() { choose(daily_level(calendar.today())) }
 
-// Leaves a floor that has gone for the first level. It's saved, or a reload might find a twin.
-pub fn fall_back() {
-  take_up(levels[0])
-  save()
-}
+// It's for a floor that has gone. Without the bookmark, a reload might find that floor's twin.
+pub fn leave_for_first_level() { show_and_bookmark(as_it_was_left(levels[0])) }
 
 pub fn point_at(device: Device, line: Size?) { @pointing.move_to(device, line) }
 
@@ -72,7 +75,7 @@ pub fn advance(line: Size) {
   drop_hint()
   before = copy @play
   if @timeline.advance(line) {
-    settle(before)
+    finish_step(before)
   } else {
     @refused = line
     sound.play(:jam)
@@ -81,18 +84,18 @@ pub fn advance(line: Size) {
 
 pub fn step_back() {
   before = copy @play
-  if @timeline.undo() { settle(before) }
+  if @timeline.undo() { finish_step(before) }
 }
 
 pub fn step_forward() {
   before = copy @play
-  if @timeline.redo() { settle(before) }
+  if @timeline.redo() { finish_step(before) }
 }
 
 // This is a step like any other, so that it can be undone.
 pub fn start_over() {
   before = copy @play
-  if @timeline.restart() { settle(before) }
+  if @timeline.restart() { finish_step(before) }
 }
 
 pub fn ask_for_hint() {
@@ -114,48 +117,43 @@ fn drop_hint() {
   @hint = none
 }
 
-// Opens a level, and makes its saved moves again for as far as they make sense.
-pub fn take_up(next: Level) {
-  load(next)
-  @seen = @saved_moves
-  for line in @seen {
-    if line >= next.plan.lines.size or not @timeline.advance(line) { break }
-  }
-}
+fn as_it_was_left(next: Level) -> Timeline { replay(next, saved.bookmark.moves_in(next.id())) }
 
-fn load(next: Level) {
-  @timeline = Timeline(next)
+// Drops this tab's play for the moves that another has saved.
+fn catch_up() { restore(@level) }
+
+// Puts another play on the screen, with nothing left over from the last.
+fn show(take next: Timeline) {
+  @timeline = next
+  @seen_moves = @saved_moves
   @pointing = Pointing()
   @refused = none
   drop_hint()
   motion.stop()
 }
 
-// If another tab got there first, this shows that tab's moves instead, and returns false.
-fn save() -> ignorable Bool {
-  if not saved.record_moves(@play, @seen) {
-    take_up(@level)
-    return false
-  }
-
-  @seen = @play.moves
-  if @win is some(win) { saved.record_score(win) }
-
-  // It would be too easy to fill the showroom from the Workshop.
-  if @level.is_homemade() { return true }
-  for model in saved.collection.missing_from(@play.factory) {
-    saved.collect(model)
-    toasts.show("New in the showroom: {model.name()}", duration: 3s)
-  }
-
-  true
+fn show_and_bookmark(take next: Timeline) {
+  show(next)
+  if save_moves() { rewards.give_for(@play) } else { catch_up() }
 }
 
-// Saves and shows a change to the play.
-fn settle(before: Play) {
+// Follows a move, an undo, a redo or a restart.
+fn finish_step(before: Play) {
   @refused = none
   drop_hint()
-  if not save() { return }
+  if not save_moves() { return catch_up() }
+  rewards.give_for(@play)
+  animate_step(before)
+}
+
+// Returns false, and saves no moves, if another tab got there first.
+fn save_moves() -> Bool {
+  is_saved = saved.record_moves(@play, @seen_moves)
+  if is_saved { @seen_moves = @play.moves }
+  is_saved
+}
+
+fn animate_step(before: Play) {
   if @play.follows(before) {
     motion.show_move(before.factory, @play.factory)
     for cue in cues_for(before.factory, @play.factory, @level.orders) { sound.play(cue) }

@@ -21,6 +21,16 @@ pub fn Timeline.new(take level: Level) -> Timeline {
   Timeline { play: Play(level) }
 }
 
+// Makes saved moves again, for as far as they make sense.
+pub fn replay(level: Level, moves: [Size]) -> Timeline {
+  var timeline = Timeline(level)
+  for line in moves {
+    if line >= level.plan.lines.size or not timeline.advance(line) { break }
+  }
+
+  timeline
+}
+
 pub fn Timeline.can_undo(self) -> Bool {
   claim result or @play.moves.is_empty()
 

@@ -16,7 +16,7 @@ pub view LevelPicker(on.close) {
   live earned = levels.sum(level => saved.scores.stars(level))
 
   fn choose(level: Level) {
-    shift.begin(level)
+    shift.choose(level)
     on.close()
   }
 

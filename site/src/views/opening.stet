@@ -9,7 +9,9 @@ pub view Opening() {
       aria-label="Checking the floor"
       on.close={floors.give_up()}
     >
-      <p role="status"><span class="spinner"></span>"Checking " <bdi>{request.design().name}</bdi></p>
+      <p role="status">
+        <span class="spinner"></span>"Checking " <bdi>{request.design().name}</bdi>
+      </p>
       <button on.click={floors.give_up()}>"Cancel"</button>
     </dialog.AlertDialog>
   } else if floors.problem is some(problem) {

@@ -38,7 +38,7 @@ pub view Result(win: Win, on.browse) {
     <div class="choices">
       <button on.click={shift.start_over()}>"Play again"</button>
       if level_after(@level) is some(next) {
-        <button class="primary" autofocus on.click={shift.begin(next)}>
+        <button class="primary" autofocus on.click={shift.choose(next)}>
           "Next level"<Icon name={icons.arrow_right}/>
         </button>
       } else {
