@@ -102,7 +102,7 @@ test "a link to a known puzzle has its own name and the puzzle's moves, and rena
   tab = open_draft(copied("First Date"))
   save_as(tab, "Mine")
   play(tab, "AA")
-  tab.visit(link_to(made([:rename("Convoy")], from: copied("First Date"))))
+  tab.visit(link_to(copied("First Date", name: "Convoy")))
   expect shown_level(tab) == "Convoy | 2 | 5"
   expect tab.is_visible("This puzzle is already in My Floors, as “Mine”.")
   expect tiles_in(tab) == "Mine | Par 5"
@@ -133,7 +133,7 @@ test "a link to a known puzzle has its own note, or none, and leaves the saved f
   tab = open_tab(noted_link)
   expect shown_level(tab) == "{fair} | 0 | 28" and shown_line(tab) == fair_note
   play(tab, "A")
-  tab.visit(link_to(made([:rename(fair), :write_note(note)], from: copied("County Fair"))))
+  tab.visit(link_to(copied("County Fair", name: fair, note: note)))
   expect shown_level(tab) == "{fair} | 1 | 28" and shown_line(tab) == line
   expect tiles_in(tab) == "{fair} | Par 28"
   tab.click("Levels")
@@ -164,7 +164,7 @@ test "a note's spaces are drawn as they were written" {
   set_time_limit(120s)
   tab = open_tab("/")
   widths = ["a b", "a    b"].map(note => {
-    tab.visit(link_to(made([:write_note(note)], from: copied("First Date"))))
+    tab.visit(link_to(copied("First Date", note: note)))
     _ = shown_level(tab)
     tab.bounding_box(css(".briefing p bdi")).width
   })

@@ -5,7 +5,7 @@ import ./helpers {
   verdict_in,
 }
 import ./rules/campaign { levels }
-import ./rules/design_helpers { copied, made }
+import ./rules/design_helpers { copied }
 import ./rules/edits { Edit }
 
 with test_tabs
@@ -112,7 +112,7 @@ test "on a phone the floor in words leaves the floor its size, and the levers in
 test "the longest name makes a link of under 500 characters, which opens on a small phone" {
   set_time_limit(120s)
   name = each("🇳🇿", "W").repeat(30)
-  tab = open_tab(link_to(made([:rename(name)], from: copied("Grand Opening"))))
+  tab = open_tab(link_to(copied("Grand Opening", name: name)))
   tab.resize(360, 740)
   expect shown_level(tab) == "{name} | 0 | 26" and not tab.overflows_horizontally(css("html"))
   expect tiles_in(tab) == "{name} | Par 26"
@@ -132,7 +132,7 @@ test "on a small phone the whole of the longest note shows, and the loops' butto
   set_time_limit(120s)
   (name, character) = each(("County Fair", "W"), ("W".repeat(30), "🚜"))
   note = character.repeat(80)
-  tab = open_tab(link_to(made([:rename(name), :write_note(note)], from: copied("County Fair"))))
+  tab = open_tab(link_to(copied("County Fair", name: name, note: note)))
   tab.resize(360, 740)
   expect shown_line(tab) == note and not tab.overflows_horizontally(css("html, .briefing p"))
   words = tab.bounding_box(css(".briefing p bdi"))
@@ -145,8 +145,7 @@ test "on a small phone the whole of the longest note shows, and the loops' butto
 
 test "on a small phone with the longest note, the desk doesn't cover the result's buttons" {
   set_time_limit(120s)
-  changes = [Edit.rename("W".repeat(30)), Edit.write_note("🚜".repeat(80))]
-  tab = open_tab(link_to(made(changes, from: copied("First Date"))))
+  tab = open_tab(link_to(copied("First Date", name: "W".repeat(30), note: "🚜".repeat(80))))
   tab.resize(360, 740)
   _ = shown_level(tab)
   play(tab, "AABAA")
@@ -202,7 +201,7 @@ test "on a phone that's turned sideways, a floor can be scrolled into clear view
   set_time_limit(120s)
   (level, note) = each(("First Date", ""), ("County Fair", "W".repeat(80)))
   window = each((740, 360), (667, 375))
-  tab = open_tab(link_to(made([:write_note(note)], from: copied(level))))
+  tab = open_tab(link_to(copied(level, note: note)))
   tab.resize(window.0, window.1)
   _ = shown_level(tab)
   expect_whole_in_view(tab, window, floor_parts, "button, .desk, .sheet, .briefing")
@@ -218,7 +217,7 @@ type Sight = floor | floor_with_lists | campaign_with_lists | workshop_plan
 test "in a small window of any shape, nothing keeps a floor from being seen whole" {
   set_time_limit(120s)
   sight = each(Sight.all)
-  tab = open_tab(link_to(made([:write_note("W".repeat(80))], from: copied("County Fair"))))
+  tab = open_tab(link_to(copied("County Fair", note: "W".repeat(80))))
   _ = shown_level(tab)
   if sight == :campaign_with_lists { choose_level(tab, "Convoy") }
   if sight is :floor_with_lists | :campaign_with_lists { tab.click("Floor in words") }

@@ -46,30 +46,26 @@ pub type Design {
 
 pub fn Design.new(take name: Text, take blueprint: Blueprint, take note: Text = "") -> Design
     fails Fault {
-  spec is_blank = unicode.trim(old note).is_empty()
-  claim succeeds
-    == (is_name(name)
-      and is_legal(blueprint)
-      and (is_blank or (is_note(note) and fit_in_a_link(name, note))))
-  claim if succeeds { result.name == name and result.blueprint == blueprint }
-  claim if succeeds {
-    result.note == if is_blank { "" } else { note }
-  }
+  claim succeeds == (is_legal(blueprint) and is_legal_text(name, note))
+  claim if succeeds { result.name == name and keeps_note(result, note) }
+  claim if succeeds { result.blueprint == blueprint }
 
   check_loops(blueprint.loops)
   check_squares(blueprint)
   if blueprint.count_on(:overhead) > most_bodies { fail Fault.too_many_bodies }
   if blueprint.count_on(:floor) > most_engines { fail Fault.too_many_engines }
-  if unicode.trim(name).is_empty() or unicode.grapheme_count(name) > most_name_characters {
-    fail Fault.name_length
-  }
+  check_text(name, note)
+  Design { name, note: kept_note(note), blueprint }
+}
 
-  if name.size > most_name_bytes { fail Fault.name_bulk }
-  if unicode.trim(note).is_empty() { return Design { name, note: "", blueprint } }
-  if unicode.grapheme_count(note) > most_note_characters { fail Fault.note_length }
-  if note.char_list().any(is_line_break) { fail Fault.note_lines }
-  if shorthand(name).size + shorthand(note).size > most_shorthand_bytes { fail Fault.note_bulk }
-  Design { name, note, blueprint }
+// The same floor with another name and note. Only those need to be checked.
+pub fn Design.with_text(self, name: Str, note: Str) -> Design fails Fault {
+  claim succeeds == is_legal_text(name, note)
+  claim if succeeds { result.name == name and keeps_note(result, note) }
+  claim if succeeds { result.blueprint == @blueprint }
+
+  check_text(name, note)
+  Design { name, note: kept_note(note), blueprint: @blueprint }
 }
 
 pub fn empty_design() -> Design {
@@ -111,7 +107,34 @@ fn check_squares(blueprint: Blueprint) fails Fault {
   }
 }
 
+fn check_text(name: Str, note: Str) fails Fault {
+  claim succeeds == is_legal_text(name, note)
+
+  if unicode.trim(name).is_empty() or unicode.grapheme_count(name) > most_name_characters {
+    fail Fault.name_length
+  }
+
+  if name.size > most_name_bytes { fail Fault.name_bulk }
+  if unicode.trim(note).is_empty() { return }
+  if unicode.grapheme_count(note) > most_note_characters { fail Fault.note_length }
+  if note.char_list().any(is_line_break) { fail Fault.note_lines }
+  if shorthand(name).size + shorthand(note).size > most_shorthand_bytes { fail Fault.note_bulk }
+}
+
+// Spaces alone are no note.
+fn kept_note(note: Str) -> Text {
+  if unicode.trim(note).is_empty() { "" } else { note }
+}
+
 fn is_line_break(char: Char) -> Bool { char is '\n'..='\r' | '\u{85}' | '\u{2028}' | '\u{2029}' }
+
+pub spec fn keeps_note(design: Design, note: Str) -> Bool {
+  design.note == if unicode.trim(note).is_empty() { "" } else { note }
+}
+
+pub spec fn is_legal_text(name: Str, note: Str) -> Bool {
+  is_name(name) and (unicode.trim(note).is_empty() or (is_note(note) and fit_in_a_link(name, note)))
+}
 
 pub spec fn is_name(name: Str) -> Bool {
   not unicode.trim(name).is_empty() and unicode.grapheme_count(name) <= 30 and name.size <= 240

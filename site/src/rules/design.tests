@@ -9,6 +9,10 @@ test "spaces alone are no name" {
   expect Design(each("", " ", "\u{3000}\t"), Blueprint {}) fails :name_length
 }
 
+test "a floor's name can't be emptied" {
+  expect empty_design().with_text("", "") fails :name_length
+}
+
 test "a name that no link could hold is refused" {
   expect Design("e" + "\u{308}".repeat(120), Blueprint {}) fails :name_bulk
 }

@@ -23,8 +23,10 @@ pub fn engine(kind: Engine, column: Int, row: Int) -> Edit { :put(at(column, row
 
 pub fn exit(column: Int, row: Int) -> Edit { :toggle_exit(at(column, row)) }
 
-// A copy of one of the campaign's levels.
-pub fn copied(level: Str) -> Design { copy_of(level_called(level)) }
+// A copy of one of the campaign's levels, which keeps its name unless it's given one.
+pub fn copied(level: Str, name: Str? = none, note: Str = "") -> Design {
+  copy_of(level_called(level)).with_text(name else level, note)
+}
 
 pub fn made(changes: [Edit], from: Design = empty_design()) -> Design {
   var design = copy from

@@ -1,5 +1,4 @@
-// The changes that the Workshop can make to a floor.
-import unicode
+// The changes that the Workshop can make to a floor's plan and orders.
 import ./blueprint { Blueprint, Loop, Part, Square, deck_for, square_count }
 import ./design { Design, Fault }
 import ./parts { Model }
@@ -12,23 +11,12 @@ pub type Edit =
   | toggle_exit(Square)
   | erase(Square)
   | order(Model)
-  | rename(Text)
-  | write_note(Text)
 
 // The floor is only read, so an edit that's refused changes nothing.
 pub fn edited(design: Design, change: Edit) -> Design fails Fault {
-  // A note is kept as it was written, and touches nothing else. No other edit touches the note.
-  claim if succeeds {
-    if change is :write_note(text) {
-      result.note == (if unicode.trim(text).is_empty() { "" } else { text })
-        and result.name == design.name
-        and result.blueprint == design.blueprint
-    } else {
-      result.note == design.note
-    }
-  }
+  claim if succeeds { result.name == design.name and result.note == design.note }
 
-  var name = copy design.name, note = copy design.note, blueprint = copy design.blueprint
+  var blueprint = copy design.blueprint
   match change {
     :add_loop(it) => blueprint.loops.push(it)
     :remove_loop(line) => blueprint = without_loop(blueprint, line)
@@ -51,11 +39,9 @@ pub fn edited(design: Design, change: Edit) -> Design fails Fault {
       blueprint.parts[square] = none
     }
     :order(model) => blueprint.wanted[Int(model.body)] = model.engine
-    :rename(text) => name = text
-    :write_note(text) => note = text
   }
 
-  Design(name, blueprint, note: note)
+  Design(design.name, blueprint, note: design.note)
 }
 
 fn without_loop(blueprint: Blueprint, line: Size) -> Blueprint {

@@ -26,7 +26,6 @@ test "an edit that would break a rule is refused with that rule" {
     (engine(:v12, 1, 1), Fault.engine_off_belt),
     (body(:van, 2, 2), Fault.body_off_rail),
     (body(:van, 4, 1), Fault.body_off_rail),
-    (Edit.rename(""), Fault.name_length),
   )
   expect refusal_of(change) == fault
 }
@@ -52,9 +51,8 @@ test "there's room for four loops, one inside another, and for six bodies and ei
 
 test "removing a loop removes its parts and the exits that needed it" {
   design = made([body(:racer, 3, 2), :remove_loop(1)], from: first_date())
-  expect design == made([
-    rail((1, 1), (3, 3)), body(:limousine, 1, 1), body(:racer, 3, 2), :rename("First Date"),
-  ])
+  rest = made([rail((1, 1), (3, 3)), body(:limousine, 1, 1), body(:racer, 3, 2)])
+  expect design == rest.with_text("First Date", "")
 }
 
 test "erasing takes a square's part first, and then its exit" {

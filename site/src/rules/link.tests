@@ -1,25 +1,25 @@
 import unicode
-import ./design_helpers { at, body, copied, engine, made, random_design }
+import ./design_helpers { at, body, copied, engine, random_design }
 import ./edits { Edit, edited }
 import ./parts { Model }
 
 fn fair() -> Design {
-  made([:rename("Zoë's <b>fair</b> & 100% 🚜 #1?")], from: copied("County Fair"))
+  copied("County Fair", name: "Zoë's <b>fair</b> & 100% 🚜 #1?")
 }
 
 const fair_note = "Zoë says: <i>no</i> hints & 100% 🚜 #1?"
 
-fn noted_fair() -> Design { made([:write_note(fair_note)], from: fair()) }
+fn noted_fair() -> Design { fair().with_text(fair().name, fair_note) }
 
 fn sealed(contents: [u8]) -> Text { codec.base64_url(checksum_of(contents) + contents) }
 
 test "a code gives back just the floor that was shared" (seed: u32, name: Text) {
-  design = made([:rename(name)], from: random_design(seed)) catch _ { random_design(seed) }
+  design = random_design(seed).with_text(name, "") catch _ { random_design(seed) }
   expect read_code(code_of(design)) == design
 }
 
 test "a code gives back just the note that was written" (seed: u32, note: Text) {
-  design = made([:write_note(note)], from: random_design(seed)) catch _ { return }
+  design = random_design(seed).with_text("My Floor", note) catch _ { return }
   expect read_code(code_of(design)) == design
 }
 
@@ -42,20 +42,20 @@ test "a name and a note of full length fit in a link, in any of these scripts" {
   )
   text = sample.repeat(80)
   (name, note) = (unicode.first_graphemes(text, 30), unicode.first_graphemes(text, 80))
-  code = code_of(made([:rename(name), :write_note(note)], from: fair()))
+  code = code_of(fair().with_text(name, note))
   expect code.size <= 398 and read_code(code).name == name and read_code(code).note == note
 }
 
 test "a note is refused for its bulk only when the fullest floor's code has no more room" {
   note = "🚜🍦".repeat(39)
-  full = made([:rename("Mew"), :write_note(note)], from: fair())
+  full = fair().with_text("Mew", note)
   expect code_of(full).size == 398
-  expect edited(full, :rename("Mine")) fails :note_bulk
-  expect edited(full, :write_note("{note}!")) fails :note_bulk
+  expect full.with_text("Mine", note) fails :note_bulk
+  expect full.with_text("Mew", "{note}!") fails :note_bulk
 }
 
 test "the longest name on the fullest floor leaves room for the site's address" {
-  expect code_of(made([:rename("🇳🇿".repeat(30))], from: fair())).size == 396
+  expect code_of(fair().with_text("🇳🇿".repeat(30), "")).size == 396
 }
 
 // If this fails, links that people have sent no longer work, or their moves and scores are lost.
@@ -121,11 +121,15 @@ test "a puzzle's code changes with the puzzle, and not with an order that nobody
   (change, is_same) = each(
     (Edit.order(Model { body: :van, engine: :v12 }), true),
     (Edit.order(Model { body: :limousine, engine: :rocket }), false),
-    (Edit.write_note("Mind the V12."), true),
     (Edit.reverse_loop(0), false),
     (engine(:v12, 5, 1), false),
     (body(:van, 1, 1), false),
   )
   changed = edited(first_date, change)
   expect (puzzle_code(changed.blueprint) == puzzle_code(first_date.blueprint)) == is_same
+}
+
+test "a puzzle's code doesn't change with its note" {
+  noted = copied("First Date", note: "Mind the V12.")
+  expect puzzle_code(noted.blueprint) == puzzle_code(copied("First Date").blueprint)
 }

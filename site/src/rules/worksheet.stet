@@ -1,6 +1,5 @@
 // A draft as it stands after some step in the Workshop, which is what Undo and Redo keep.
-import unicode
-import ./design { Design, Fault, empty_design, fit_in_a_link, is_name, is_note }
+import ./design { Design, Fault, empty_design, is_legal_text, keeps_note }
 import ./edits { Edit, edited }
 import ./link { code_of }
 import ./shelf { Entry }
@@ -22,7 +21,7 @@ pub type Worksheet {
   claim refusal_of(@design, :name, @name) is not none or @design.name == @name
   claim refusal_of(@design, :note, @note) is not none or keeps_note(@design, @note)
   // Nothing stays refused once both fields keep the rules.
-  claim if keep_the_rules(@name, @note) { @design.name == @name and keeps_note(@design, @note) }
+  claim if is_legal_text(@name, @note) { @design.name == @name and keeps_note(@design, @note) }
 
 pub fn Worksheet.new(entry: Entry) -> Worksheet {
   first_step(0, entry.id, entry.design() else empty_design())
@@ -39,7 +38,7 @@ pub fn Worksheet.fault_in(self, field: Field) -> Fault? {
 }
 
 pub fn Worksheet.has_refused_text(self) -> Bool {
-  claim result == not keep_the_rules(@name, @note)
+  claim result == not is_legal_text(@name, @note)
 
   @fault_in(:name) is not none or @fault_in(:note) is not none
 }
@@ -53,7 +52,6 @@ pub fn Worksheet.next_draft(self, floor_id: Str, design: Design) -> Worksheet {
 pub fn Worksheet.tied_to(self, floor_id: Str) -> Worksheet { Worksheet { ..self, floor_id } }
 
 pub fn Worksheet.after(self, change: Edit) -> Worksheet fails Fault {
-  require change is not (:rename(_) | :write_note(_))
   claim if succeeds { result.is_same_draft(self) and result.floor_id == @floor_id }
   claim if succeeds { result.name == @name and result.note == @note }
 
@@ -71,8 +69,8 @@ pub fn Worksheet.typed(self, field: Field, text: Str) -> Worksheet {
   note: Text = if field == :note { text } else { @note }
 
   // Shortening one field can make room in the link for the other, so they're tried together first.
-  design = Design(name, @design.blueprint, note: note) catch _ {
-    edited(@design, retyping(field, text)) catch _ { @design }
+  design = @design.with_text(name, note) catch _ {
+    with_field(@design, field, text) catch _ { @design }
   }
 
   Worksheet { ..self, design, name, note }
@@ -111,19 +109,22 @@ fn first_step(draft_number: Int, floor_id: Str, design: Design) -> Worksheet {
   Worksheet { draft_number, floor_id, design, name: design.name, note: design.note }
 }
 
-fn retyping(field: Field, text: Str) -> Edit {
-  if field == :name { :rename(text) } else { :write_note(text) }
+fn with_field(design: Design, field: Field, text: Str) -> Design fails Fault {
+  // A note is kept as it was written, and neither field touches anything else.
+  claim if succeeds {
+    result.blueprint == design.blueprint and match field {
+      :name => result.name == text and result.note == design.note
+      :note => keeps_note(result, text) and result.name == design.name
+    }
+  }
+
+  match field {
+    :name => design.with_text(text, design.note)
+    :note => design.with_text(design.name, text)
+  }
 }
 
 fn refusal_of(design: Design, field: Field, text: Str) -> Fault? {
-  _ = edited(design, retyping(field, text)) catch fault { return fault }
+  _ = with_field(design, field, text) catch fault { return fault }
   none
-}
-
-spec fn keeps_note(design: Design, note: Str) -> Bool {
-  design.note == if unicode.trim(note).is_empty() { "" } else { note }
-}
-
-spec fn keep_the_rules(name: Str, note: Str) -> Bool {
-  is_name(name) and (unicode.trim(note).is_empty() or (is_note(note) and fit_in_a_link(name, note)))
 }

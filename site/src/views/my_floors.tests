@@ -151,7 +151,7 @@ test "a new note shows at once, and changes no par, moves or best score" {
 
 test "a reload knows which was open of two floors that differ only in their notes" {
   set_time_limit(120s)
-  tab = open_draft(made([:write_note("The first")], from: copied("First Date")))
+  tab = open_draft(copied("First Date", note: "The first"))
   save_as(tab, "Mine")
   edit_floor(tab, "Mine")
   (note, line) = each(("The second", "The second"), ("", "Made in the Workshop."))
@@ -169,7 +169,7 @@ test "a reload knows which was open of two floors that differ only in their note
 test "of two floors that show the same line under one name, a reload opens the older" {
   set_time_limit(120s)
   (older, newer) = each(("", "Made in the Workshop."), ("Made in the Workshop.", ""))
-  tab = open_draft(made([:write_note(older)], from: copied("First Date")))
+  tab = open_draft(copied("First Date", note: older))
   save_as(tab, "Mine")
   tab.click("Workshop")
   tab.type("Note", newer)
@@ -272,7 +272,7 @@ test "whichever floor is deleted, in whichever tab, the play ends just if that o
   var shelf = List.filled_by(7, i => (i, names[rng.below(2)], puzzles[rng.below(2)]))
   entries = shelf.map(((id, name, (level, _))) => Entry {
     id: "{id}",
-    code: code_of(made([:rename(name)], from: copied(level))),
+    code: code_of(copied(level, name: name)),
   })
 
   (tab, other) = (open_tab("/"), open_tab("/"))
@@ -360,7 +360,7 @@ test "a floor can take a single move" {
 
 test "a saved floor that's been tampered with isn't played, and doesn't take the others with it" {
   tab = playing_mine()
-  lost = code_of(made([exit(3, 3), :rename("Lost")], from: copied("First Date")))
+  lost = code_of(made([exit(3, 3)], from: copied("First Date", name: "Lost")))
   stored = tab.stored(:local, "body-meets-engine.floors") else panic("nothing was saved")
   added = `[{"id":"1","code":"?"},{"id":"2","code":"` + lost + `"},`
   tab.store(:local, "body-meets-engine.floors", stored.replace("[", added))
