@@ -20,8 +20,7 @@ var typing: Typing? = none
 live is_retyped = @typing is some(typing) and typing.before != @sheet
 
 pub live design = @sheet.design
-pub live floor_id = @sheet.floor_id
-pub live original = saved.floors.first_where(floor => floor.id == @floor_id)
+pub live original = saved.floors.first_where(floor => floor.id == @sheet.floor_id)
 pub live has_refused_text = @sheet.has_refused_text()
 pub live can_undo = @history.can_undo() or @is_retyped
 pub live can_redo = @history.can_redo() and not @is_retyped
@@ -33,21 +32,22 @@ pub fn start_from(design: Design) { step_to(@sheet.next_draft(page.uuid(), desig
 
 // The draft is then tied to that floor, and can replace it.
 pub fn start_editing(floor: SavedFloor) {
-  if @floor_id == floor.id and @design == floor.design and not @has_refused_text { return }
+  if @sheet.floor_id == floor.id and @design == floor.design and not @has_refused_text { return }
   step_to(@sheet.next_draft(floor.id, floor.design))
 }
 
 // This replaces the floor that the draft is tied to, if there is one.
-pub fn save() {
-  if @floor_id.is_empty() { return save_beside() }
+pub fn save() -> SavedFloor {
+  floor_id = @sheet.floor_id else return save_beside()
   finish_typing()
-  saved.keep_floor(@sheet.entry())
+  keep_as(floor_id)
 }
 
-pub fn save_beside() {
+pub fn save_beside() -> SavedFloor {
+  floor_id = page.uuid()
   finish_typing()
-  show(@sheet.tied_to(page.uuid()))
-  saved.keep_floor(@sheet.entry())
+  set_and_store(@sheet.tied_to(floor_id))
+  keep_as(floor_id)
 }
 
 pub fn text_in(field: Field) -> Text { @sheet.text_in(field) }
@@ -59,7 +59,7 @@ pub fn type_in(field: Field, text: Str) {
   if @typing?.field != field { finish_typing() }
   before = @typing?.before else @sheet
   @typing = Typing { field, before }
-  show(before.typed(field, text))
+  set_and_store(before.typed(field, text))
 }
 
 pub fn finish_typing() {
@@ -70,23 +70,29 @@ pub fn finish_typing() {
 pub fn step_back() {
   finish_typing()
   var earlier = copy @sheet
-  if @history.undo(edit earlier) { show(@sheet.moved_to(earlier)) }
+  if @history.undo(edit earlier) { set_and_store(@sheet.moved_to(earlier)) }
 }
 
 pub fn step_forward() {
   finish_typing()
   var later = copy @sheet
-  if @history.redo(edit later) { show(@sheet.moved_to(later)) }
+  if @history.redo(edit later) { set_and_store(@sheet.moved_to(later)) }
 }
 
 fn step_to(next: Worksheet) {
   finish_typing()
   if next == @sheet { return }
   @history.record(@sheet)
-  show(next)
+  set_and_store(next)
 }
 
-fn show(next: Worksheet) {
+fn keep_as(floor_id: Str) -> SavedFloor {
+  saved.keep_floor(floor_id, @design)
+  SavedFloor(floor_id, @design)
+}
+
+// Every change is stored at once, for a reload and for other tabs.
+fn set_and_store(next: Worksheet) {
   @sheet = next
   @slot.set(next.entry())
 }
@@ -96,7 +102,7 @@ fn follow_other_tab() {
   merged = @sheet.carried_over_to(theirs)
 
   // If their edit has made room for text that was refused, they need to have it too.
-  if merged.design == theirs.design { @sheet = merged } else { show(merged) }
+  if merged.design == theirs.design { @sheet = merged } else { set_and_store(merged) }
 
   // Undo mustn't erase their work.
   @history.clear()

@@ -4,6 +4,7 @@ import storage
 import ./rules/bookmark { Bookmark }
 import ./rules/collection { Collection }
 import ./rules/design { Design }
+import ./rules/link { code_of }
 import ./rules/parts { Model }
 import ./rules/play { Play, Win }
 import ./rules/scores { Scores }
@@ -35,7 +36,10 @@ pub fn record_moves(play: Play, seen: [Size]) -> Bool {
   @bookmark_slot.change(it => it.record(play, seen))
 }
 
-pub fn keep_floor(entry: Entry) { @shelf_slot.change(it => it.put(entry)) }
+pub fn keep_floor(id: Str, design: Design) {
+  entry = Entry { id, code: code_of(design) }
+  @shelf_slot.change(it => it.put(entry))
+}
 
 pub fn receive_floor(design: Design) {
   id = page.uuid()

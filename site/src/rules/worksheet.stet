@@ -9,8 +9,9 @@ pub type Field = name | note
 pub type Worksheet {
   // Which of this visit's drafts it's a step of. Two drafts may be tied to the same floor.
   draft_number: Int,
-  // The saved floor that the draft is tied to, and would replace. It may not exist.
-  pub readonly floor_id: Text,
+  // The saved floor that the draft is tied to, and would replace. It may not exist. A draft gets one
+  // as it's started, but nobody starts a browser's first, so that has none until it's saved.
+  pub readonly floor_id: Text?,
   // In place of text that's refused, this keeps what the field had before.
   pub readonly design: Design,
   // What's in the fields, whether or not it's refused.
@@ -23,11 +24,13 @@ pub type Worksheet {
   // Nothing stays refused once both fields keep the rules.
   claim if is_legal_text(@name, @note) { @design.name == @name and keeps_note(@design, @note) }
 
+// In storage, a draft with no floor has an empty id.
 pub fn Worksheet.new(entry: Entry) -> Worksheet {
-  first_step(0, entry.id, entry.design() else empty_design())
+  floor_id: Text? = if entry.id.is_empty() { none } else { entry.id }
+  first_step(0, floor_id, entry.design() else empty_design())
 }
 
-pub fn Worksheet.entry(self) -> Entry { Entry { id: @floor_id, code: code_of(@design) } }
+pub fn Worksheet.entry(self) -> Entry { Entry { id: @floor_id else "", code: code_of(@design) } }
 
 pub fn Worksheet.text_in(self, field: Field) -> Text {
   if field == :name { @name } else { @note }
@@ -49,7 +52,7 @@ pub fn Worksheet.next_draft(self, floor_id: Str, design: Design) -> Worksheet {
   first_step(@draft_number + 1, floor_id, design)
 }
 
-pub fn Worksheet.tied_to(self, floor_id: Str) -> Worksheet { Worksheet { ..self, floor_id } }
+pub fn Worksheet.tied_to(self, floor_id: Text?) -> Worksheet { Worksheet { ..self, floor_id } }
 
 pub fn Worksheet.after(self, change: Edit) -> Worksheet fails Fault {
   claim if succeeds { result.is_same_draft(self) and result.floor_id == @floor_id }
@@ -105,7 +108,7 @@ pub fn Worksheet.carried_over_to(self, theirs: Worksheet) -> Worksheet {
 
 fn Worksheet.is_same_draft(self, other: Worksheet) -> Bool { @draft_number == other.draft_number }
 
-fn first_step(draft_number: Int, floor_id: Str, design: Design) -> Worksheet {
+fn first_step(draft_number: Int, floor_id: Text?, design: Design) -> Worksheet {
   Worksheet { draft_number, floor_id, design, name: design.name, note: design.note }
 }
 

@@ -29,7 +29,7 @@ h3, .text-field span { margin: 0.7rem 0 0.3rem; color: var(--faint); font-size: 
 .outcome { grid-area: outcome; position: sticky; bottom: 0; display: flex; flex-wrap: wrap; align-items: center; justify-content: end; gap: 0.4rem; padding: 0.7rem 0; border-top: 1px solid #39466a; background: #171e2e; }
 .verdict { flex: 1 0 auto; margin: 0; color: var(--caution); font-size: 1.15rem; font-weight: 800; }
 .verdict.good { color: var(--go); }
-.replace span { overflow: hidden; text-overflow: ellipsis; white-space: nowrap; }
+.outcome .primary span { overflow: hidden; text-overflow: ellipsis; white-space: nowrap; }
 
 @media (width < 800px) {
   dialog.workshop { padding: 0.5rem 0.5rem 0; }

@@ -114,9 +114,9 @@ view Outcome() {
   live has_par = @verdict is some(:par(_))
   live is_ready = @has_par and not draft.has_refused_text
 
-  fn play() {
+  fn play(floor: SavedFloor) {
     bench.reset()
-    floors.open(:choice(SavedFloor(draft.floor_id, draft.design)))
+    floors.open(:choice(floor))
   }
 
   <div class="outcome">
@@ -124,38 +124,15 @@ view Outcome() {
       if @verdict is some(verdict) { {verdict.in_words()} } else { "Checking…" }
     </p>
     <button disabled={not @is_ready} on.click={share.copy_link(draft.design)}>"Share"</button>
-    if draft.original is some(original) {
-      <button
-        disabled={not @is_ready}
-        on.click={
-          draft.save_beside()
-          play()
-        }
-      >
-        "Save beside"
-      </button>
-      <button
-        class="primary replace"
-        disabled={not @is_ready}
-        on.click={
-          draft.save()
-          play()
-        }
-      >
-        <span>"Replace “" <bdi>{original.design.name}</bdi> "”"</span>
-      </button>
-    } else {
-      <button
-        class="primary"
-        disabled={not @is_ready}
-        on.click={
-          draft.save()
-          play()
-        }
-      >
-        "Save and play"
-      </button>
+    if draft.original is not none {
+      <button disabled={not @is_ready} on.click={play(draft.save_beside())}>"Save beside"</button>
     }
+    <button class="primary" disabled={not @is_ready} on.click={play(draft.save())}>
+      match draft.original {
+        some(original) => <span>"Replace “" <bdi>{original.design.name}</bdi> "”"</span>
+        none => "Save and play"
+      }
+    </button>
   </div>
 }
 
