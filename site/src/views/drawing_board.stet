@@ -3,10 +3,10 @@ import ../art/camera { Pixel }
 import ../art/layout { center_of }
 import ../bench
 import ../draft
-import ../rules/blueprint { Part, Square, cell_of, columns, rows, square_at, square_count }
+import ../rules/blueprint { Square, cell_of, columns, rows, square_at, square_count }
 import ../rules/plan { Cell, Zone, line_name }
 import ./conveyors { BeltTop, RailTop, Sign }
-import ./figures { BodyFigure, EngineFigure, brochure_heading }
+import ./figures { PartFigure }
 import ./ground { Plate }
 
 // How far a loop's letter is from the middle of its corner square, which leaves that to a part.
@@ -111,13 +111,6 @@ view Drawing() {
     }
     at = center_of(cell_of(corner))
     <g class="line-{i}"><Sign line={i} at={Pixel { x: at.x + offset, y: at.y + offset }}/></g>
-  }
-}
-
-pub view PartFigure(part: Part) {
-  match part {
-    :body(body) => <BodyFigure body={body} heading={brochure_heading}/>
-    :engine(engine) => <EngineFigure engine={engine} heading={brochure_heading}/>
   }
 }
 

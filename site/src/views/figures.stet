@@ -2,6 +2,7 @@
 import ../art/camera { lying_at, standing_at }
 import ../art/shapes { body_shape, engine_shape, mount }
 import ../art/solids { Facet, facets }
+import ../rules/blueprint { Part }
 import ../rules/parts { Body, Engine, Model }
 
 const mounted_scale = 0.7
@@ -19,6 +20,13 @@ pub view EngineFigure(engine: Engine, heading: F64) {
   live seen = facets(engine_shape(engine), heading)
 
   <Facets facets={@seen}/>
+}
+
+pub view PartFigure(part: Part) {
+  match part {
+    :body(body) => <BodyFigure body={body} heading={brochure_heading}/>
+    :engine(engine) => <EngineFigure engine={engine} heading={brochure_heading}/>
+  }
 }
 
 // As `fit` goes from 0 to 1, the engine goes from the ground to its mount.

@@ -7,8 +7,8 @@ import ../floors
 import ../overlay
 import ../rules/shelf { SavedFloor }
 import ../saved
-import ./level_picker { Tile }
 import ./share
+import ./tile { Tile }
 
 pub view MyFloors() {
   <FloorTiles has_buttons={true} on.choose={floors.open(:choice(value))}/>

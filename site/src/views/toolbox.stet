@@ -3,7 +3,7 @@ import icons { Icon }
 import ../art/camera { Point }
 import ../bench { Tool }
 import ../rules/parts { Body, Engine }
-import ./drawing_board { PartFigure }
+import ./figures { PartFigure }
 import ./ground { Plate }
 
 const tools: List<Tool> = [Tool.track(:overhead), Tool.exit]
