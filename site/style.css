@@ -7,13 +7,18 @@
   --radius: 10px;
   --ink: #1a2130;
   --faint: #b1bcd1;
+  --dim: #56627c;
+  --panel: #171e2e;
   --raised: #232d44;
+  --raised-more: #39466a;
+  --concrete: #d9d5cb;
   --caution: #ffd23f;
   --alarm: #ff5247;
+  --alarm-text: #ff8d85;
   --go: #35d68a;
 }
 
-dialog { background: #171e2e; }
+dialog { background: var(--panel); }
 
 /* A floor's name may be one long word. */
 dialog.confirm { overflow-wrap: anywhere; }

@@ -3,7 +3,8 @@ import math { pi, tau }
 import ../rules/plan { Cell, Line, Plan }
 import ./camera { Pixel, Point }
 
-pub const square = 100.0
+pub const square_size = 100.0
+pub const half_square = square_size / 2.0
 pub const belt_height = 5.0
 pub const hanging_height = 36.0
 pub const rail_height = 92.0
@@ -15,7 +16,9 @@ pub data Pose { place: Point, heading: F64 }
 
 pub data Bounds { left: F64, top: F64, width: F64, height: F64 }
 
-pub fn center_of(cell: Cell) -> Point { Point { x: F64(cell.x) * square, y: F64(cell.y) * square } }
+pub fn center_of(cell: Cell) -> Point {
+  Point { x: F64(cell.x) * square_size, y: F64(cell.y) * square_size }
+}
 
 // The pose of a carrier that has gone `progress` of the way from a stop to the next. At a stop it
 // points where it will go next, so it swings round a corner as it arrives.

@@ -9,8 +9,8 @@ pub type Field = name | note
 pub type Worksheet {
   // Which of this visit's drafts it's a step of. Two drafts may be tied to the same floor.
   draft_number: Int,
-  // The saved floor that the draft is tied to, and would replace. It may not exist. A draft gets one
-  // as it's started, but nobody starts a browser's first, so that has none until it's saved.
+  // The saved floor that the draft is tied to, and would replace. It may not exist. A draft gets
+  // one as it's started, but nobody starts a browser's first, so that has none until it's saved.
   pub readonly floor_id: Text?,
   // In place of text that's refused, this keeps what the field had before.
   pub readonly design: Design,

@@ -20,7 +20,7 @@
 
 .remark.helpful { color: var(--caution); }
 .remark.good { color: var(--go); }
-.remark.bad { color: #ff8d85; font-weight: 700; }
+.remark.bad { color: var(--alarm-text); font-weight: 700; }
 
 .levers { display: flex; gap: 0.7rem; padding-bottom: 6px; }
 .tools { display: flex; gap: 0.4rem; }

@@ -1,6 +1,6 @@
 // The Workshop's plan, seen from above. It's a drawing, with a button over each square.
 import ../art/camera { Pixel }
-import ../art/layout { center_of }
+import ../art/layout { center_of, half_square, square_size }
 import ../bench
 import ../draft
 import ../rules/blueprint { Square, cell_of, columns, rows, square_at, square_count }
@@ -11,6 +11,10 @@ import ./ground { Plate }
 
 // How far a loop's letter is from the middle of its corner square, which leaves that to a part.
 const letter_offset = 36.0
+
+// The origin is the middle of the first square.
+const view_box =
+  "{-half_square} {-half_square} {F64(columns) * square_size} {F64(rows) * square_size}"
 
 live blueprint = draft.design.blueprint
 live plan = @blueprint.plan()
@@ -39,7 +43,7 @@ pub view DrawingBoard() {
   }
 
   <div class="drawing-board">
-    <svg viewBox="-50 -50 {columns * 100} {rows * 100}" aria-hidden="true">
+    <svg viewBox={view_box} aria-hidden="true">
       <Drawing/>
       if bench.tool is :track(_)
           and [bench.corner, @pressed].filter_map(it => it).first() is some(first) {
@@ -79,10 +83,20 @@ pub view DrawingBoard() {
 view Drawing() {
   for square in 0..square_count {
     at = center_of(cell_of(square))
-    <rect class="slab" x={at.x - 50.0} y={at.y - 50.0} width="100" height="100"/>
+    <rect
+      class="slab"
+      x={at.x - half_square}
+      y={at.y - half_square}
+      width={square_size}
+      height={square_size}
+    />
   }
-  for x in 0..columns { <text x={x * 100} y="-60">{x + 1}</text> }
-  for y in 0..rows { <text x="-66" y={y * 100 + 7}>{y + 1}</text> }
+  for x in 0..columns {
+    <text x={F64(x) * square_size} y={-half_square - 10.0}>{x + 1}</text>
+  }
+  for y in 0..rows {
+    <text x={-half_square - 16.0} y={F64(y) * square_size + 7.0}>{y + 1}</text>
+  }
   for i, line in @plan.lines if line.deck == :floor key i {
     <g class="line-{i}"><BeltTop line={line}/></g>
   }

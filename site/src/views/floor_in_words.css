@@ -22,7 +22,7 @@ ol { margin: 0; padding: 0; list-style-type: ""; }
 li { margin: 0; padding-left: 1.2em; text-indent: -1.2em; }
 strong { color: #fff; }
 b { color: var(--go); }
-.dead-end { color: #ff8d85; }
+.dead-end { color: var(--alarm-text); }
 
 @media (width < 800px) {
   .switch[aria-expanded="true"] { grid-area: stage; }

@@ -1,4 +1,4 @@
-.tile { fill: #d9d5cb; stroke: #c9c4b8; stroke-width: 2; }
+.tile { fill: var(--concrete); stroke: #c9c4b8; stroke-width: 2; }
 .concrete { fill: url(#tiles); }
 .south-edge { fill: #928d83; }
 .east-edge { fill: #6d6a65; }

@@ -1,6 +1,6 @@
 // The slab that the factory stands on, and the markings that are painted on it.
 import ../art/camera { Point, lying_at, outline }
-import ../art/layout { belt_height, center_of, floor_bounds, slab_depth }
+import ../art/layout { belt_height, center_of, floor_bounds, half_square, slab_depth, square_size }
 import ../rules/plan { Plan, Zone }
 
 pub view Slab(plan: Plan) {
@@ -8,8 +8,15 @@ pub view Slab(plan: Plan) {
   corners = bounds.corners()
 
   <defs>
-    <pattern id="tiles" x="-50" y="-50" width="100" height="100" patternUnits="userSpaceOnUse">
-      <rect class="tile" width="100" height="100"/>
+    <pattern
+      id="tiles"
+      x={-half_square}
+      y={-half_square}
+      width={square_size}
+      height={square_size}
+      patternUnits="userSpaceOnUse"
+    >
+      <rect class="tile" width={square_size} height={square_size}/>
     </pattern>
   </defs>
   for side in 1..=2 {

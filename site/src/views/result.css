@@ -11,7 +11,7 @@
   padding: 1.2rem;
   border: 2px solid var(--caution);
   border-radius: 18px;
-  background: #171e2e;
+  background: var(--panel);
   box-shadow: 0 20px 60px #000a;
   text-align: center;
 }

@@ -12,7 +12,7 @@
   line-height: 1.2;
 }
 
-.tile:hover { border-color: #56627c; }
+.tile:hover { border-color: var(--dim); }
 .tile[aria-current] { border-color: var(--caution); }
 small { color: var(--faint); }
 

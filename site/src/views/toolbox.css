@@ -12,10 +12,10 @@
   padding: 0.2rem 0.1rem;
   border: 2px solid transparent;
   border-radius: 12px;
-  background: #39466a;
+  background: var(--raised-more);
 }
 
-.tool:hover { border-color: #56627c; }
+.tool:hover { border-color: var(--dim); }
 .tool:has(:checked) { border-color: var(--caution); background: #4a5a88; }
 .tool:has(:focus-visible) { outline: 2px solid #fff; outline-offset: 1px; }
 

@@ -1,15 +1,16 @@
 dialog.workshop { width: 66rem; max-height: calc(100dvh - 1rem); padding-block: 1rem 0; scroll-padding-bottom: 7rem; }
 
-.bench { display: grid; grid-template: "table toolbar" auto "table details" 1fr "outcome outcome" auto / minmax(0, 1fr) 22.5rem; gap: 0.4rem 1.5rem; }
+/* --plan-shape is the plan's width over its height, which is 7 by 5. The view sets those two. */
+.bench { --plan-shape: calc(var(--plan-columns) / var(--plan-rows)); display: grid; grid-template: "table toolbar" auto "table details" 1fr "outcome outcome" auto / minmax(0, 1fr) 22.5rem; gap: 0.4rem 1.5rem; }
 
 .toolbar { grid-area: toolbar; display: flex; gap: 0.3rem; margin-top: 0.6rem; }
 .toolbar button { padding-inline: 0.6rem; }
 .toolbar .end { margin-left: auto; }
 
 /* The plan shrinks in a low window, so that the tools stay in sight. */
-.table { grid-area: table; width: min(100%, max(30rem, (100dvh - 21rem) * 1.4)); margin-inline: auto; }
+.table { grid-area: table; width: min(100%, max(30rem, (100dvh - 21rem) * var(--plan-shape))); margin-inline: auto; }
 .notice { display: grid; place-items: center; min-height: 2.2rem; margin: 0.6rem 0 0; color: var(--faint); line-height: 1.2; text-align: center; }
-.refused { color: #ff8d85; font-weight: 700; }
+.refused { color: var(--alarm-text); font-weight: 700; }
 
 .details { grid-area: details; }
 .details p { margin: 0; }
@@ -26,7 +27,7 @@ h3, .text-field span { margin: 0.7rem 0 0.3rem; color: var(--faint); font-size: 
 .special span { color: #d3a8ff; }
 .text-field { gap: 0; margin: 0; }
 
-.outcome { grid-area: outcome; position: sticky; bottom: 0; display: flex; flex-wrap: wrap; align-items: center; justify-content: end; gap: 0.4rem; padding: 0.7rem 0; border-top: 1px solid #39466a; background: #171e2e; }
+.outcome { grid-area: outcome; position: sticky; bottom: 0; display: flex; flex-wrap: wrap; align-items: center; justify-content: end; gap: 0.4rem; padding: 0.7rem 0; border-top: 1px solid var(--raised-more); background: var(--panel); }
 .verdict { flex: 1 0 auto; margin: 0; color: var(--caution); font-size: 1.15rem; font-weight: 800; }
 .verdict.good { color: var(--go); }
 .outcome .primary span { overflow: hidden; text-overflow: ellipsis; white-space: nowrap; }

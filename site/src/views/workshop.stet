@@ -5,6 +5,7 @@ import ../bench
 import ../checks
 import ../draft
 import ../floors
+import ../rules/blueprint { columns, rows }
 import ../rules/design { Design, empty_design }
 import ../rules/parts { Body, Engine, Model, usual_engine }
 import ../rules/plan { line_name }
@@ -56,7 +57,7 @@ pub view Workshop(on.close) {
       :forward => bench.step_forward()
     }}
   >
-    <div class="bench">
+    <div class="bench" style.--plan-columns={columns} style.--plan-rows={rows}>
       <Toolbar/>
       <div class="table">
         <DrawingBoard/>
