@@ -1,6 +1,6 @@
 // The level that's being played, and what the player can do in it.
-import worker
 import ./art/tunes { cues_for }
+import ./background
 import ./calendar
 import ./motion
 import ./rewards
@@ -108,7 +108,7 @@ action seek_hint() {
   skip if running
 
   (puzzle, moves) = (copy @level, copy @play.moves)
-  @hint = (await worker.run(() => advise(puzzle, moves))) else advise(puzzle, moves)
+  @hint = await background.run(() => advise(puzzle, moves))
 }
 
 // A hint that's still being sought would be for a position that has gone.
