@@ -1,5 +1,6 @@
 // A puzzle as the Workshop has it: loops round rectangles, and what's on each square. It doesn't
 // record the order in which things were put down, so a change that's taken back leaves no trace.
+import arrays
 import ./level { Level }
 import ./orders { Orders }
 import ./parts { Body, Engine, Load, Model, usual_engine }
@@ -9,8 +10,6 @@ pub const columns = 7
 pub const rows = 5
 pub const square_count = columns * rows
 pub const body_kinds = 5
-
-const usual_engines: [Engine; body_kinds] = [:v12, :diesel, :rocket, :battery, :clockwork]
 
 // The squares are numbered row by row, from the top left.
 pub type Square = Int where 0 <= it < square_count
@@ -73,7 +72,7 @@ pub data Blueprint {
   parts: [Part?; square_count] = [none; square_count],
   exits: [Bool; square_count] = [false; square_count],
   // The engine that's ordered for each kind of body.
-  wanted: [Engine; body_kinds] = usual_engines,
+  wanted: [Engine; body_kinds] = arrays.map(Body.all, usual_engine),
 }
 
 pub fn Blueprint.has_deck(self, deck: Deck, square: Square) -> Bool {
@@ -130,5 +129,3 @@ pub fn blueprint_of(level: Level) -> Blueprint {
 fn square_under(plan: Plan, seat: Seat) -> Square {
   square_at(plan.lines[seat.line].stops[seat.carrier])
 }
-
-expect Body.all.map(usual_engine) == usual_engines[..]

@@ -4,13 +4,13 @@ import ./plan { floor, overhead }
 // A belt between two rails, with a stretch shared with each, and a spare belt that meets nothing.
 // There's already a car at the head of both stretches.
 fn chain(exits: [(Int, Int)]) -> Factory {
-  sketches = [
+  loops = [
     overhead(0, 0, "EESSWWNN", "..L....."),
     floor(2, 0, "SSEENNWW", "L...T..."),
     overhead(4, 2, "NNEESSWW", "T......."),
     floor(0, 4, "ESWN", "R..."),
   ]
-  Factory(Plan(sketches, exits))
+  Factory(Plan(loops, exits))
 }
 
 test "a loop with no car on it moves alone, and comes round again" {

@@ -4,13 +4,13 @@ import ./plan { Plan, floor, overhead }
 // None of the eighteen levels can jam two cars at once. Here a belt runs between two rails, with no
 // exits, and has brought a car to the fork at the end of each stretch. A third rail meets nothing.
 fn jammed_twice() -> Factory {
-  sketches = [
+  loops = [
     overhead(0, 0, "EESSWWNN", "..L...V."),
     floor(2, 0, "SSEENNWW", "L...T..."),
     overhead(4, 2, "NNEESSWW", "T......."),
     overhead(0, 4, "ESWN", "R..."),
   ]
-  after(Factory(Plan(sketches, [])), "AA")
+  after(Factory(Plan(loops, [])), "AA")
 }
 
 fn highlighted(factory: Factory, refused: Size?) -> List<Text> {

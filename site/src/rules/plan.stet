@@ -153,25 +153,25 @@ pub fn Plan.zones(self) -> List<(Cell, Zone)> {
 
 // One loop as a level's author writes it. `route` has a compass letter for each step from `start`,
 // and `cargo` has a part's letter or a dot for each stop.
-pub data Sketch { deck: Deck, start: Cell, route: Text, cargo: Text }
+pub data WrittenLoop { deck: Deck, start: Cell, route: Text, cargo: Text }
 
-pub fn overhead(x: Int, y: Int, route: Str, cargo: Str) -> Sketch {
-  Sketch { deck: :overhead, start: Cell { x, y }, route, cargo }
+pub fn overhead(x: Int, y: Int, route: Str, cargo: Str) -> WrittenLoop {
+  WrittenLoop { deck: :overhead, start: Cell { x, y }, route, cargo }
 }
 
-pub fn floor(x: Int, y: Int, route: Str, cargo: Str) -> Sketch {
-  Sketch { deck: :floor, start: Cell { x, y }, route, cargo }
+pub fn floor(x: Int, y: Int, route: Str, cargo: Str) -> WrittenLoop {
+  WrittenLoop { deck: :floor, start: Cell { x, y }, route, cargo }
 }
 
-// Sketches are written in the source, so a mistake in one is a panic.
-pub fn Plan.new(sketches: [Sketch], exits: [(Int, Int)]) -> Plan {
+// The loops are written in the source, so a mistake in one is a panic.
+pub fn Plan.new(loops: [WrittenLoop], exits: [(Int, Int)]) -> Plan {
   var bodies = List<SeatedBody>(), engines = List<SeatedEngine>()
-  for line, sketch in sketches {
-    if sketch.cargo.size != sketch.route.size { panic("each stop needs a letter or a dot") }
-    for carrier, letter in sketch.cargo.bytes {
+  for line, written in loops {
+    if written.cargo.size != written.route.size { panic("each stop needs a letter or a dot") }
+    for carrier, letter in written.cargo.bytes {
       if letter == '.' { continue }
       seat = Seat { line, carrier }
-      match sketch.deck {
+      match written.deck {
         :overhead => bodies.push(SeatedBody { kind: body_for(Char(letter)), seat })
         :floor => engines.push(SeatedEngine { kind: engine_for(Char(letter)), seat })
       }
@@ -179,7 +179,7 @@ pub fn Plan.new(sketches: [Sketch], exits: [(Int, Int)]) -> Plan {
   }
 
   Plan {
-    lines: sketches.map(trace_route),
+    lines: loops.map(trace_route),
     exits: exits.map(((x, y)) => Cell { x, y }),
     bodies,
     engines,
@@ -194,9 +194,9 @@ fn engine_for(letter: Char) -> Engine {
   Engine.all.first_where(engine => engine.letter == letter) else panic("no engine has that letter")
 }
 
-fn trace_route(sketch: Sketch) -> Line {
-  var stops = List<Cell>(), cell = sketch.start
-  for heading in sketch.route.chars {
+fn trace_route(written: WrittenLoop) -> Line {
+  var stops = List<Cell>(), cell = written.start
+  for heading in written.route.chars {
     stops.push(cell)
     match heading {
       'N' => cell.y -= 1
@@ -207,11 +207,11 @@ fn trace_route(sketch: Sketch) -> Line {
     }
   }
 
-  if cell != sketch.start { panic("a route has to end where it began") }
-  Line { deck: sketch.deck, stops }
+  if cell != written.start { panic("a route has to end where it began") }
+  Line { deck: written.deck, stops }
 }
 
-test "a sketch gives a loop's stops and seats its parts" {
+test "a written loop gives its stops and seats its parts" {
   plan = Plan([overhead(1, 0, "ESWN", ".L.."), floor(2, 0, "SENW", "..T.")], [(2, 1)])
   expect plan.lines[0].stops.map(cell => (cell.x, cell.y)) == [(1, 0), (2, 0), (2, 1), (1, 1)]
   expect plan.bodies == [SeatedBody { kind: :limousine, seat: Seat { line: 0, carrier: 1 } }]
@@ -220,11 +220,8 @@ test "a sketch gives a loop's stops and seats its parts" {
 }
 
 test "a crossing is a trap, and so is the rest of a stretch after its exit" {
-  sketches = [
-    overhead(0, 1, "SSEEENNWWW", ".........."),
-    floor(1, 0, "SSSEEENNNWWW", "............"),
-  ]
-  zones = Plan(sketches, [(2, 3)]).zones().map(((cell, zone)) => "{cell.x},{cell.y} {zone.name}")
+  loops = [overhead(0, 1, "SSEEENNWWW", ".........."), floor(1, 0, "SSSEEENNNWWW", "............")]
+  zones = Plan(loops, [(2, 3)]).zones().map(((cell, zone)) => "{cell.x},{cell.y} {zone.name}")
   expect zones == ["1,3 stretch", "2,3 exit", "3,3 trap", "1,1 trap"]
 }
 
