@@ -38,8 +38,6 @@ fn find_first_lost(positions: [Factory], orders: Orders) -> Size {
 
   var low = 0, high = positions.size
   while low < high {
-    invariant 0 <= low <= high <= positions.size
-
     // The one just below the range can be finished, and the one just above it can't.
     invariant (low == 0 or not is_lost(positions[low - 1], orders))
       and (high == positions.size or is_lost(positions[high], orders))

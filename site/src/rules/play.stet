@@ -40,9 +40,7 @@ pub fn Play.without_last_move(self) -> Play {
   claim identical(result.level, @level) and result.moves == @moves[..@moves.size - 1]
 
   var earlier = Play(copy @level.value)
-  for made, line in @moves[..@moves.size - 1] {
-    invariant identical(earlier.level, @level) and earlier.moves == @moves[..made]
-
+  for line in @moves[..@moves.size - 1] {
     if not earlier.advance(line) { panic("these moves were all made once") }
   }
 

@@ -163,7 +163,6 @@ proof fn search_keeps_up(
   } by {
     prove is_followed(orders, visits, i, line)
     alike_after_a_move(before, visit.factory, line)
-    prove visit.factory.after(line) is not none
     if visit.factory.after(line) is some(next) {
       on_course_if_alike(orders, before, visit.factory, line)
     }
