@@ -1,26 +1,73 @@
 # Body Meets Engine
 
-A puzzle of crossing conveyors. Car bodies hang from rails, engines ride on belts, and any body that
-stops above an engine is bolted to it. Build every ordered car in few moves, without making a
-tractor-engined limousine.
+Body Meets Engine is a puzzle game that runs in a web browser. Car bodies hang from rails, engines
+ride on belts, and any body that stops above an engine is bolted to it. You advance the loops one
+stop at a time, to build every ordered car in few moves without making a tractor-engined limousine.
 
-There are eighteen levels, a daily puzzle that's on offer for a week, a Workshop for making and sharing
-floors, and a showroom for all 25 cars, misfits included. Progress is saved in the browser, and an
-unfinished level goes on from where it was left.
+It has eighteen levels, a daily puzzle, a Workshop for making your own floors, and a showroom for all
+25 cars, misfits included. Your progress is saved in the browser.
 
-To advance a loop, press its button, click it, or press its letter. Pointing at it first, or tabbing
-to its button, shows which loops would move and what would be bolted. Z undoes, Y redoes, R restarts
-and H gives a hint. "Floor in words" lists every stop, for playing without the pictures.
+## Start it and play
 
-In the Workshop, pick a tool and then a square, or two opposite corners for a loop. On the plan the
-arrow keys move, Enter uses the tool and Delete erases. Z undoes and Y redoes there too.
+The game is written in Stet, whose pages are experimental. Run this in the project's folder, and open
+http://127.0.0.1:8080.
 
-    stet run --watch    # serves it at http://127.0.0.1:8080
-    stet test           # runs the tests, some of them in Chromium
-    stet prove          # proves the claims
-    stet release        # writes the site to site/dist
+    stet run --watch
 
-It's written in Stet, whose pages are experimental.
+The first level, First Date, orders one V12 limousine. Rail A carries the body, and belt B carries
+the engine. You can win it with five keys.
+
+| Press | What happens |
+|-|-|
+| A, A | The body moves two stops, and hangs over the yellow stretch that the loops share. |
+| B | The V12 stops under it and is bolted on. The page says "The V12 limousine couples A and B until it leaves." |
+| A, A | Both loops now move together, and the car leaves by the exit. The page says "Flawless shift!" |
+
+Five moves is this level's *par*, the fewest possible, and earns three stars.
+
+You can also advance a loop by clicking it or its button. Pointing at it first, or tabbing to its
+button, shows what the move would do. Z undoes, Y redoes, R restarts and H gives a hint. "Floor in
+words" lists every stop, for playing without the pictures.
+
+## Make and share a floor
+
+1. Press Workshop, then "Copy a level", and choose First Date. The Workshop says "Par 5".
+2. Press "Reverse B". It checks the floor again, and says "Par 9".
+3. Type a name, and press Share. That copies a link which holds the whole floor, for anyone who can
+   reach the site.
+4. Close that box, and press "Save and play". The floor is now in Levels, under My Floors.
+
+To change the plan itself, pick a tool and then a square, or two opposite corners for a loop. On the
+plan the arrow keys move, Enter uses the tool and Delete erases. Z undoes and Y redoes there too.
+
+## What's proved and what's only tested
+
+The proofs are about functions in site/src/rules. They don't show that the code never panics, or that
+a search ends. **The page itself is only tested:** that it calls those functions, stores their answers
+and draws them, and all of its keys, layout and animation.
+
+| Subject | Proved | Only tested |
+|-|-|-|
+| Moves | Parts keep their order, and are bolted exactly where they meet, one engine to a body. A move advances just the connected loops by one stop, and is refused exactly when it would pull a car apart. A car leaves at an exit, and nowhere else. | Turning a level as it's written into a floor plan. |
+| Winning | A level is won exactly when every body has left with its ordered engine. Stars follow par, and a best score never gets worse. The showroom is offered just the new cars that have left. | The par that's written in each of the eighteen levels. |
+| Guidance | Previews, highlights, mistakes and the floor in words match the floor. On a level that can be finished, a hint begins a shortest finish, or says just how far to undo. | Their wording, and that a late hint is never shown. |
+| Undo and saving | Undo takes back just the last move. Saving a level's moves changes no other's, and is refused if the saved ones aren't those that the tab says it has seen. | Redo, undoing a restart, and catching up with other tabs. |
+| Daily levels | Each has a true par, and differs from the campaign's. The days on offer are the given one and the six before. | Finding the player's date, and that a date keeps its puzzle. |
+| Making a floor | A floor is accepted exactly when it keeps the rules. Removing a loop removes only its own parts and exits. | The other edits, and the measuring: a loop's squares, counts of parts and characters, line ends, and room in a link. |
+| Drafts | A field holds what was typed, with a refusal exactly when a rule is broken. An accepted note is kept as written, unless it's only spaces. No edit or Undo within a draft changes which floor it would replace. | That a refusal stops saving, which step Undo picks, and that Replace overwrites that floor. |
+| Verdicts | A playable floor's par is the fewest moves, whatever its note. "Can't be finished" and "no body" are true whenever they're said. | That the solved puzzle is the one that was drawn, when a floor is too tangled, and that a late verdict is never shown. |
+| Links and My Floors | A link's code has at most 398 characters, and reads back as exactly its floor. Floors share moves and scores exactly when they're one puzzle, and never with the game's own levels. No saved floor is lost but one that's replaced or deleted. | That old links still open, finding a link's puzzle in My Floors, and which floor is open. |
+
+These are checked as the game runs, and not proved.
+
+- No square has two rail stops or two belt stops, no stop has two parts, and each part is on the right
+  kind of loop. Many of the proofs rely on that.
+- A good deal turns up for the daily level within a thousand tries.
+- A move that's made again for Undo, Redo or a hint isn't refused.
+
+Tests compare the game with a plain version that shares no code with the rules, and compare drafts
+and tabs with plain models. They pin links, the levels and every daily puzzle of 2027. No real phone,
+screen reader or browser other than Chromium has been tried, and no test listens to the sounds.
 
 ## The rules
 
@@ -61,8 +108,8 @@ These fill in [the brief](SPEC.md), and say what the program has to do.
 
 ### Saved progress
 
-- Each level keeps one set of moves and a best score. Saved scores are trusted, and a warning says
-  when storage is too full to save one.
+- Each level keeps one set of moves and a best score. An unfinished level goes on from where it was
+  left. Saved scores are trusted, and a warning says when storage is too full to save one.
 - Redo, and undoing a restart, last until the page is reloaded or the level is left.
 - A floor's moves and score belong to its *puzzle*: its loops with their letters, its parts and exits
   on their squares, and the orders for the kinds of body that it has. So a changed puzzle starts
@@ -82,7 +129,8 @@ These fill in [the brief](SPEC.md), and say what the program has to do.
 - An edit that would break one of these is refused with its reason, and changes nothing. Removing a
   loop removes its parts and any exit that needed it, and moves the later letters up.
 - There's one draft, and it survives a reload. Starting another, or editing a saved floor, takes its
-  place without asking. Undo takes that back as it does any edit, for 1,000 steps or until a reload.
+  place without asking. That can be undone and redone, as any edit can. Undo goes back 1,000 steps,
+  until a reload.
 
 ### Checking a floor
 
@@ -90,8 +138,8 @@ These fill in [the brief](SPEC.md), and say what the program has to do.
   tangled to check. It's never an earlier draft's. Only a floor with a par can be saved, played or
   shared.
 - A floor is too tangled if play can reach more than 200,000 positions without a misfit or a stuck
-  car. That's the same on every device. The limit may rise but never fall, or old links would stop
-  working.
+  car, on the way to par or not. That's the same on every device. The limit may rise but never fall,
+  or old links would stop working.
 - No par is saved. A floor is checked once on each visit, so its tile says "Checking…" for a moment.
   Canceling a check also drops any link that's waiting.
 - Checks and a floor's hints run in a worker. If the browser can't load one, they hold the page up.
@@ -165,134 +213,31 @@ These fill in [the brief](SPEC.md), and say what the program has to do.
 - On a phone, the unfolded order names can cover the top of the result card.
 - If two tabs save within a few milliseconds of each other, the browser may keep only one's move.
 
-## What's proved
-
-The proofs are about calls that return: it isn't proved that the code never panics, or that a search
-ends. They stop at site/src/rules, so that the page calls these functions and draws their answers is
-only tested.
-
-These hold for any floor plan and any run of moves, from the opening position on.
-
-- Each part stays the same number of stops ahead of every other on its loop.
-- No body gets two engines, no engine gets two bodies, and no move unbolts a car.
-- Parts are bolted only where they meet, and a loose body is never left above a loose engine.
-- A move advances the chosen loop, and just those that cars connect it to, by exactly one stop.
-- No car is pulled apart. A move is refused exactly when it would carry a car whose loops go
-  different ways, and then nothing changes. The cars to highlight are exactly those, however many.
-- A car leaves when it reaches an exit, and nowhere else.
-- The orders are filled exactly when every body has left in a car that's wanted. That's its special
-  order if it has one, and otherwise its usual engine.
-- The showroom is offered exactly the cars that have left and that it lacks, and adds none twice.
-
-These hold for any level. They rely on its floor being *tidy*: no square has two rail stops or two
-belt stops, and no stop has two parts.
-
-- The parts are always where the counted moves have taken them from the level's start.
-- However many moves have been made, Undo takes back just the last. It never changes the level.
-- A level is won exactly when its orders are filled. The result card and recording a score both
-  need a win, so neither can be had with a misfit or an undelivered car.
-- Recording a win keeps the lower of its moves and that level's best, and changes no other score.
-- Saving a level's moves keeps just the ones that were made, and changes no other level's. It's
-  refused, and changes no moves, exactly when the saved ones aren't those that the tab says it has
-  seen. That the tab has shown those, and that it catches up, are only tested.
-- Three stars take par or fewer, and two take half as many again, rounded up. A level has the stars
-  of its best score, or none if it has no score.
-- An order is called spoiled exactly when it got the wrong engine. Any other is called stuck exactly
-  when its car's loops don't carry it to an exit, and that car then never leaves.
-- A mistake is reported exactly when there's a misfit or a stuck car, and it blames such a car.
-- The preview has a mark for each car that the move would bolt, whichever loops it's on, and for no
-  other. It calls a car good exactly when that car is wanted and can reach an exit. The list that a
-  screen reader is told has the same cars, each once and with its own body and engine.
-- A loop's list has each of its stops once, in the plan's order. A stop has just the body, engine or
-  car that's on it, so a car is on both of its loops until it leaves. It has the stop that's above or
-  below it if there is one, and is called an exit exactly when it is one. It's called a dead end
-  exactly when it's above or below another, and the two loops don't lead from there to an exit.
-- The solver's moves fill the orders, and no fewer do. If it finds none, there are none.
-- A hint's move begins a shortest finish, of the length that it gives. If it says to undo, there's no
-  finish from here. Undoing that many is then enough, and one fewer isn't, provided that the level
-  can be finished at all.
-- A daily level can be finished at its par and in no fewer moves. It's named for its date, and it
-  differs from every level of the campaign.
-- The days on offer are the given day and the six before it, newest first. Finding the player's own
-  date is only tested.
-
-These hold for any floor from the Workshop, whether it's a draft, a saved floor or a link.
-
-- A floor is accepted exactly when it keeps the rules on loops, parts, exits, names and notes. The
-  measuring is only tested: which squares a loop goes round, how parts and characters are counted,
-  what ends a line, and which names and notes fit in a link together.
-- A note that's accepted is kept just as it was written, unless it's only spaces. Writing one changes
-  nothing else of the floor, and no other edit changes the note.
-- A field holds just what was typed in it, refused or not. Typing in the other field doesn't change
-  that, and nor does an edit of the plan. There's a refusal exactly when the two fields break the
-  rules on names and notes. Text that shows none is the floor's own, unless it's only spaces. That a
-  refusal stops saving and sharing, and outlasts closing the Workshop, is only tested.
-- No edit, and no move to another step of the same draft, changes which floor the draft would
-  replace. A move to a step of another draft brings that step's floor. Which step Undo or Redo
-  picks, and that Replace then overwrites that floor, are only tested.
-- A floor is played with the note that it's opened with, or "Made in the Workshop." for none. Picking
-  that note, from the link or the saved floor, is only tested.
-- Removing a loop removes its own parts and the exits on it, and nothing else.
-- Only a floor with a par can be played, and it can be finished at that par and in no fewer moves.
-  "Can't be finished" is true whenever it's said, and "no body" is said exactly when there's none.
-  That the puzzle which is solved and played has the Workshop's loops, parts, exits and special orders
-  is only tested, and so is when a floor is too tangled.
-- The part of a link that holds the floor has at most 398 characters, and reads back as exactly the
-  floor, name and note that it was made from.
-- Two floors share their moves and best score exactly when they're the same puzzle, whatever their
-  names and notes, and none shares them with a campaign or daily level. No note changes a par.
-- Saving a floor loses none but the one that it replaces, and deleting one loses no other. That My
-  Floors lists all that are kept, and which one is open, are only tested.
-- A link changes no saved floor, and adds its own unless that puzzle is found in My Floors. Finding it
-  there is only tested.
-
-## What's checked at run time
-
-- That the floor is tidy, whenever a level is made and on every call of the solver.
-- That each part's seat is on a loop of the right deck, whenever a floor plan is made.
-- That a good deal turns up for the daily level, within a thousand tries.
-- That no move is refused when Undo, Redo or a hint makes it again.
-
-## What's only tested
-
-- The par that's written in each of the eighteen levels. It's compared with the solver, with a known
-  solution, and with a plain version of the game that shares no code with the rules. Moves, wins,
-  previews, the loops' lists, hints and daily pars are compared with that version too.
-- That a name or a date always gets the same puzzle, which saved moves and scores rely on. The
-  eighteen levels, every day of 2027 and three far dates are pinned.
-- That old links still work. A link with a note, one without and one puzzle's id are pinned, and those
-  links are refused if they're cut short or mistyped at any place.
-- That the limit on positions admits every level. Each campaign level is checked, and the most
-  positions that any deal of a daily floor could have is worked out, and is under it.
-- The Workshop's other edits, and its Undo. Verdicts, moves and hints on random floors are compared
-  with the plain version. Typing, Undo, Redo and saving are compared with a plain model of drafts.
-- That a verdict or a hint is never shown for an earlier draft or position. The tests' workers are
-  simulated, so that the page keeps answering was measured by hand, in Chromium.
-- Redo, and undoing a restart. They're compared with a history that keeps a copy of every step.
-- Catching up with other tabs. Three that play at once are compared with a plain model.
-- Turning a level's sketch into a floor plan, and the colored squares.
-- The wording of the floor in words and of a button's preview. The tests read the page's markup, and
-  no real screen reader has been tried.
-- Where the letters go. On each of the eighteen floors, which the daily levels borrow from, and on
-  random and crowded floors from the Workshop, every kind of part is tried at every stop.
-- The phone's layout, at 360 by 740 for every level of the campaign, for the Workshop and for the
-  longest notes. That a floor can be seen whole is tried in windows down to 320 pixels high.
-- Everything on the page: the drawing, animation, undo, keys, the showroom and saved progress. One
-  test plays the whole campaign through the buttons. A best score that's read back is taken on trust.
-- Drawing the highlight, with one jammed car and with two.
-- Which sounds go with which move. No test listens to them.
-
 ## The code
 
-In site/src, rules/ has the game with no vars or views, and rules/factory.stet is the place to start.
-Its longer proofs are in rules/proofs/, and the plain version is rules/plain.tests. art/ works out
-the drawing and the tunes, views/ has the SVG and HTML, and shift.stet holds the level that's being
-played. calendar.stet has the player's date, and deals the week's levels in a worker.
+    stet test       # runs the tests, some of them in Chromium
+    stet prove      # proves the claims
+    stet release    # writes the site to site/dist
 
-For the Workshop, rules/blueprint.stet has a floor's shape, rules/design.stet its rules,
-rules/verdict.stet its check and rules/link.stet the links' format, in which rules/shorthand.stet packs
-a name and a note. rules/worksheet.stet has one step of a draft, with what's typed in its fields.
-draft.stet and bench.stet hold the draft and the tools, and floors.stet opens saved floors and links.
+The code is in site/src, and rules/factory.stet is the place to start.
+
+| Where | What it has |
+|-|-|
+| rules/ | The game, with no vars or views. The longer proofs are in rules/proofs/. |
+| rules/blueprint, design, edits, worksheet | A floor's shape, its rules, the changes to its plan, and one step of a draft with what's typed in it. |
+| rules/verdict, link, shelf | A floor's check, its link's format, and My Floors. |
+| shift, rewards, saved | The level that's being played, what a play earns, and what the browser stores. |
+| bench, draft, floors | The Workshop's tools, its draft, and opening a saved floor or a link. |
+| calendar, checks, background | The daily levels and the verdicts, which are worked out in a worker. |
+| art/, views/ | The drawing's geometry and the tunes, and the SVG and HTML. |
+
+Three things identify what's being played. A *level id* names a puzzle, and is what moves and scores
+are saved under. A *floor id* names one of My Floors, and lasts through its edits. A *briefing* is a
+level id with the name and the line that the player sees, by which a reload finds its floor.
+
+Most tests are beside the file that they test. The page's tests of small windows are in phone.tests,
+of several tabs in tabs.tests, and of names and notes in typing.tests. The plain version of the game
+is rules/plain.tests, and files whose names end in helpers.tests hold only helpers.
 
 It uses Stet's look, icons, dialog, toasts and shortcuts, and extra/undo in the Workshop. These parts
 might have fitted, and were left:
