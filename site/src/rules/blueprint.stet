@@ -1,6 +1,5 @@
 // A puzzle as the Workshop has it: loops round rectangles, and what's on each square. It doesn't
 // record the order in which things were put down, so a change that's taken back leaves no trace.
-import arrays
 import ./level { Level }
 import ./orders { Orders }
 import ./parts { Body, Engine, Load, Model, usual_engine }
@@ -72,7 +71,13 @@ pub data Blueprint {
   parts: [Part?; square_count] = [none; square_count],
   exits: [Bool; square_count] = [false; square_count],
   // The engine that's ordered for each kind of body.
-  wanted: [Engine; body_kinds] = arrays.map(Body.all, usual_engine),
+  wanted: [Engine; body_kinds] = usual_orders(),
+}
+
+fn usual_orders() -> [Engine; body_kinds] {
+  var wanted = [Engine.v12; body_kinds]
+  for i, body in Body.all { wanted[i] = usual_engine(body) }
+  wanted
 }
 
 pub fn Blueprint.has_deck(self, deck: Deck, square: Square) -> Bool {
